@@ -1,0 +1,63 @@
+// Reads a student's dump. It's either one line that lists the slots, as in "[22, None, 13]", or a
+// line for each slot, as in "0: 22".
+import ./input { BadInput, Line, content_lines, quoted }
+import ./slots { Slot, Slots }
+
+const empty_words: List<Text> = ["-", "_", ".", "empty", "none", "null", "nil"]
+const tombstone_words: List<Text> = ["x", "del", "deleted", "tombstone"]
+
+// The student's own words for slots that have no key, such as -1. They come before any other
+// meaning that the word has.
+pub data Markers { empty: Text? = none, tombstone: Text? = none }
+
+pub fn Markers.meaning(self, word: Str) -> Slot? {
+  if @empty is some(marker) and marker == word { return :empty }
+  if @tombstone is some(marker) and marker == word { return :tombstone }
+  none
+}
+
+pub fn parse(text: Str, markers: Markers) -> Slots {
+  lines = content_lines(text)
+  slots = if lines is [only] and not only.text.has(':') {
+    parse_list(only, markers)
+  } else {
+    parse_numbered(lines, markers)
+  }
+
+  if slots.is_empty() {
+    fail BadInput { line: none, reason: "the dump has no slots" }
+  }
+
+  slots
+}
+
+fn parse_list(line: Line, markers: Markers) -> List<Slot> {
+  items = line.text.strip_prefix("[")?.strip_suffix("]") else line.text
+  words = if items.has(',') { items.split(',').list() } else { items.words().list() }
+  words.map(word => parse_slot(word.trim(), line, markers))
+}
+
+fn parse_numbered(lines: [Line], markers: Markers) -> List<Slot> {
+  var slots = List<Slot>()
+  for index, line in lines {
+    (label, some(rest)) = line.text.cut(':')
+      else fail line.error("expected '{index}: ...', or else all of the slots on one line")
+
+    if label.trim().to_int() != index {
+      fail line.error("expected slot {index}, but found {quoted(label)}")
+    }
+
+    word = rest.trim()
+    slots.push(if word.is_empty() { :empty } else { parse_slot(word, line, markers) })
+  }
+
+  slots
+}
+
+fn parse_slot(word: Str, line: Line, markers: Markers) -> Slot {
+  if markers.meaning(word) is some(slot) { return slot }
+  if word.to_int() is some(key) { return :key(key) }
+  if empty_words.any(known => word.equals_no_case_ascii(known)) { return :empty }
+  if tombstone_words.any(known => word.equals_no_case_ascii(known)) { return :tombstone }
+  fail line.error("{quoted(word)} isn't a 64-bit whole number, an empty slot or a tombstone")
+}
