@@ -1,21 +1,26 @@
-// hashcheck DUMP
+// hashcheck DUMP --hash FORMULA
 //
 // Reads the files, and prints the report. No other module uses a port.
 import cli
 import io
 import system
 import ./dump { Markers }
+import ./findings { Findings }
+import ./formula
 import ./input { BadInput }
+import ./layout { Homeless, Layout }
+import ./report
 
 // Examines a student's dump of a hash table that uses linear probing.
 data Options {
   dump: cli.FileOrDash,  // the slots, as in "22 - X 13", or a line for each, as in "0: 22"
+  hash: Text,            // the assigned formula, as in "(3k + 1) mod m", for key k and m slots
   empty: Text?,          // the student's own word for an empty slot, such as -1
   tombstone: Text?,      // the student's own word for a deleted key's slot
 } where empty is none or empty != tombstone, "--empty and --tombstone have to differ"
 
 Options is cli.Cli {
-  dump as "DUMP", empty as "--empty WORD", tombstone as "--tombstone WORD"
+  dump as "DUMP", hash as "--hash FORMULA", empty as "--empty WORD", tombstone as "--tombstone WORD"
 }
 
 // Why the table couldn't be examined.
@@ -26,6 +31,17 @@ fn refusal(source: Str, bad: BadInput) -> Refusal {
   Refusal { message: "{place}: {bad.reason}" }
 }
 
+fn homeless_refusal(homeless: Homeless, size: Size) -> Refusal {
+  problem = match homeless.reason {
+    :division_by_zero => "divides by zero"
+    :negative_power => "has a negative exponent"
+    :overflow => "needs more than 128 bits"
+    :outside(home) => "gives {home}, but the dump's slots are 0 to {size - 1}"
+  }
+
+  Refusal { message: "for key {homeless.key}, the formula {problem}" }
+}
+
 fn read_text(path: Path?) -> Text {
   bytes = io.reader_or_stdin(path).read_all() catch e { fail Refusal { message: "{e}" } }
 
@@ -33,19 +49,27 @@ fn read_text(path: Path?) -> Text {
   bytes.utf8_lossy()
 }
 
-fn examine(options: Options) -> Text {
+fn examine(options: Options) -> Findings {
+  hash = formula.parse(options.hash) catch bad {
+    fail Refusal { message: "formula, column {bad.column}: {bad.reason}" }
+  }
+
   markers = Markers { empty: options.empty, tombstone: options.tombstone }
   dump_text = read_text(options.dump.path())
   slots = dump.parse(dump_text, markers) catch bad { fail refusal("dump", bad) }
-  "The table has {slots.size.with_noun("slot", "slots")}.\n"
+  size = slots.size
+  Findings.new(Layout.new(slots, hash)) catch homeless { fail homeless_refusal(homeless, size) }
 }
 
 fn main() -> u8 {
   options = cli.read<Options>("hashcheck") catch e { return cli.report(e) }
-  report = examine(options) catch refused {
+  findings = examine(options) catch refused {
     return io.report(2, "hashcheck: {system.unquoted_line(refused.message)}")
   }
 
-  io.write_stdout(report) catch e { return io.report(3, "hashcheck: output was lost: {e}") }
-  0
+  io.write_stdout(report.text(findings)) catch e {
+    return io.report(3, "hashcheck: output was lost: {e}")
+  }
+
+  if findings.verdict().is_pass { 0 } else { 1 }
 }

@@ -1,5 +1,5 @@
 // These tests run the real main on a simulated machine.
-import server/scenarios { CommandResult, run_command }
+import server/scenarios { CommandResult, run_command, start_command }
 
 fn with_files(files: [(Str, [u8])], scene: fn()) {
   scenarios.run(main, autostart: false, files: files, scene)
@@ -9,20 +9,59 @@ fn refused(message: Str) -> CommandResult {
   CommandResult { exit_code: 2, stderr: "hashcheck: {message}\n" }
 }
 
+// Checks a dump against k mod m.
+fn check(dump: Str) -> CommandResult { run_command("- --hash 'k mod m'", input: dump) }
+
+fn printed(exit_code: u8, report: Str) -> CommandResult {
+  CommandResult { exit_code, stdout: "{report}\n" }
+}
+
 test "the dump comes from a file or from standard input" with scenarios {
-  with_files([("dump", "3 -1 5")], () => {
-    expected = CommandResult { stdout: "The table has 3 slots.\n" }
-    expect run_command("dump --empty -1") == expected
-    expect run_command("-", input: "3 - 5") == expected
+  with_files([("dump", "3 -1 -2")], () => {
+    expect check("3 - X").exit_code == 0
+    expect run_command("dump --hash k%3 --empty -1 --tombstone -2") == check("3 - X")
+  })
+}
+
+test "unreachable and duplicate keys are shown" with scenarios {
+  with_files([], () => {
+    expect check("7 7 - 14 X 7 -") == printed(1, """
+      FAIL: some keys can't be found.
+      The table has 7 slots, with 4 keys and 1 tombstone.
+
+      Unreachable keys
+        14 is in slot 3, but a search from slot 0 stops at empty slot 2.
+
+      Duplicate keys
+        7 is in slots 0, 1 and 5.
+      """)
+    expect check("3 3 -").stdout.starts_with("FAIL: some keys are stored more than once.")
   })
 }
 
 test "a bad dump is refused with the place and the reason" with scenarios {
   with_files([], () => {
-    expect run_command("absent") == refused("\"absent\": no such file or folder")
-    expect run_command("-", input: "") == refused("dump: the dump has no slots")
-    expect run_command("-", input: "0: 1\n2: 3")
-      == refused("dump, line 2: expected slot 1, but found '2'")
-    expect run_command("- --empty 0 --tombstone 0", input: "0").exit_code == 2
+    expect run_command("absent --hash k") == refused("\"absent\": no such file or folder")
+    expect check("") == refused("dump: the dump has no slots")
+    expect check("0: 1\n2: 3") == refused("dump, line 2: expected slot 1, but found '2'")
+    expect run_command("- --hash k --empty 0 --tombstone 0", input: "0").exit_code == 2
+  })
+}
+
+test "a formula that's wrong, or doesn't fit the dump, is refused" with scenarios {
+  with_files([("dump", "- 7 -")], () => {
+    expect run_command("dump --hash 'k mod'")
+      == refused("formula, column 6: expected a number, k, m or '('")
+    expect run_command("dump --hash 'k mod 11'")
+      == refused("for key 7, the formula gives 7, but the dump's slots are 0 to 2")
+    expect run_command("dump --hash k/0") == refused("for key 7, the formula divides by zero")
+  })
+}
+
+test "lost output has an exit code of its own" with scenarios {
+  with_files([("dump", "0")], () => {
+    process = start_command("dump --hash k")
+    process.close_output()
+    expect process.wait_for_exit(1m) == 3
   })
 }

@@ -19,10 +19,14 @@ expect_text() {
 }
 
 echo '3 - 5' > dump
-expect_exit 0 "$PROGRAM" dump
-expect_text out '3 slots'
+expect_exit 0 "$PROGRAM" dump --hash 'k mod m'
+expect_text out PASS
 
-expect_exit 2 "$PROGRAM" missing
+echo '- 3 5' > broken
+expect_exit 1 "$PROGRAM" - --hash 'k mod m' < broken
+expect_text out 'stops at empty slot 0'
+
+expect_exit 2 "$PROGRAM" missing --hash k
 expect_text err 'no such file or folder'
 
 expect_exit 0 "$PROGRAM" --help
