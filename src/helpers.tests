@@ -15,3 +15,39 @@ pub fn each_table<E>(size: Size, choices: [Slot], visit: fn(Slots) fails E) {
     visit(List.filled_by(size, at => choices[code / choices.size.pow(at) % choices.size]))
   }
 }
+
+// Textbook insertion by k mod m, into a table that has only the dump's tombstones.
+pub fn rebuild(dump: [Slot], keys: [Int]) -> List<Slot> {
+  var slots = dump.map(slot => if slot == :tombstone { Slot.tombstone } else { Slot.empty })
+  for key in keys {
+    var at = key % slots.size
+    while slots[at] != :empty { at = (at + 1) % slots.size }
+    slots[at] = :key(key)
+  }
+
+  slots
+}
+
+// Tries every order of the dump's keys, and returns those that rebuild it.
+pub fn all_orders(dump: [Slot]) -> List<List<Int>> {
+  keys = dump.filter_map(slot => if slot is :key(key) { some(key) } else { none })
+  permutations(keys).filter(order => rebuild(dump, order) == dump)
+}
+
+fn permutations(keys: [Int]) -> List<List<Int>> {
+  if keys.is_empty() { return [[]] }
+  keys.flat_map(last => permutations(keys.filter(key => key != last)).map(rest => rest + [last]))
+}
+
+// Calls `visit` with every layout of this size that has no key twice. Each slot is empty, is a
+// tombstone, or has a key from any home.
+pub fn each_layout<E>(size: Size, visit: fn(Layout) fails E) {
+  choices = List.filled_by(size, home => Slot.key(home)) + [:empty, :tombstone]
+  each_table(size, choices, homes => {
+    slots = List.filled_by(size, at => {
+      if homes[at] is :key(home) { Slot.key(at * size + home) } else { homes[at] }
+    })
+
+    visit(layout_of(slots))
+  })
+}

@@ -32,6 +32,11 @@ pub fn home_of(key: Int, formula: Formula, size: Size) -> Size {
 
 pub fn Layout.size(self) -> Size { @slots.size }
 
+pub fn Layout.key_at(self, at: Size) -> Int {
+  :key(key) = @slots[at] else panic("the slot has a key")
+  key
+}
+
 // Whether a search that goes from `home` to `end` looks at `slot` on the way, before `end`.
 pub spec fn is_on_the_way(home: Int, slot: Int, end: Int) -> Bool {
   if home <= end { home <= slot < end } else { home <= slot or slot < end }

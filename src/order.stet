@@ -1,0 +1,164 @@
+// Works out an insertion order that explains a layout.
+//
+// A key only ends up past a slot if that slot was taken when the key arrived. So no empty slot can
+// have been passed over, and nor can the slot that was filled last. Given a slot that no key passed
+// over, going once around the table from just after it meets every key after those that it passed.
+//
+// Nothing is known of the key that a tombstone stands for, so its slot counts as taken all along.
+import ./layout { Layout, is_on_the_way }
+import ./reach { is_first_gap }
+import ./slots { Slot, distance, forward }
+
+// Whether any key went past this slot on the way from its home.
+pub spec fn is_passed_over(layout: Layout, slot: Int) -> Bool {
+  any at in 0..layout.slots.size { is_on_the_way(layout.homes[at], slot, at) }
+}
+
+// Where linear probing puts a key, if it may try this many slots.
+pub spec fn first_empty(slots: [Slot], at: Int, tries: Int) -> Int? {
+  claim if result is some(slot) { 0 <= slot < slots.size }
+
+  if tries <= 0 or at < 0 or at >= slots.size { return none }
+  if slots[at] is :empty { return at }
+  first_empty(slots, if at + 1 == slots.size { 0 } else { at + 1 }, tries - 1)
+}
+
+// The table that comes of inserting the keys of these slots, one at a time, into a table that has
+// only the dump's tombstones.
+pub spec fn rebuilt(layout: Layout, order: [Size]) -> [Slot] {
+  claim result.size == layout.slots.size
+
+  last = order.last() else return layout.slots.map(slot => if slot is :tombstone {
+    Slot.tombstone
+  } else {
+    Slot.empty
+  })
+
+  before = rebuilt(layout, order[..order.size - 1])
+  if last >= layout.slots.size { return before }
+  at = first_empty(before, layout.homes[last], before.size) else return before
+  before[..at] + [layout.slots[last]] + before[at + 1..]
+}
+
+// Returns the slots of the keys, in an order in which the keys could have arrived.
+pub fn insertion_order(layout: Layout) -> List<Size>? {
+  claim if result is some(order) { rebuilt(layout, order) == layout.slots }
+  claim if result is some(order) {
+    every at in order { at < layout.slots.size and layout.slots[at] is :key(_) }
+  }
+
+  // It only gives up if a key went past an empty slot, or no slot can have been filled last.
+  claim if result is none {
+    (any at in 0..layout.slots.size { layout.slots[at] is :empty and is_passed_over(layout, at) })
+      or (every at in 0..layout.slots.size { is_passed_over(layout, at) })
+  }
+
+  size = layout.size()
+  passed = passed_over(layout)
+  for at, slot in layout.slots {
+    if slot is :empty and passed[at] { return none }
+  }
+
+  last = try passed.find_last_where(is_passed => not is_passed)
+  first = forward(last, 1, size)
+  prove every at in 0..size {
+    if layout.slots[at] is :empty { not is_passed_over(layout, at) }
+  }
+
+  var order = List<Size>()
+  for step in 0..size {
+    invariant every at in order { at < size and layout.slots[at] is :key(_) }
+    invariant every at in 0..size {
+      rebuilt(layout, order)[at]
+        == if distance(first, at, size) < step or layout.slots[at] is :tombstone {
+          layout.slots[at]
+        } else {
+          :empty
+        }
+    }
+
+    at = forward(first, step, size)
+    if layout.slots[at] is :key(_) {
+      proof lands_in_its_slot(layout, rebuilt(layout, order), last, at)
+      order.push(at)
+    }
+  }
+
+  order
+}
+
+// If the slots after `last` are filled in up to `at`, and `at` is still empty, its key lands there.
+proof fn lands_in_its_slot(layout: Layout, slots: [Slot], last: Int, at: Int) {
+  require slots.size == layout.slots.size, 0 <= last < slots.size, 0 <= at < slots.size
+  require not is_passed_over(layout, last), slots[at] is :empty
+  require every slot in 0..slots.size {
+    if layout.slots[slot] is :empty { not is_passed_over(layout, slot) }
+  }
+
+  require every slot in 0..slots.size {
+    if (slot != last and is_on_the_way(last, slot, at)) or (last == at and slot != at) {
+      slots[slot] == layout.slots[slot]
+    }
+  }
+
+  claim first_empty(slots, layout.homes[at], slots.size) == at
+
+  prove not is_on_the_way(layout.homes[at], last, at)
+  prove every slot in 0..slots.size {
+    if is_on_the_way(layout.homes[at], slot, at) {
+      is_passed_over(layout, slot) and slots[slot] == layout.slots[slot]
+    }
+  }
+
+  probing_finds(slots, layout.homes[at], at, slots.size)
+}
+
+// Probing a slot at a time stops at the first gap.
+proof fn probing_finds(slots: [Slot], home: Int, gap: Int, tries: Int) {
+  require 0 <= home < slots.size, is_first_gap(slots, home, gap)
+  require tries > if home <= gap { gap - home } else { gap + slots.size - home }
+  claim first_empty(slots, home, tries) == gap
+
+  if home != gap {
+    probing_finds(slots, if home + 1 == slots.size { 0 } else { home + 1 }, gap, tries - 1)
+  }
+}
+
+// Takes two passes, however long the keys' paths are.
+fn passed_over(layout: Layout) -> List<Bool> {
+  claim result.size == layout.slots.size
+  claim every slot in 0..layout.slots.size { result[slot] == is_passed_over(layout, slot) }
+
+  // A key that wrapped around passed over every slot from its home to the end.
+  var wrapped_from = layout.size()
+  for at, home in layout.homes {
+    invariant every key in 0..at {
+      if layout.homes[key] > key { wrapped_from <= layout.homes[key] }
+    }
+
+    invariant wrapped_from == layout.slots.size or any key in 0..at {
+      layout.homes[key] > key and layout.homes[key] == wrapped_from
+    }
+
+    if home > at { wrapped_from = min(wrapped_from, home) }
+  }
+
+  // The keys further on passed over every slot from `passed_from` to here.
+  var passed = List.filled(layout.size(), false), passed_from = layout.size()
+  for at, home in reverse layout.homes {
+    invariant passed.size == layout.slots.size
+    invariant every slot in at..passed.size { passed[slot] == is_passed_over(layout, slot) }
+    invariant every key in at..passed.size {
+      passed_from <= if layout.homes[key] > key { 0 } else { layout.homes[key] }
+    }
+
+    invariant passed_from == passed.size or any key in at..passed.size {
+      passed_from == if layout.homes[key] > key { 0 } else { layout.homes[key] }
+    }
+
+    passed[at] = at >= wrapped_from or at >= passed_from
+    passed_from = min(passed_from, if home > at { 0 } else { home })
+  }
+
+  passed
+}
