@@ -1,26 +1,47 @@
 // Everything that's known about a dump, and the verdict that follows from it.
 import ./layout { Layout }
+import ./order { rebuilt }
+import ./precedence { Wait }
 import ./reach { Duplicate, Unreachable }
 
-pub data Findings { layout: Layout, unreachable: List<Unreachable>, duplicates: List<Duplicate> }
+// How insertions could have built the table. The numbers are slots.
+pub type Arrival =
+  | ordered(order: List<Size>, waits: List<Wait>)
+  | cycle(List<Size>)
+  | broken  // A key is unreachable or is stored twice, which no insertion does.
+
+pub type Findings {
+  pub readonly layout: Layout,
+  pub readonly unreachable: List<Unreachable>,
+  pub readonly duplicates: List<Duplicate>,
+  pub readonly arrival: Arrival,
+}
+  claim if @arrival is :ordered(slots, _) { rebuilt(@layout, slots) == @layout.slots }
 
 pub table Verdict | is_pass: Bool | summary: Str {
-  sound           | true          | "every key can be found"
+  sound           | true          | "every key can be found, and an insertion order explains the table"
   unreachable     | false         | "some keys can't be found"
   duplicates      | false         | "some keys are stored more than once"
+  no_order        | false         | "every key can be found, but insertions alone can't give this table"
 }
 
 pub fn Findings.new(take layout: Layout) -> Findings {
-  Findings {
-    unreachable: reach.unreachable_keys(layout),
-    duplicates: reach.duplicates(layout.slots),
-    layout,
-  }
+  unreachable = reach.unreachable_keys(layout)
+  duplicates = reach.duplicates(layout.slots)
+  is_sound = unreachable.is_empty() and duplicates.is_empty()
+  arrival = if is_sound { arrival_of(layout) } else { :broken }
+  Findings { layout, unreachable, duplicates, arrival }
+}
+
+// With no key cut off, only a cycle can rule out every order.
+fn arrival_of(layout: Layout) -> Arrival {
+  slots = order.insertion_order(layout) else return :cycle(precedence.cycle(layout))
+  :ordered(slots, precedence.waits(layout, slots))
 }
 
 // The worst fault comes first.
 pub fn Findings.verdict(self) -> Verdict {
   if not @unreachable.is_empty() { return :unreachable }
   if not @duplicates.is_empty() { return :duplicates }
-  :sound
+  if @arrival is :cycle(_) { :no_order } else { :sound }
 }

@@ -34,8 +34,42 @@ test "unreachable and duplicate keys are shown" with scenarios {
 
       Duplicate keys
         7 is in slots 0, 1 and 5.
+
+      Insertion order
+        There's none, since inserting never cuts a key off or stores it twice.
       """)
     expect check("3 3 -").stdout.starts_with("FAIL: some keys are stored more than once.")
+  })
+}
+
+test "a sound table gets an order, and what had to come first" with scenarios {
+  with_files([], () => {
+    expect check("13 1 7 - X 4 6") == printed(0, """
+      PASS: every key can be found, and an insertion order explains the table.
+      The table has 7 slots, with 5 keys and 1 tombstone.
+
+      Insertion order
+        With slot 4 already taken, and deleted from afterward:
+        insert 6 13 1 7 4
+
+      What had to come first, unless a deleted key's slot was reused
+        6 before 13
+        13 and 1 before 7
+      """)
+    expect check("- -").stdout.ends_with("Insertion order\n  There are no keys to insert.\n")
+  })
+}
+
+test "a full table that no order explains shows why" with scenarios {
+  with_files([], () => {
+    expect check("2 0 1") == printed(1, """
+      FAIL: every key can be found, but insertions alone can't give this table.
+      The table has 3 slots, with 3 keys and 0 tombstones.
+
+      Insertion order
+        There's none, since these keys would each have to arrive before the next:
+        0, 1, 2, and then 0 again.
+      """)
   })
 }
 

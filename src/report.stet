@@ -1,5 +1,7 @@
 // Words the findings for a lab assistant. The verdict comes first, and the evidence follows.
-import ./findings { Findings }
+import ./findings { Arrival, Findings }
+import ./layout { Layout }
+import ./precedence { Wait }
 import ./reach { Duplicate, Unreachable }
 import ./slots { Slot }
 
@@ -9,6 +11,7 @@ pub fn text(findings: Findings) -> Text {
   add_counts(edit out, findings.layout.slots)
   add_unreachable(edit out, findings.unreachable)
   add_duplicates(edit out, findings.duplicates)
+  add_arrival(edit out, findings.layout, findings.arrival)
   out
 }
 
@@ -32,6 +35,48 @@ fn add_duplicates(edit out: Text, duplicates: [Duplicate]) {
   out.add("\nDuplicate keys\n")
   for duplicate in duplicates {
     out.add("  {duplicate.key} is in slots {listed(duplicate.slots)}.\n")
+  }
+}
+
+fn add_arrival(edit out: Text, layout: Layout, arrival: Arrival) {
+  out.add("\nInsertion order\n")
+  match arrival {
+    :ordered(order, waits) => {
+      add_order(edit out, layout, order)
+      add_waits(edit out, layout, waits)
+    }
+    :cycle(ring) => {
+      out.add("  There's none, since these keys would each have to arrive before the next:\n  ")
+      for at in ring { out.add("{layout.key_at(at)}, ") }
+      out.add("and then {layout.key_at(ring[0])} again.\n")
+    }
+    :broken => out.add("  There's none, since inserting never cuts a key off or stores it twice.\n")
+  }
+}
+
+fn add_order(edit out: Text, layout: Layout, order: [Size]) {
+  if order.is_empty() {
+    out.add("  There are no keys to insert.\n")
+    return
+  }
+
+  tombstones = List.filled_by(layout.size(), at => at).filter(at => layout.slots[at] is :tombstone)
+  if not tombstones.is_empty() {
+    noun = if tombstones.size == 1 { "slot" } else { "slots" }
+    out.add("  With {noun} {listed(tombstones)} already taken, and deleted from afterward:\n")
+  }
+
+  out.add("  insert")
+  for at in order { out.add(" {layout.key_at(at)}") }
+  out.add("\n")
+}
+
+fn add_waits(edit out: Text, layout: Layout, waits: [Wait]) {
+  if waits.is_empty() { return }
+  out.add("\nWhat had to come first, unless a deleted key's slot was reused\n")
+  for wait in waits {
+    earlier = wait.earlier.map(at => layout.key_at(at))
+    out.add("  {listed(earlier)} before {layout.key_at(wait.slot)}\n")
   }
 }
 
