@@ -10,10 +10,14 @@ const tombstone_words: List<Text> = ["x", "del", "deleted", "tombstone"]
 // meaning that the word has.
 pub data Markers { empty: Text? = none, tombstone: Text? = none }
 
-pub fn Markers.meaning(self, word: Str) -> Slot? {
+fn Markers.meaning(self, word: Str) -> Slot? {
   if @empty is some(marker) and marker == word { return :empty }
   if @tombstone is some(marker) and marker == word { return :tombstone }
   none
+}
+
+pub fn Markers.is_marker(self, key: Int) -> Bool {
+  @empty?.to_int() == key or @tombstone?.to_int() == key
 }
 
 pub fn parse(text: Str, markers: Markers) -> Slots {

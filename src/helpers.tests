@@ -2,6 +2,7 @@
 import ./dump { Markers }
 import ./formula
 import ./layout { Layout }
+import ./operations { Operation }
 import ./slots { Slot, Slots }
 
 pub fn slots_of(text: Str) -> Slots { dump.parse(text, Markers {}) }
@@ -50,4 +51,9 @@ pub fn each_layout<E>(size: Size, visit: fn(Layout) fails E) {
 
     visit(layout_of(slots))
   })
+}
+
+// A semicolon stands for a line break.
+pub fn operations_of(text: Str, size: Size, hash: Str = "k mod m") -> List<Operation> {
+  operations.parse(text.replace(";", "\n"), formula.parse(hash), size, Markers {})
 }

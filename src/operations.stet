@@ -1,0 +1,47 @@
+// Reads the operations that were performed, from lines such as "insert 22 33" and "delete 22".
+import ./dump { Markers }
+import ./formula { Formula }
+import ./input { content_lines, quoted }
+import ./layout { home_of }
+
+const separators = ascii_set(" \t,")
+
+pub type Action = insert | delete | search
+
+pub data Operation { line: Int, action: Action, key: Int, home: Size }
+
+// `size` is the number of slots, and `markers` are those that the dump was read with.
+pub fn parse(text: Str, formula: Formula, size: Size, markers: Markers) -> List<Operation> {
+  var operations = List<Operation>()
+  for line in content_lines(text) {
+    words = line.text.split_in(separators).filter(word => not word.is_empty())
+    action = action_named(words.first() else "")
+      else fail line.error("expected insert, delete or search, but found {quoted(line.text)}")
+
+    if words.size == 1 { fail line.error("expected a key after {quoted(words[0])}") }
+    for word in words[1..] {
+      key = word.to_int() else fail line.error("{quoted(word)} isn't a 64-bit whole number")
+      if action is :insert and markers.is_marker(key) {
+        fail line.error("the dump can't show key {key}, since that marks a slot with no key")
+      }
+
+      operations.push(Operation {
+        line: line.number,
+        action,
+        key,
+        home: home_of(key, formula, size),
+      })
+    }
+  }
+
+  operations
+}
+
+fn action_named(word: Str) -> Action? {
+  match word.lower_ascii() {
+    "insert" | "add" => :insert
+    "delete" | "remove" => :delete
+    "search" | "find" | "lookup" => :search
+    else => none
+  }
+}
