@@ -21,7 +21,7 @@ pub fn each_table<E>(size: Size, choices: [Slot], visit: fn(Slots) fails E) {
 pub fn rebuild(dump: [Slot], keys: [Int]) -> List<Slot> {
   var slots = dump.map(slot => if slot == :tombstone { Slot.tombstone } else { Slot.empty })
   for key in keys {
-    var at = key % slots.size
+    var at = key.floor_mod(slots.size)
     while slots[at] != :empty { at = (at + 1) % slots.size }
     slots[at] = :key(key)
   }
@@ -31,7 +31,7 @@ pub fn rebuild(dump: [Slot], keys: [Int]) -> List<Slot> {
 
 // Tries every order of the dump's keys, and returns those that rebuild it.
 pub fn all_orders(dump: [Slot]) -> List<List<Int>> {
-  keys = dump.filter_map(slot => if slot is :key(key) { some(key) } else { none })
+  keys = keys_of(dump)
   permutations(keys).filter(order => rebuild(dump, order) == dump)
 }
 
@@ -56,4 +56,22 @@ pub fn each_layout<E>(size: Size, visit: fn(Layout) fails E) {
 // A semicolon stands for a line break.
 pub fn operations_of(text: Str, size: Size, hash: Str = "k mod m") -> List<Operation> {
   operations.parse(text.replace(";", "\n"), formula.parse(hash), size, Markers {})
+}
+
+// Generated operations use few keys and small tables, so that they collide and fill the table.
+pub type SmallKey = Int where -3 <= it <= 12
+pub type SmallSize = Int where 1 <= it <= 7
+pub type Step = insert(SmallKey) | delete(SmallKey)
+
+pub fn operations_from(steps: [Step], size: Size, hash: Str = "k mod m") -> List<Operation> {
+  lines = steps.map(step => match step {
+    :insert(key) => "insert {key}"
+    :delete(key) => "delete {key}"
+  })
+
+  operations_of(lines.join(";"), size, hash)
+}
+
+pub fn keys_of(slots: [Slot]) -> List<Int> {
+  slots.filter_map(slot => if slot is :key(key) { some(key) } else { none })
 }

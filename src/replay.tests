@@ -1,0 +1,46 @@
+import ./helpers { SmallSize, Step, keys_of, layout_of, operations_from, operations_of, slots_of }
+import ./program { Style }
+import ./reach
+
+fn gives(program: Program, operations: Str, dump: Str) -> Bool {
+  slots = slots_of(dump)
+  final_slots(program, operations_of(operations, slots.size), slots.size) == slots
+}
+
+test "each style deletes in its own way" {
+  operations = "insert 4 9 1 14;delete 9;insert 19"
+  expect gives(Program { style: :reuses_tombstones }, operations, "19 1 14 - 4")
+  expect gives(Program { style: :keeps_tombstones }, operations, "X 1 14 19 4")
+  expect gives(Program { style: :shifts_back }, operations, "14 1 19 - 4")
+}
+
+// The keys that a table should have, in the order in which they arrived.
+fn model_keys(steps: [Step], size: Size) -> List<Int> {
+  var keys = List<Int>()
+  for step in steps {
+    match step {
+      :insert(key) => if keys.size < size and not keys.has(key) { keys.push(key) }
+      :delete(key) => keys.retain(held => held != key)
+    }
+  }
+
+  keys
+}
+
+test "a correct program holds what a set would, and can find it all" (
+  style: Style,
+  steps: List<Step>,
+  size: SmallSize,
+) {
+  slots = final_slots(Program { style }, operations_from(steps, size), size)
+  expect keys_of(slots).sorted() == model_keys(steps, size).sorted()
+  expect reach.unreachable_keys(layout_of(slots)).is_empty()
+}
+
+test "shifting leaves the table as if the deleted keys had never come" (
+  steps: List<Step>,
+  size: SmallSize,
+) {
+  expect final_slots(Program { style: :shifts_back }, operations_from(steps, size), size)
+    == helpers.rebuild(List.filled(size, Slot.empty), model_keys(steps, size))
+}
