@@ -1,5 +1,7 @@
 // Everything that's known about a dump, and the verdict that follows from it.
+import ./comparison { Comparison }
 import ./layout { Layout }
+import ./operations { Operation }
 import ./order { rebuilt }
 import ./precedence { Wait }
 import ./reach { Duplicate, Unreachable }
@@ -15,22 +17,26 @@ pub type Findings {
   pub readonly unreachable: List<Unreachable>,
   pub readonly duplicates: List<Duplicate>,
   pub readonly arrival: Arrival,
+  pub readonly comparison: Comparison?,  // This is none if the operations weren't given.
 }
   claim if @arrival is :ordered(slots, _) { rebuilt(@layout, slots) == @layout.slots }
 
 pub table Verdict | is_pass: Bool | summary: Str {
   sound           | true          | "every key can be found, and an insertion order explains the table"
+  matches         | true          | "the table is what the operations should give"
   unreachable     | false         | "some keys can't be found"
   duplicates      | false         | "some keys are stored more than once"
+  mismatch        | false         | "the table isn't what the operations should give"
   no_order        | false         | "every key can be found, but insertions alone can't give this table"
 }
 
-pub fn Findings.new(take layout: Layout) -> Findings {
+pub fn Findings.new(take layout: Layout, operations: List<Operation>?) -> Findings {
   unreachable = reach.unreachable_keys(layout)
   duplicates = reach.duplicates(layout.slots)
   is_sound = unreachable.is_empty() and duplicates.is_empty()
   arrival = if is_sound { arrival_of(layout) } else { :broken }
-  Findings { layout, unreachable, duplicates, arrival }
+  compared = operations.map(performed => comparison.compare(layout.slots, performed))
+  Findings { layout, unreachable, duplicates, arrival, comparison: compared }
 }
 
 // With no key cut off, only a cycle can rule out every order.
@@ -43,5 +49,11 @@ fn arrival_of(layout: Layout) -> Arrival {
 pub fn Findings.verdict(self) -> Verdict {
   if not @unreachable.is_empty() { return :unreachable }
   if not @duplicates.is_empty() { return :duplicates }
+
+  // Correct operations can leave a cycle, by reusing a tombstone.
+  if @comparison is some(compared) {
+    return if compared.differences.is_empty() { :matches } else { :mismatch }
+  }
+
   if @arrival is :cycle(_) { :no_order } else { :sound }
 }

@@ -1,4 +1,4 @@
-// hashcheck DUMP --hash FORMULA
+// hashcheck DUMP --hash FORMULA [--ops FILE]
 //
 // Reads the files, and prints the report. No other module uses a port.
 import cli
@@ -6,17 +6,19 @@ import io
 import system
 import ./dump { Markers }
 import ./findings { Findings }
-import ./formula
+import ./formula { Formula }
 import ./input { BadInput }
 import ./layout { Homeless, Layout }
+import ./operations { Operation }
 import ./report
 
 // Examines a student's dump of a hash table that uses linear probing.
 data Options {
   dump: cli.FileOrDash,  // the slots, as in "22 - X 13", or a line for each, as in "0: 22"
-  hash: Text,            // the assigned formula, as in "(3k + 1) mod m", for key k and m slots
-  empty: Text?,          // the student's own word for an empty slot, such as -1
-  tombstone: Text?,      // the student's own word for a deleted key's slot
+  hash: Text,  // the assigned formula, as in "(3k + 1) mod m", for key k and m slots
+  ops: cli.File?,  // the operations performed, in lines such as "insert 22 13" and "delete 22"
+  empty: Text?,  // the student's own word for an empty slot, such as -1
+  tombstone: Text?,  // the student's own word for a deleted key's slot
 } where empty is none or empty != tombstone, "--empty and --tombstone have to differ"
 
 Options is cli.Cli {
@@ -58,7 +60,19 @@ fn examine(options: Options) -> Findings {
   dump_text = read_text(options.dump.path())
   slots = dump.parse(dump_text, markers) catch bad { fail refusal("dump", bad) }
   size = slots.size
-  Findings.new(Layout.new(slots, hash)) catch homeless { fail homeless_refusal(homeless, size) }
+  layout = Layout.new(slots, hash) catch homeless { fail homeless_refusal(homeless, size) }
+  file = options.ops else return Findings.new(layout, none)
+  Findings.new(layout, read_operations(file.path(), hash, size, markers))
+}
+
+fn read_operations(path: Path, hash: Formula, size: Size, markers: Markers) -> List<Operation> {
+  text = read_text(path)
+  operations.parse(text, hash, size, markers) catch e {
+    fail match e {
+      BadInput(bad) => refusal("operations", bad)
+      Homeless(homeless) => homeless_refusal(homeless, size)
+    }
+  }
 }
 
 fn main() -> u8 {

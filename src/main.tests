@@ -1,5 +1,5 @@
 // These tests run the real main on a simulated machine.
-import server/scenarios { CommandResult, run_command, start_command }
+import server/scenarios { CommandResult, run_command, start_command, write_file }
 
 fn with_files(files: [(Str, [u8])], scene: fn()) {
   scenarios.run(main, autostart: false, files: files, scene)
@@ -11,6 +11,11 @@ fn refused(message: Str) -> CommandResult {
 
 // Checks a dump against k mod m.
 fn check(dump: Str) -> CommandResult { run_command("- --hash 'k mod m'", input: dump) }
+
+fn check_against(dump: Str, operations: Str) -> CommandResult {
+  write_file("ops", operations)
+  run_command("- --hash 'k mod m' --ops ops", input: dump)
+}
 
 fn printed(exit_code: u8, report: Str) -> CommandResult {
   CommandResult { exit_code, stdout: "{report}\n" }
@@ -70,6 +75,52 @@ test "a full table that no order explains shows why" with scenarios {
         There's none, since these keys would each have to arrive before the next:
         0, 1, 2, and then 0 again.
       """)
+  })
+}
+
+test "a table that the operations give passes, even with a cycle" with scenarios {
+  with_files([], () => {
+    expect check_against("1 0", "insert 2 0 5\ndelete 2\ninsert 1") == printed(0, """
+      PASS: the table is what the operations should give.
+      The table has 2 slots, with 2 keys and 0 tombstones.
+
+      Operations
+        Line 1 can't insert 5, since the table is full.
+        This is exactly the correct table, with tombstones that insertions reuse.
+
+      Insertion order
+        There's none, since these keys would each have to arrive before the next:
+        0, 1, and then 0 again.
+      """)
+  })
+}
+
+test "a sound table fails if the operations don't give it" with scenarios {
+  with_files([], () => {
+    expect check_against("- 4 -", "insert 3 1") == printed(1, """
+      FAIL: the table isn't what the operations should give.
+      The table has 3 slots, with 1 key and 0 tombstones.
+
+      Operations
+        Should be there: 1 and 3.
+        Shouldn't be there: 4.
+        Against the nearest correct table:
+          slot 0 has nothing in place of 3
+          slot 1 has 4 in place of 1
+
+      Insertion order
+        insert 4
+      """)
+  })
+}
+
+test "bad operations are refused with the place and the reason" with scenarios {
+  with_files([], () => {
+    expect check_against("-", "insert 1\ngrow 2")
+      == refused("operations, line 2: expected insert, delete or search, but found 'grow 2'")
+    write_file("ops", "delete 3")
+    expect run_command("- --hash k --ops ops", input: "0")
+      == refused("for key 3, the formula gives 3, but the dump's slots are 0 to 0")
   })
 }
 

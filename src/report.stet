@@ -1,4 +1,5 @@
 // Words the findings for a lab assistant. The verdict comes first, and the evidence follows.
+import ./comparison { Comparison }
 import ./findings { Arrival, Findings }
 import ./layout { Layout }
 import ./precedence { Wait }
@@ -11,6 +12,7 @@ pub fn text(findings: Findings) -> Text {
   add_counts(edit out, findings.layout.slots)
   add_unreachable(edit out, findings.unreachable)
   add_duplicates(edit out, findings.duplicates)
+  if findings.comparison is some(compared) { add_comparison(edit out, compared) }
   add_arrival(edit out, findings.layout, findings.arrival)
   out
 }
@@ -35,6 +37,36 @@ fn add_duplicates(edit out: Text, duplicates: [Duplicate]) {
   out.add("\nDuplicate keys\n")
   for duplicate in duplicates {
     out.add("  {duplicate.key} is in slots {listed(duplicate.slots)}.\n")
+  }
+}
+
+fn add_comparison(edit out: Text, compared: Comparison) {
+  out.add("\nOperations\n")
+  for operation in compared.refused {
+    out.add("  Line {operation.line} can't insert {operation.key}, since the table is full.\n")
+  }
+
+  if not compared.missing.is_empty() { out.add("  Should be there: {listed(compared.missing)}.\n") }
+  if not compared.extra.is_empty() { out.add("  Shouldn't be there: {listed(compared.extra)}.\n") }
+  style = if compared.style is some(used) { ", with {used.description}" } else { "" }
+  if compared.differences.is_empty() {
+    out.add("  This is exactly the correct table{style}.\n")
+    return
+  }
+
+  out.add("  Against the nearest correct table{style}:\n")
+  for each in compared.differences {
+    out.add(
+      "    slot {each.slot} has {content(each.dumped)} in place of {content(each.expected)}\n"
+    )
+  }
+}
+
+fn content(slot: Slot) -> Text {
+  match slot {
+    :empty => "nothing"
+    :tombstone => "a tombstone"
+    :key(key) => "{key}"
   }
 }
 

@@ -1,0 +1,66 @@
+// Compares a dump with what the operations should have left.
+import parallel
+import ./operations { Operation }
+import ./program { Program, Style }
+import ./replay { final_slots }
+import ./slots { Slot }
+
+pub data Difference { slot: Size, dumped: Slot, expected: Slot }
+
+pub data Comparison {
+  style: Style?,  // The correct style that's nearest to the dump, if anything was deleted.
+  differences: List<Difference>,
+  missing: List<Int>,
+  extra: List<Int>,
+  refused: List<Operation>,  // Insertions that even a correct table has no room for.
+}
+
+pub fn compare(dump: [Slot], operations: [Operation]) -> Comparison {
+  (style, differences) = nearest_style(dump, operations)
+  (expected, refused) = expected_keys(operations, dump.size)
+  dumped = Set.of(dump.filter_map(slot => if slot is :key(key) { some(key) } else { none }))
+  Comparison {
+    style: if operations.any(operation => operation.action is :delete) { style } else { none },
+    differences,
+    missing: expected.difference(dumped).keys().sorted(),
+    extra: dumped.difference(expected).keys().sorted(),
+    refused,
+  }
+}
+
+fn nearest_style(dump: [Slot], operations: [Operation]) -> (Style, List<Difference>) {
+  candidates = parallel.map(Style.all, style => {
+    (style, differences(dump, final_slots(Program { style }, operations, dump.size)))
+  })
+
+  candidates.min_by(candidate => candidate.1.size) else panic("there are styles")
+}
+
+fn differences(dump: [Slot], expected: [Slot]) -> List<Difference> {
+  require dump.size == expected.size
+  claim result.is_empty() == (dump == expected)
+
+  var found = List<Difference>()
+  for slot, dumped in dump {
+    if dumped != expected[slot] {
+      found.push(Difference { slot, dumped, expected: expected[slot] })
+    }
+  }
+
+  found
+}
+
+// Returns the keys that should be left, and the insertions that came when every slot had a key.
+fn expected_keys(operations: [Operation], size: Size) -> (Set<Int>, List<Operation>) {
+  var keys = Set<Int>(), refused = List<Operation>()
+  for operation in operations {
+    match operation.action {
+      :insert if keys.size == size and not keys.has(operation.key) => refused.push(operation)
+      :insert => keys.add(operation.key)
+      :delete => keys.swap_remove(operation.key)
+      :search => {}
+    }
+  }
+
+  (keys, refused)
+}
