@@ -1,9 +1,11 @@
 // Everything that's known about a dump, and the verdict that follows from it.
 import ./comparison { Comparison }
+import ./diagnosis
 import ./layout { Layout }
 import ./operations { Operation }
 import ./order { rebuilt }
 import ./precedence { Wait }
+import ./program { Program }
 import ./reach { Duplicate, Unreachable }
 
 // How insertions could have built the table. The numbers are slots.
@@ -18,6 +20,7 @@ pub type Findings {
   pub readonly duplicates: List<Duplicate>,
   pub readonly arrival: Arrival,
   pub readonly comparison: Comparison?,  // This is none if the operations weren't given.
+  pub readonly suspects: List<Program>,  // The mistaken programs that reproduce the dump.
 }
   claim if @arrival is :ordered(slots, _) { rebuilt(@layout, slots) == @layout.slots }
 
@@ -35,8 +38,13 @@ pub fn Findings.new(take layout: Layout, operations: List<Operation>?) -> Findin
   duplicates = reach.duplicates(layout.slots)
   is_sound = unreachable.is_empty() and duplicates.is_empty()
   arrival = if is_sound { arrival_of(layout) } else { :broken }
-  compared = operations.map(performed => comparison.compare(layout.slots, performed))
-  Findings { layout, unreachable, duplicates, arrival, comparison: compared }
+  var compared: Comparison? = none, suspects = List<Program>()
+  if operations is some(performed) {
+    compared = comparison.compare(layout.slots, performed)
+    suspects = diagnosis.suspects(layout.slots, performed)
+  }
+
+  Findings { layout, unreachable, duplicates, arrival, comparison: compared, suspects }
 }
 
 // With no key cut off, only a cycle can rule out every order.

@@ -34,6 +34,9 @@ test "unreachable and duplicate keys are shown" with scenarios {
       FAIL: some keys can't be found.
       The table has 7 slots, with 4 keys and 1 tombstone.
 
+      Mistakes that reproduce the dump
+        Give the operations with --ops to have the common ones replayed.
+
       Unreachable keys
         14 is in slot 3, but a search from slot 0 stops at empty slot 2.
 
@@ -71,6 +74,9 @@ test "a full table that no order explains shows why" with scenarios {
       FAIL: every key can be found, but insertions alone can't give this table.
       The table has 3 slots, with 3 keys and 0 tombstones.
 
+      Mistakes that reproduce the dump
+        Give the operations with --ops to have the common ones replayed.
+
       Insertion order
         There's none, since these keys would each have to arrive before the next:
         0, 1, 2, and then 0 again.
@@ -101,6 +107,9 @@ test "a sound table fails if the operations don't give it" with scenarios {
       FAIL: the table isn't what the operations should give.
       The table has 3 slots, with 1 key and 0 tombstones.
 
+      Mistakes that reproduce the dump
+        None of the common ones does.
+
       Operations
         Should be there: 1 and 3.
         Shouldn't be there: 4.
@@ -110,6 +119,28 @@ test "a sound table fails if the operations don't give it" with scenarios {
 
       Insertion order
         insert 4
+      """)
+  })
+}
+
+test "careless deletion is named" with scenarios {
+  with_files([], () => {
+    expect check_against("- - - - 17 - 6", "insert 10 17 6\ndelete 10") == printed(1, """
+      FAIL: some keys can't be found.
+      The table has 7 slots, with 2 keys and 0 tombstones.
+
+      Mistakes that reproduce the dump
+        - deletion empties the slot, with no tombstone or shifting
+
+      Unreachable keys
+        17 is in slot 4, but a search from slot 3 stops at empty slot 3.
+
+      Operations
+        Against the nearest correct table, with tombstones that insertions reuse:
+          slot 3 has nothing in place of a tombstone
+
+      Insertion order
+        There's none, since inserting never cuts a key off or stores it twice.
       """)
   })
 }

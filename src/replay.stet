@@ -44,19 +44,34 @@ fn Replay.insert(edit self, key: Int, home: Size) {
 }
 
 fn Replay.delete(edit self, key: Int, home: Size) {
-  at = @search(key, home).found else return
-  match @program.style {
-    :reuses_tombstones | :keeps_tombstones => @write(at, :tombstone, at)
-    :shifts_back => @shift_back(at)
+  at = @slot_to_delete(key, home) else return
+  match @program.mistakes.deleting {
+    some(:clears_slot) => @write(at, :empty, at)
+    some(:does_nothing) => {}
+    some(:shifts_all | :stops_shifting | :shifts_unwrapped) => @shift_back(at)
+    some(:takes_home_slot | :never_probes | :stops_at_tombstone) | none => match @program.style {
+      :reuses_tombstones | :keeps_tombstones => @write(at, :tombstone, at)
+      :shifts_back => @shift_back(at)
+    }
   }
 }
 
-fn Replay.search(self, key: Int, home: Size) -> Search {
+fn Replay.slot_to_delete(self, key: Int, home: Size) -> Size? {
+  match @program.mistakes.deleting {
+    some(:takes_home_slot) => if @slots[home] is :key(_) { home } else { none }
+    some(:never_probes) => if @slots[home] == :key(key) { home } else { none }
+    some(:stops_at_tombstone) => @search(key, home, stops_at_tombstone: true).found
+    else => @search(key, home).found
+  }
+}
+
+fn Replay.search(self, key: Int, home: Size, stops_at_tombstone: Bool = false) -> Search {
   var at = home, first_tombstone: Size? = none
   for _ in 0..@slots.size {
     match @slots[at] {
       :key(held) => if held == key { return Search { found: at } }
       :empty => return Search { empty: at, first_tombstone }
+      :tombstone if stops_at_tombstone => return Search { first_tombstone: at }
       :tombstone => if first_tombstone is none { first_tombstone = at }
     }
 
@@ -66,7 +81,8 @@ fn Replay.search(self, key: Int, home: Size) -> Search {
   Search { first_tombstone }
 }
 
-// Empties a slot, and fills the hole with each later key of the run that passed over it.
+// Empties a slot. Done correctly, each later key of the run that passed over the hole moves into
+// it.
 fn Replay.shift_back(edit self, deleted: Size) {
   size = @slots.size
   var hole = deleted
@@ -74,7 +90,14 @@ fn Replay.shift_back(edit self, deleted: Size) {
     at = forward(deleted, step, size)
     :key(key) = @slots[at] else break
     home = @homes[at]
-    if distance(home, hole, size) < distance(home, at, size) {
+    moves = match @program.mistakes.deleting {
+      some(:shifts_all) => true
+      some(:stops_shifting) if home == at => break
+      some(:shifts_unwrapped) => home <= hole
+      else => distance(home, hole, size) < distance(home, at, size)
+    }
+
+    if moves {
       @write(hole, :key(key), home)
       hole = at
     }

@@ -1,5 +1,5 @@
 import ./helpers { SmallSize, Step, keys_of, layout_of, operations_from, operations_of, slots_of }
-import ./program { Style }
+import ./program { Mistakes, Style }
 import ./reach
 
 fn gives(program: Program, operations: Str, dump: Str) -> Bool {
@@ -12,6 +12,26 @@ test "each style deletes in its own way" {
   expect gives(Program { style: :reuses_tombstones }, operations, "19 1 14 - 4")
   expect gives(Program { style: :keeps_tombstones }, operations, "X 1 14 19 4")
   expect gives(Program { style: :shifts_back }, operations, "14 1 19 - 4")
+}
+
+fn mistake_gives(mistakes: Mistakes, operations: Str, dump: Str) -> Bool {
+  gives(Program { style: :reuses_tombstones, mistakes }, operations, dump)
+}
+
+test "each mistake in deleting leaves the table that was worked out by hand" {
+  run = "insert 0 1 5;delete 0"
+  expect mistake_gives(Mistakes { deleting: :clears_slot }, run, "- 1 5 - -")
+  expect mistake_gives(Mistakes { deleting: :does_nothing }, run, "0 1 5 - -")
+  expect mistake_gives(Mistakes { deleting: :shifts_all }, run, "1 5 - - -")
+  expect mistake_gives(
+    Mistakes { deleting: :stops_shifting },
+    "insert 0 5 2 10;delete 0",
+    "5 - 2 10 -",
+  )
+  expect mistake_gives(Mistakes { deleting: :shifts_unwrapped }, "insert 4 0;delete 4", "- - - - 0")
+  expect mistake_gives(Mistakes { deleting: :takes_home_slot }, "insert 0 5;delete 5", "X 5 - - -")
+  expect mistake_gives(Mistakes { deleting: :never_probes }, "insert 0 5 2;delete 5 2", "0 5 X - -")
+  expect mistake_gives(Mistakes { deleting: :stops_at_tombstone }, "{run} 5", "X 1 5 - -")
 }
 
 // The keys that a table should have, in the order in which they arrived.

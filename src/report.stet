@@ -10,6 +10,7 @@ pub fn text(findings: Findings) -> Text {
   verdict = findings.verdict()
   var out = "{if verdict.is_pass { "PASS" } else { "FAIL" }}: {verdict.summary}.\n"
   add_counts(edit out, findings.layout.slots)
+  if not verdict.is_pass { add_mistakes(edit out, findings) }
   add_unreachable(edit out, findings.unreachable)
   add_duplicates(edit out, findings.duplicates)
   if findings.comparison is some(compared) { add_comparison(edit out, compared) }
@@ -21,6 +22,19 @@ fn add_counts(edit out: Text, slots: [Slot]) {
   keys = slots.count(slot => slot is :key(_)).with_noun("key", "keys")
   tombstones = slots.count(slot => slot is :tombstone).with_noun("tombstone", "tombstones")
   out.add("The table has {slots.size.with_noun("slot", "slots")}, with {keys} and {tombstones}.\n")
+}
+
+fn add_mistakes(edit out: Text, findings: Findings) {
+  out.add("\nMistakes that reproduce the dump\n")
+  if findings.comparison is none {
+    out.add("  Give the operations with --ops to have the common ones replayed.\n")
+  } else if findings.suspects.is_empty() {
+    out.add("  None of the common ones does.\n")
+  }
+
+  for suspect in findings.suspects {
+    out.add("  - {suspect.mistakes.descriptions().join(", and ")}\n")
+  }
 }
 
 fn add_unreachable(edit out: Text, unreachable: [Unreachable]) {

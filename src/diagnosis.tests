@@ -1,0 +1,38 @@
+import ./helpers { SmallSize, Step, operations_from, operations_of, slots_of }
+
+fn named(dump: Str, operations: Str) -> List<Mistakes> {
+  slots = slots_of(dump)
+  suspects(slots, operations_of(operations, slots.size)).map(suspect => suspect.mistakes)
+}
+
+test "every mistake that gives the dump is named" {
+  expect named("- 1 5 - -", "insert 0 1 5;delete 0")
+    == [Mistakes { deleting: :clears_slot }, Mistakes { deleting: :stops_shifting }]
+}
+
+test "a mistake that did no harm isn't named" {
+  expect named("- 1 - - -", "insert 0 1;delete 0").is_empty()
+}
+
+test "a mistake that's one slot out isn't named" {
+  expect named("- 1 5 - X", "insert 0 1 5;delete 0").is_empty()
+}
+
+// Tries every style with every combination, with no shortcuts.
+fn plain_named(dump: [Slot], operations: [Operation], count: Int) -> List<Mistakes> {
+  program.combinations(count).filter(mistakes => {
+    Style.all.any(style => reproduces(Program { style, mistakes }, dump, operations))
+  })
+}
+
+test "whatever a student's program, the diagnosis is the plain one's" (
+  student: Program,
+  steps: List<Step>,
+  size: SmallSize,
+) {
+  operations = operations_from(steps, size)
+  dump = final_slots(student, operations, size)
+  is_correct = not plain_named(dump, operations, 0).is_empty()
+  expect suspects(dump, operations).map(suspect => suspect.mistakes)
+    == if is_correct { [] } else { plain_named(dump, operations, 1) }
+}
