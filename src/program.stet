@@ -7,6 +7,23 @@ pub table Style     | description: Str {
   shifts_back       | "deletions that shift later keys back"
 }
 
+pub table Probing | description: Str {
+  stops_at_end    | "probing gives up at the last slot, and doesn't wrap around"
+  wraps_to_one    | "probing wraps around to slot 1, and skips slot 0"
+  goes_backward   | "probing goes backward"
+  steps_by_two    | "probing moves two slots at a time"
+  adds_up_steps   | "probing adds the attempt's number to the last slot, and not to the home"
+  squares_steps   | "probing is quadratic"
+}
+
+pub table Inserting     | description: Str {
+  overwrites            | "insertion overwrites the key in the home slot"
+  gives_up              | "insertion drops a key whose home slot is taken"
+  never_compares        | "insertion never checks whether the key is already there"
+  takes_first_tombstone | "insertion takes the first tombstone, without looking further for the key"
+  never_reuses          | "insertion never reuses a tombstone, even when no slot is empty"
+}
+
 // A mistake that overrides the style decides by itself what a deletion leaves behind.
 pub table Deleting   | overrides_style: Bool | description: Str {
   clears_slot        | true                  | "deletion empties the slot, with no tombstone or shifting"
@@ -20,18 +37,29 @@ pub table Deleting   | overrides_style: Bool | description: Str {
 }
 
 // Each part of a program has at most one mistake.
-pub data Mistakes { deleting: Deleting? = none }
+pub data Mistakes {
+  probing: Probing? = none,
+  inserting: Inserting? = none,
+  deleting: Deleting? = none,
+}
 
 pub data Program { style: Style, mistakes: Mistakes = Mistakes {} }
 
 pub fn Mistakes.descriptions(self) -> List<Str> {
-  [@deleting?.description].filter_map(description => description)
+  [@probing?.description, @inserting?.description, @deleting?.description].filter_map(
+    description => description
+  )
 }
 
 // Every way to make this many mistakes.
 pub fn combinations(count: Int) -> List<Mistakes> {
   var all = List<Mistakes>()
-  for deleting in or_none(Deleting.all) { all.push(Mistakes { deleting }) }
+  for probing in or_none(Probing.all) {
+    for inserting in or_none(Inserting.all) {
+      for deleting in or_none(Deleting.all) { all.push(Mistakes { probing, inserting, deleting }) }
+    }
+  }
+
   all.filter(mistakes => mistakes.descriptions().size == count)
 }
 

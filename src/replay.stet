@@ -1,6 +1,6 @@
 // Runs operations on a table, as a given program would.
 import ./operations { Operation }
-import ./program { Program }
+import ./program { Probing, Program }
 import ./slots { Slot, distance, forward }
 
 pub type Replay {
@@ -9,7 +9,8 @@ pub type Replay {
   homes: List<Size>,  // The home of the key in each slot, so that shifting needn't hash.
 }
 
-// What a search saw. It ends at the key or at an empty slot, or when it has run out of slots.
+// What a search saw. It ends at the key or at an empty slot, or when it has run out of slots. If it
+// finds the key, it offers no room.
 data Search { found: Size? = none, empty: Size? = none, first_tombstone: Size? = none }
 
 // Returns the slots that an empty table ends up with.
@@ -31,16 +32,27 @@ pub fn Replay.apply(edit self, operation: Operation) {
   }
 }
 
-// A key that's already there, or that there's no room for, leaves the table as it is.
 fn Replay.insert(edit self, key: Int, home: Size) {
-  search = @search(key, home)
-  if search.found is not none { return }
-  free = match @program.style {
+  if @slot_to_fill(key, home) is some(at) { @write(at, :key(key), home) }
+}
+
+// Returns none if the key is already there, or the program finds no room for it.
+fn Replay.slot_to_fill(self, key: Int, home: Size) -> Size? {
+  match @program.mistakes.inserting {
+    none => @free_slot(@search(key, home))
+    some(:overwrites) => home
+    some(:gives_up) => if @slots[home] is :key(_) { none } else { home }
+    some(:never_compares) => @free_slot(@search(none, home))
+    some(:takes_first_tombstone) => @free_slot(@search(key, home, stops_at_tombstone: true))
+    some(:never_reuses) => @search(key, home).empty
+  }
+}
+
+fn Replay.free_slot(self, search: Search) -> Size? {
+  match @program.style {
     :keeps_tombstones => search.empty else search.first_tombstone
     :reuses_tombstones | :shifts_back => search.first_tombstone else search.empty
   }
-
-  if free is some(at) { @write(at, :key(key), home) }
 }
 
 fn Replay.delete(edit self, key: Int, home: Size) {
@@ -65,20 +77,35 @@ fn Replay.slot_to_delete(self, key: Int, home: Size) -> Size? {
   }
 }
 
-fn Replay.search(self, key: Int, home: Size, stops_at_tombstone: Bool = false) -> Search {
+// Makes as many attempts as there are slots. With no key, it only looks for room.
+fn Replay.search(self, key: Int?, home: Size, stops_at_tombstone: Bool = false) -> Search {
   var at = home, first_tombstone: Size? = none
-  for _ in 0..@slots.size {
+  for attempt in 1..=@slots.size {
     match @slots[at] {
-      :key(held) => if held == key { return Search { found: at } }
+      :key(held) => if key == held { return Search { found: at } }
       :empty => return Search { empty: at, first_tombstone }
       :tombstone if stops_at_tombstone => return Search { first_tombstone: at }
       :tombstone => if first_tombstone is none { first_tombstone = at }
     }
 
-    at = forward(at, 1, @slots.size)
+    at = next_probe(@program.mistakes.probing, at, attempt, @slots.size) else break
   }
 
   Search { first_tombstone }
+}
+
+// Returns the slot to try after `at`, or none if the program gives up. Attempts count from 1.
+inline fn next_probe(mistake: Probing?, at: Size, attempt: Size, size: Size) -> Size? {
+  match mistake {
+    none => forward(at, 1, size)
+    some(:stops_at_end) => if at + 1 < size { at + 1 } else { none }
+    some(:wraps_to_one) => if at + 1 < size { at + 1 } else if size > 1 { 1 } else { none }
+    some(:goes_backward) => forward(at, size - 1, size)
+    some(:steps_by_two) => forward(forward(at, 1, size), 1, size)
+    some(:adds_up_steps) => forward(at, attempt, size)
+    // The square of n is n + (n - 1) more than the one before it.
+    some(:squares_steps) => forward(forward(at, attempt, size), attempt - 1, size)
+  }
 }
 
 // Empties a slot. Done correctly, each later key of the run that passed over the hole moves into

@@ -34,6 +34,29 @@ test "each mistake in deleting leaves the table that was worked out by hand" {
   expect mistake_gives(Mistakes { deleting: :stops_at_tombstone }, "{run} 5", "X 1 5 - -")
 }
 
+test "each mistake in inserting leaves the table that was worked out by hand" {
+  expect mistake_gives(Mistakes { inserting: :overwrites }, "insert 0 5", "5 - - - -")
+  expect mistake_gives(Mistakes { inserting: :gives_up }, "insert 0 5", "0 - - - -")
+  expect mistake_gives(Mistakes { inserting: :never_compares }, "insert 0 0", "0 0 - - -")
+  again = "insert 0 5;delete 0;insert 5"
+  expect mistake_gives(Mistakes { inserting: :takes_first_tombstone }, again, "5 5 - - -")
+  expect mistake_gives(Mistakes { inserting: :never_reuses }, "insert 0;delete 0;insert 2 4", "X 2")
+}
+
+test "each mistake in probing leaves the table that was worked out by hand" {
+  run = "insert 5 12 19 26"
+  expect mistake_gives(Mistakes { probing: :stops_at_end }, run, "- - - - - 5 12")
+  expect mistake_gives(Mistakes { probing: :wraps_to_one }, run, "- 19 26 - - 5 12")
+  expect mistake_gives(Mistakes { probing: :goes_backward }, run, "- - 26 19 12 5 -")
+  expect mistake_gives(Mistakes { probing: :steps_by_two }, run, "12 - 19 - 26 5 -")
+  expect mistake_gives(Mistakes { probing: :adds_up_steps }, run, "- 19 - - 26 5 12")
+  expect mistake_gives(Mistakes { probing: :squares_steps }, run, "26 - 19 - - 5 12")
+}
+
+test "a deletion probes in the same mistaken way as an insertion" {
+  expect mistake_gives(Mistakes { probing: :goes_backward }, "insert 0 3;delete 3", "0 - X")
+}
+
 // The keys that a table should have, in the order in which they arrived.
 fn model_keys(steps: [Step], size: Size) -> List<Int> {
   var keys = List<Int>()
