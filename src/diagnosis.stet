@@ -2,11 +2,11 @@
 import parallel
 import ./operations { Operation }
 import ./program { Mistakes, Program, Style }
-import ./replay { final_slots }
+import ./replay { can_run, final_slots }
 import ./slots { Slot }
 
 pub fn reproduces(program: Program, dump: [Slot], operations: [Operation]) -> Bool {
-  final_slots(program, operations, dump.size) == dump
+  can_run(program, operations, dump.size) and final_slots(program, operations, dump.size) == dump
 }
 
 // Returns a program for each mistake that gives the dump, unless a correct program gives it too.

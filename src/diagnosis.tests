@@ -6,8 +6,11 @@ fn named(dump: Str, operations: Str) -> List<Mistakes> {
 }
 
 test "every mistake that gives the dump is named" {
-  expect named("- 1 5 - -", "insert 0 1 5;delete 0")
-    == [Mistakes { deleting: :clears_slot }, Mistakes { deleting: :stops_shifting }]
+  expect named("- 1 5 - -", "insert 0 1 5;delete 0") == [
+    Mistakes { deleting: :clears_slot },
+    Mistakes { deleting: :stops_shifting },
+    Mistakes { hashing: :short_modulus },
+  ]
 }
 
 test "a mistake that did no harm isn't named" {
@@ -16,6 +19,11 @@ test "a mistake that did no harm isn't named" {
 
 test "a mistake that's one slot out isn't named" {
   expect named("- 1 5 - X", "insert 0 1 5;delete 0").is_empty()
+}
+
+test "a mistake that would have crashed isn't named" {
+  expect suspects(slots_of("- - -"), operations_of("insert -1", 3, "-k")).is_empty()
+  expect named("-", "insert -9223372036854775808").is_empty()
 }
 
 // Tries every style with every combination, with no shortcuts.
@@ -30,7 +38,8 @@ test "whatever a student's program, the diagnosis is the plain one's" (
   steps: List<Step>,
   size: SmallSize,
 ) {
-  operations = operations_from(steps, size)
+  operations = operations_from(steps, size, "(3k + 1) mod m")
+  if not can_run(student, operations, size) { return }  // It leaves no dump.
   dump = final_slots(student, operations, size)
   is_correct = not plain_named(dump, operations, 0).is_empty()
   expect suspects(dump, operations).map(suspect => suspect.mistakes)

@@ -8,7 +8,13 @@ const separators = ascii_set(" \t,")
 
 pub type Action = insert | delete | search
 
-pub data Operation { line: Int, action: Action, key: Int, home: Size }
+pub data Operation {
+  line: Int,
+  action: Action,
+  key: Int,
+  home: Size,
+  unsigned_home: Size?,  // The home of the key's absolute value, if the formula gives it one.
+}
 
 // `size` is the number of slots, and `markers` are those that the dump was read with.
 pub fn parse(text: Str, formula: Formula, size: Size, markers: Markers) -> List<Operation> {
@@ -25,16 +31,18 @@ pub fn parse(text: Str, formula: Formula, size: Size, markers: Markers) -> List<
         fail line.error("the dump can't show key {key}, since that marks a slot with no key")
       }
 
-      operations.push(Operation {
-        line: line.number,
-        action,
-        key,
-        home: home_of(key, formula, size),
-      })
+      home = home_of(key, formula, size)
+      unsigned_home = if key >= 0 { home } else { home_of_negation(key, formula, size) }
+      operations.push(Operation { line: line.number, action, key, home, unsigned_home })
     }
   }
 
   operations
+}
+
+// The formula only has to suit the real keys, so it's no error if it has no slot for this one.
+fn home_of_negation(key: Int, formula: Formula, size: Size) -> Size? {
+  formula.home(try key.checked_mul(-1), size) catch _ { return none }
 }
 
 fn action_named(word: Str) -> Action? {

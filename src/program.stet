@@ -7,6 +7,13 @@ pub table Style     | description: Str {
   shifts_back       | "deletions that shift later keys back"
 }
 
+pub table Hashing | description: Str {
+  starts_late     | "probing starts one slot after the home"
+  ignores_formula | "the hash is k mod m, and not the assigned formula"
+  short_modulus   | "the hash is k mod (m - 1)"
+  drops_sign      | "a negative key is hashed by its absolute value"
+}
+
 pub table Probing | description: Str {
   stops_at_end    | "probing gives up at the last slot, and doesn't wrap around"
   wraps_to_one    | "probing wraps around to slot 1, and skips slot 0"
@@ -38,6 +45,7 @@ pub table Deleting   | overrides_style: Bool | description: Str {
 
 // Each part of a program has at most one mistake.
 pub data Mistakes {
+  hashing: Hashing? = none,
   probing: Probing? = none,
   inserting: Inserting? = none,
   deleting: Deleting? = none,
@@ -46,17 +54,24 @@ pub data Mistakes {
 pub data Program { style: Style, mistakes: Mistakes = Mistakes {} }
 
 pub fn Mistakes.descriptions(self) -> List<Str> {
-  [@probing?.description, @inserting?.description, @deleting?.description].filter_map(
-    description => description
-  )
+  [
+    @hashing?.description,
+    @probing?.description,
+    @inserting?.description,
+    @deleting?.description,
+  ].filter_map(description => description)
 }
 
 // Every way to make this many mistakes.
 pub fn combinations(count: Int) -> List<Mistakes> {
   var all = List<Mistakes>()
-  for probing in or_none(Probing.all) {
-    for inserting in or_none(Inserting.all) {
-      for deleting in or_none(Deleting.all) { all.push(Mistakes { probing, inserting, deleting }) }
+  for hashing in or_none(Hashing.all) {
+    for probing in or_none(Probing.all) {
+      for inserting in or_none(Inserting.all) {
+        for deleting in or_none(Deleting.all) {
+          all.push(Mistakes { hashing, probing, inserting, deleting })
+        }
+      }
     }
   }
 

@@ -1,6 +1,6 @@
 // Runs operations on a table, as a given program would.
 import ./operations { Operation }
-import ./program { Probing, Program }
+import ./program { Hashing, Probing, Program }
 import ./slots { Slot, distance, forward }
 
 pub type Replay {
@@ -13,7 +13,12 @@ pub type Replay {
 // finds the key, it offers no room.
 data Search { found: Size? = none, empty: Size? = none, first_tombstone: Size? = none }
 
-// Returns the slots that an empty table ends up with.
+// A program whose hash has no slot for one of the keys would crash, and leave no table.
+pub fn can_run(program: Program, operations: [Operation], size: Size) -> Bool {
+  operations.all(operation => hashed(program.mistakes.hashing, operation, size) is not none)
+}
+
+// Returns the slots that an empty table ends up with, if the program can run.
 pub fn final_slots(program: Program, operations: [Operation], size: Size) -> List<Slot> {
   var replay = Replay.new(program, size)
   for operation in operations { replay.apply(operation) }
@@ -25,10 +30,22 @@ pub fn Replay.new(program: Program, size: Size) -> Replay {
 }
 
 pub fn Replay.apply(edit self, operation: Operation) {
+  home = hashed(@program.mistakes.hashing, operation, @slots.size) else panic("the program can run")
   match operation.action {
-    :insert => @insert(operation.key, operation.home)
-    :delete => @delete(operation.key, operation.home)
+    :insert => @insert(operation.key, home)
+    :delete => @delete(operation.key, home)
     :search => {}
+  }
+}
+
+// Returns the slot that the program takes for the key's home.
+fn hashed(mistake: Hashing?, operation: Operation, size: Size) -> Size? {
+  match mistake {
+    none => operation.home
+    some(:starts_late) => forward(operation.home, 1, size)
+    some(:ignores_formula) => operation.key.floor_mod(size)
+    some(:short_modulus) => if size > 1 { operation.key.floor_mod(size - 1) } else { none }
+    some(:drops_sign) => operation.unsigned_home
   }
 }
 

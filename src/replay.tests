@@ -57,6 +57,18 @@ test "a deletion probes in the same mistaken way as an insertion" {
   expect mistake_gives(Mistakes { probing: :goes_backward }, "insert 0 3;delete 3", "0 - X")
 }
 
+test "each mistake in hashing leaves the table that was worked out by hand" {
+  (hashing, dump) = each(
+    (Hashing.starts_late, "- - - 6 -2"),
+    (Hashing.ignores_formula, "- 6 - -2 -"),
+    (Hashing.short_modulus, "- - 6 -2 -"),
+    (Hashing.drops_sign, "- - 6 - -2"),
+  )
+  operations = operations_of("insert 6 -2", 5, "(k^3 + 1) mod m")
+  program = Program { style: :shifts_back, mistakes: Mistakes { hashing } }
+  expect final_slots(program, operations, 5) == slots_of(dump)
+}
+
 // The keys that a table should have, in the order in which they arrived.
 fn model_keys(steps: [Step], size: Size) -> List<Int> {
   var keys = List<Int>()
