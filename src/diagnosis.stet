@@ -10,11 +10,13 @@ pub fn reproduces(program: Program, dump: [Slot], operations: [Operation]) -> Bo
 }
 
 // Returns a program for each mistake that gives the dump, unless a correct program gives it too.
+// Pairs are only tried if no single mistake will do, so both mistakes in a pair are needed.
 pub fn suspects(dump: [Slot], operations: [Operation]) -> List<Program> {
   claim every suspect in result { reproduces(suspect, dump, operations) }
 
   if find_program(Mistakes {}, dump, operations) is not none { return [] }
-  find_programs(program.combinations(1), dump, operations)
+  single = find_programs(program.combinations(1), dump, operations)
+  if single.is_empty() { find_programs(program.combinations(2), dump, operations) } else { single }
 }
 
 fn find_programs(candidates: [Mistakes], dump: [Slot], operations: [Operation]) -> List<Program> {

@@ -26,6 +26,11 @@ test "a mistake that would have crashed isn't named" {
   expect named("-", "insert -9223372036854775808").is_empty()
 }
 
+test "two mistakes are named together when neither is enough" {
+  expect named("- 0 7 - - - -", "insert 0 0 7;delete 0")
+    .has(Mistakes { inserting: :never_compares, deleting: :clears_slot })
+}
+
 // Tries every style with every combination, with no shortcuts.
 fn plain_named(dump: [Slot], operations: [Operation], count: Int) -> List<Mistakes> {
   program.combinations(count).filter(mistakes => {
@@ -41,7 +46,7 @@ test "whatever a student's program, the diagnosis is the plain one's" (
   operations = operations_from(steps, size, "(3k + 1) mod m")
   if not can_run(student, operations, size) { return }  // It leaves no dump.
   dump = final_slots(student, operations, size)
-  is_correct = not plain_named(dump, operations, 0).is_empty()
+  fewest = [0, 1, 2].first_where(count => not plain_named(dump, operations, count).is_empty())
   expect suspects(dump, operations).map(suspect => suspect.mistakes)
-    == if is_correct { [] } else { plain_named(dump, operations, 1) }
+    == if fewest is some(count) and count > 0 { plain_named(dump, operations, count) } else { [] }
 }
