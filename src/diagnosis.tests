@@ -2,7 +2,7 @@ import ./helpers { SmallSize, Step, operations_from, operations_of, slots_of }
 
 fn named(dump: Str, operations: Str) -> List<Mistakes> {
   slots = slots_of(dump)
-  suspects(slots, operations_of(operations, slots.size)).map(suspect => suspect.mistakes)
+  suspects(slots, operations_of(operations, slots.size)).map(suspect => suspect.program.mistakes)
 }
 
 test "every mistake that gives the dump is named" {
@@ -31,6 +31,12 @@ test "two mistakes are named together when neither is enough" {
     .has(Mistakes { inserting: :never_compares, deleting: :clears_slot })
 }
 
+test "a careless deletion goes wrong when it first does harm" {
+  careless = Program { style: :shifts_back, mistakes: Mistakes { deleting: :clears_slot } }
+  operations = operations_of("insert 0 5 3;delete 3;delete 0;insert 4", 5)
+  expect first_wrong_step(careless, operations, 5).line == 3
+}
+
 // Tries every style with every combination, with no shortcuts.
 fn plain_named(dump: [Slot], operations: [Operation], count: Int) -> List<Mistakes> {
   program.combinations(count).filter(mistakes => {
@@ -47,6 +53,6 @@ test "whatever a student's program, the diagnosis is the plain one's" (
   if not can_run(student, operations, size) { return }  // It leaves no dump.
   dump = final_slots(student, operations, size)
   fewest = [0, 1, 2].first_where(count => not plain_named(dump, operations, count).is_empty())
-  expect suspects(dump, operations).map(suspect => suspect.mistakes)
+  expect suspects(dump, operations).map(suspect => suspect.program.mistakes)
     == if fewest is some(count) and count > 0 { plain_named(dump, operations, count) } else { [] }
 }

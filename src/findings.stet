@@ -1,11 +1,10 @@
 // Everything that's known about a dump, and the verdict that follows from it.
 import ./comparison { Comparison }
-import ./diagnosis
+import ./diagnosis { Suspect }
 import ./layout { Layout }
 import ./operations { Operation }
 import ./order { rebuilt }
 import ./precedence { Wait }
-import ./program { Program }
 import ./reach { Duplicate, Unreachable }
 
 // How insertions could have built the table. The numbers are slots.
@@ -20,7 +19,7 @@ pub type Findings {
   pub readonly duplicates: List<Duplicate>,
   pub readonly arrival: Arrival,
   pub readonly comparison: Comparison?,  // This is none if the operations weren't given.
-  pub readonly suspects: List<Program>,  // The mistaken programs that reproduce the dump.
+  pub readonly suspects: List<Suspect>,  // The mistaken programs that reproduce the dump.
 }
   claim if @arrival is :ordered(slots, _) { rebuilt(@layout, slots) == @layout.slots }
 
@@ -38,7 +37,7 @@ pub fn Findings.new(take layout: Layout, operations: List<Operation>?) -> Findin
   duplicates = reach.duplicates(layout.slots)
   is_sound = unreachable.is_empty() and duplicates.is_empty()
   arrival = if is_sound { arrival_of(layout) } else { :broken }
-  var compared: Comparison? = none, suspects = List<Program>()
+  var compared: Comparison? = none, suspects = List<Suspect>()
   if operations is some(performed) {
     compared = comparison.compare(layout.slots, performed)
     suspects = diagnosis.suspects(layout.slots, performed)

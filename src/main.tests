@@ -131,6 +131,7 @@ test "careless deletion is named" with scenarios {
 
       Mistakes that reproduce the dump
         - deletion empties the slot, with no tombstone or shifting
+          It first goes wrong at 'delete 10', on line 2.
 
       Unreachable keys
         17 is in slot 4, but a search from slot 3 stops at empty slot 3.

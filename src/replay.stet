@@ -3,10 +3,11 @@ import ./operations { Operation }
 import ./program { Hashing, Probing, Program }
 import ./slots { Slot, distance, forward }
 
-pub type Replay {
+type Replay {
   program: Program,
-  pub readonly slots: List<Slot>,
-  homes: List<Size>,  // The home of the key in each slot, so that shifting needn't hash.
+  slots: List<Slot>,
+  homes: List<Size>,         // The home of the key in each slot, so that shifting needn't hash.
+  written: List<Size> = [],  // The slots that the latest operation wrote.
 }
 
 // What a search saw. It ends at the key or at an empty slot, or when it has run out of slots. If it
@@ -25,12 +26,29 @@ pub fn final_slots(program: Program, operations: [Operation], size: Size) -> Lis
   take replay.slots
 }
 
-pub fn Replay.new(program: Program, size: Size) -> Replay {
+// Returns the index of the first operation after which the two programs' tables differ.
+pub fn first_difference(a: Program, b: Program, operations: [Operation], size: Size) -> Size? {
+  var left = Replay.new(a, size), right = Replay.new(b, size)
+  for index, operation in operations {
+    left.apply(operation)
+    right.apply(operation)
+    if left.wrote_otherwise(right) or right.wrote_otherwise(left) { return index }
+  }
+
+  none
+}
+
+fn Replay.wrote_otherwise(self, other: Replay) -> Bool {
+  @written.any(at => @slots[at] != other.slots[at])
+}
+
+fn Replay.new(program: Program, size: Size) -> Replay {
   Replay { program, slots: List.filled(size, :empty), homes: List.filled(size, 0) }
 }
 
-pub fn Replay.apply(edit self, operation: Operation) {
+fn Replay.apply(edit self, operation: Operation) {
   home = hashed(@program.mistakes.hashing, operation, @slots.size) else panic("the program can run")
+  @written.clear()
   match operation.action {
     :insert => @insert(operation.key, home)
     :delete => @delete(operation.key, home)
@@ -153,4 +171,5 @@ fn Replay.shift_back(edit self, deleted: Size) {
 fn Replay.write(edit self, at: Size, slot: Slot, home: Size) {
   @slots[at] = slot
   @homes[at] = home
+  @written.push(at)
 }

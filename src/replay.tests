@@ -99,3 +99,16 @@ test "shifting leaves the table as if the deleted keys had never come" (
   expect final_slots(Program { style: :shifts_back }, operations_from(steps, size), size)
     == helpers.rebuild(List.filled(size, Slot.empty), model_keys(steps, size))
 }
+
+test "two programs part at the shortest prefix that gives different tables" (
+  a: Program,
+  b: Program,
+  steps: List<Step>,
+  size: SmallSize,
+) {
+  operations = operations_from(steps, size)
+  if not can_run(a, operations, size) or not can_run(b, operations, size) { return }
+  prefixes = List.filled_by(operations.size, last => copy operations[..last + 1])
+  expect first_difference(a, b, operations, size)
+    == prefixes.find_where(prefix => final_slots(a, prefix, size) != final_slots(b, prefix, size))
+}

@@ -33,7 +33,9 @@ fn add_mistakes(edit out: Text, findings: Findings) {
   }
 
   for suspect in findings.suspects {
-    out.add("  - {suspect.mistakes.descriptions().join(", and ")}\n")
+    out.add("  - {suspect.program.mistakes.descriptions().join(", and ")}\n")
+    step = suspect.first_wrong
+    out.add("    It first goes wrong at '{step.action.name} {step.key}', on line {step.line}.\n")
   }
 }
 
