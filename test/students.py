@@ -1,0 +1,144 @@
+#!/usr/bin/env python3
+"""Writes hash tables as students would, mistakes and all, and checks the built program's reports.
+
+The tables here share no code with the program's replay. Each mistake is known by its words in the
+report, so this also checks that the words fit what was replayed.
+"""
+import itertools
+import os
+import random
+import re
+import subprocess
+
+STYLES = ["reuse", "keep", "shift"]
+PARTS = [
+    ["one slot after", "k mod m,", "k mod (m - 1)", "absolute value"],
+    ["last slot, and doesn't", "to slot 1", "backward", "two slots", "attempt's number", "quadratic"],
+    ["overwrites", "drops a key", "never checks", "first tombstone", "never reuses"],
+    ["empties the slot", "leaves the key", "every later key", "stops shifting", "forgets the wrap",
+     "whichever key", "only looks", "gives up at a tombstone"],
+]
+MISTAKES = [mistake for part in PARTS for mistake in part]
+PAIRS = [{a, b} for x, y in itertools.combinations(PARTS, 2) for a in x for b in y]
+
+
+def assigned(key, size):
+    return (3 * key + 1) % size
+
+
+class Table:
+    def __init__(self, size, style, mistakes):
+        self.slots, self.size, self.style, self.mistakes = [None] * size, size, style, mistakes
+
+    def home(self, key):
+        if "one slot after" in self.mistakes: return (assigned(key, self.size) + 1) % self.size
+        if "k mod m," in self.mistakes: return key % self.size
+        if "k mod (m - 1)" in self.mistakes: return key % (self.size - 1)
+        return assigned(abs(key) if "absolute value" in self.mistakes else key, self.size)
+
+    def path(self, key, stop_at_tombstone=False):
+        """The slots that a search looks at, up to the first empty one."""
+        for i in range(self.size):
+            at = self.home(key) + i
+            if "last slot, and doesn't" in self.mistakes and at >= self.size: return
+            if "to slot 1" in self.mistakes and at >= self.size: at = (at - 1) % (self.size - 1) + 1
+            if "backward" in self.mistakes: at = self.home(key) - i
+            if "two slots" in self.mistakes: at = self.home(key) + 2 * i
+            if "attempt's number" in self.mistakes: at = self.home(key) + i * (i + 1) // 2
+            if "quadratic" in self.mistakes: at = self.home(key) + i * i
+            held = self.slots[at % self.size]
+            yield at % self.size
+            if held is None or (held == "X" and stop_at_tombstone): return
+
+    def insert(self, key):
+        path = list(self.path(key, "first tombstone" in self.mistakes))
+        if "overwrites" in self.mistakes:
+            self.slots[path[0]] = key
+            return
+        if "drops a key" in self.mistakes: path = path[:1]
+        if "never checks" not in self.mistakes and key in [self.slots[at] for at in path]: return
+        empty = [at for at in path if self.slots[at] is None]
+        marked = [at for at in path if self.slots[at] == "X" and "never reuses" not in self.mistakes]
+        free = empty + marked if self.style == "keep" else marked + empty
+        if free: self.slots[free[0]] = key
+
+    def delete(self, key):
+        path = list(self.path(key, "gives up at a tombstone" in self.mistakes))
+        if "only looks" in self.mistakes: path = path[:1]
+        if "whichever key" in self.mistakes: key, path = self.slots[path[0]], path[:1]
+        found = [at for at in path if self.slots[at] == key]
+        if not found or key in (None, "X") or "leaves the key" in self.mistakes: return
+        if "empties the slot" in self.mistakes:
+            self.slots[found[0]] = None
+        elif self.style == "shift" or self.mistakes & set(PARTS[3][2:5]):
+            self.shift(found[0])
+        else:
+            self.slots[found[0]] = "X"
+
+    def shift(self, hole):
+        self.slots[hole] = None
+        for at in [(hole + i) % self.size for i in range(1, self.size)]:
+            if self.slots[at] is None: return
+            home = self.home(self.slots[at])
+            if "stops shifting" in self.mistakes and home == at: return
+            moves = (at - home) % self.size >= (at - hole) % self.size
+            if "forgets the wrap" in self.mistakes: moves = home <= hole
+            if moves or "every later key" in self.mistakes:
+                self.slots[hole], self.slots[at], hole = self.slots[at], None, at
+
+
+def run(size, style, mistakes, operations):
+    table = Table(size, style, mistakes)
+    for action, key in operations:
+        getattr(table, action)(key)
+    return table.slots
+
+
+def check_layout(dump, report):
+    table = Table(len(dump), "keep", set())
+    table.slots = dump
+    lost = []
+    for at, key in enumerate(dump):
+        if key not in (None, "X") and key not in [dump[slot] for slot in table.path(key)]:
+            lost.append((key, at, table.home(key), list(table.path(key))[-1]))
+    shown = re.findall(r"(\S+) is in slot (\d+), but .* slot (\d+) stops at empty slot (\d+)", report)
+    assert [tuple(map(int, row)) for row in shown] == lost, report
+
+    for order in re.findall(r"^  insert (.*)", report, re.M):
+        table.slots = [held if held == "X" else None for held in dump]
+        for key in order.split():
+            table.insert(int(key))
+        assert table.slots == dump, report
+
+
+def check(dump, operations):
+    """Returns the sets of mistakes that the report names."""
+    with open("ops", "w") as file:
+        file.writelines(f"{action} {key}\n" for action, key in operations)
+    command = [os.environ["PROGRAM"], "-", "--hash", "(3k + 1) mod m", "--ops", "ops"]
+    done = subprocess.run(command, input=str(dump).replace("'", ""), capture_output=True, text=True)
+
+    def reproducing(candidates):
+        return [mistakes for mistakes in candidates
+                if any(run(len(dump), style, mistakes, operations) == dump for style in STYLES)]
+
+    is_correct = bool(reproducing([set()]))
+    assert done.returncode == (0 if is_correct else 1), done
+    expected = [] if is_correct else reproducing({each} for each in MISTAKES) or reproducing(PAIRS)
+    named = [{mistake for mistake in MISTAKES if mistake in line}
+             for line in re.findall(r"^  - (.*)", done.stdout, re.M)]
+    assert sorted(map(sorted, named)) == sorted(map(sorted, expected)), (dump, operations, done)
+    check_layout(dump, done.stdout)
+    return named
+
+
+random.seed(1)
+named = []
+for mistakes in [set()] * 40 + [{mistake} for mistake in MISTAKES] * 25 + PAIRS:
+    size = random.randint(2, 9)
+    keys = random.sample(range(-20, 60), size + 3)
+    operations = [(random.choice(["insert", "insert", "delete"]), random.choice(keys))
+                  for _ in range(4 * size)]
+    named += check(run(size, random.choice(STYLES), mistakes, operations), operations)
+
+assert all({mistake} in named for mistake in MISTAKES), "a mistake was never named alone"
