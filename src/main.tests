@@ -182,3 +182,37 @@ test "lost output has an exit code of its own" with scenarios {
     expect process.wait_for_exit(1m) == 3
   })
 }
+
+// Changes one byte of a valid input, or cuts the input off there.
+fn damaged(text: Str, position: u8, new_byte: u8?) -> List<u8> {
+  var bytes = copy text.bytes
+  at = Int(position) % bytes.size
+  if new_byte is some(byte) { bytes[at] = byte } else { bytes.truncate(at) }
+  bytes
+}
+
+test "damaged input gets a report or a refusal, and never both" (
+  position: u8,
+  new_byte: u8?,
+  damages_dump: Bool,
+) with scenarios {
+  dump = "0: 8\n1: X\n2: -4 # last\n3: None"
+  operations = "insert 8, 4 -4\ndelete 4\nfind 8"
+  with_files([], () => {
+    write_file("dump", dump)
+    write_file("ops", operations)
+    if damages_dump {
+      write_file("dump", damaged(dump, position, new_byte))
+    } else {
+      write_file("ops", damaged(operations, position, new_byte))
+    }
+
+    run = run_command("dump --hash 'k mod m' --ops ops")
+    match run.exit_code {
+      0 => expect run.stdout.starts_with("PASS: ") and run.stderr == ""
+      1 => expect run.stdout.starts_with("FAIL: ") and run.stderr == ""
+      else =>
+        expect run.exit_code == 2 and run.stdout == "" and run.stderr.starts_with("hashcheck: ")
+    }
+  })
+}
