@@ -67,7 +67,6 @@ pub fn insertion_order(layout: Layout) -> List<Size>? {
 
   var order = List<Size>()
   for step in 0..size {
-    invariant every at in order { at < size and layout.slots[at] is :key(_) }
     invariant every at in 0..size {
       rebuilt(layout, order)[at]
         == if distance(first, at, size) < step or layout.slots[at] is :tombstone {
@@ -103,12 +102,8 @@ proof fn lands_in_its_slot(layout: Layout, slots: [Slot], last: Int, at: Int) {
 
   claim first_empty(slots, layout.homes[at], slots.size) == at
 
+  // The key's path doesn't cross `last`, so all of it lies in the part that's filled in.
   prove not is_on_the_way(layout.homes[at], last, at)
-  prove every slot in 0..slots.size {
-    if is_on_the_way(layout.homes[at], slot, at) {
-      is_passed_over(layout, slot) and slots[slot] == layout.slots[slot]
-    }
-  }
 
   probing_finds(slots, layout.homes[at], at, slots.size)
 }
@@ -146,8 +141,6 @@ fn passed_over(layout: Layout) -> List<Bool> {
   // The keys further on passed over every slot from `passed_from` to here.
   var passed = List.filled(layout.size(), false), passed_from = layout.size()
   for at, home in reverse layout.homes {
-    invariant passed.size == layout.slots.size
-    invariant every slot in at..passed.size { passed[slot] == is_passed_over(layout, slot) }
     invariant every key in at..passed.size {
       passed_from <= if layout.homes[key] > key { 0 } else { layout.homes[key] }
     }

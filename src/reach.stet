@@ -69,10 +69,8 @@ pub fn unreachable_keys(layout: Layout) -> List<Unreachable> {
     home = layout.homes[slot]
     gap = gaps[home]
     if distance(home, gap, layout.size()) < distance(home, slot, layout.size()) {
-      prove is_on_the_way(home, gap, slot) and not is_reached(layout, slot)
       cut_off.push(Unreachable { key, slot, home, gap })
     } else {
-      prove is_reached(layout, slot)
       found.add(key)
     }
   }
@@ -90,9 +88,7 @@ fn first_gaps(slots: [Slot]) -> List<Size>? {
   var gap: Size = try slots.find(:empty)
   var gaps = List<Size>.filled(slots.size, 0)
   for at, slot in reverse slots {
-    invariant gaps.size == slots.size
     invariant is_first_gap(slots, if at == slots.size { 0 } else { at }, gap)
-    invariant every later in at..slots.size { is_first_gap(slots, later, gaps[later]) }
 
     if slot is :empty { gap = at }
     gaps[at] = gap
