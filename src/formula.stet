@@ -95,8 +95,8 @@ type Parser { scanner: Scanner, terms: List<Term> = [], waiting: List<Waiting> =
 pub fn parse(text: Str) -> Formula {
   lower = text.lower_ascii()
   var parser = Parser { scanner: scan.new(lower) }
-  _ = ["h(k)", "h(x)", "h(key)"].any(name => parser.scanner.eat_token(name))
-    and parser.scanner.eat_token("=")
+  has_name = ["h(k)", "h(x)", "h(key)"].any(name => parser.scanner.eat_token(name))
+  if has_name and not parser.scanner.eat_token("=") { fail parser.error("expected '='") }
   loop {
     parser.read_operand()
     while parser.scanner.eat_token(")") { parser.close_parenthesis() }

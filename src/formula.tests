@@ -46,6 +46,7 @@ test "a syntax error has its column" {
   expect parse("k mod n") fails SyntaxError { column: 7, .. }
   expect parse("k 7") fails SyntaxError { column: 3, .. }
   expect parse("k * 0.618") fails SyntaxError { column: 6, .. }
+  expect parse("h(k) - k") fails SyntaxError { column: 6, .. }
   expect parse("(k") fails SyntaxError { column: 3, .. }
   expect parse("k)") fails SyntaxError { column: 2, .. }
   expect parse("9".repeat(40)) fails SyntaxError { column: 1, .. }
