@@ -5,7 +5,7 @@ import ./program { Mistakes, Program, Style }
 import ./replay { can_run, final_slots, first_difference }
 import ./slots { Slot }
 
-pub data Suspect { program: Program, first_wrong: Operation }
+pub data Suspect { program: Program, style_matters: Bool, first_wrong: Operation }
 
 pub fn reproduces(program: Program, dump: [Slot], operations: [Operation]) -> Bool {
   can_run(program, operations, dump.size) and final_slots(program, operations, dump.size) == dump
@@ -32,7 +32,11 @@ fn find_suspect(mistakes: Mistakes, dump: [Slot], operations: [Operation]) -> Su
   claim if result is some(suspect) { reproduces(suspect.program, dump, operations) }
 
   found = try find_program(mistakes, dump, operations)
-  Suspect { program: found, first_wrong: first_wrong_step(found, operations, dump.size) }
+  Suspect {
+    program: found,
+    style_matters: style_matters(mistakes, operations),
+    first_wrong: first_wrong_step(found, operations, dump.size),
+  }
 }
 
 // The student's style isn't known, so this tries each one that could make a difference.
@@ -41,15 +45,18 @@ fn find_program(mistakes: Mistakes, dump: [Slot], operations: [Operation]) -> Pr
     found.mistakes == mistakes and reproduces(found, dump, operations)
   }
 
-  style_matters = mistakes.deleting?.overrides_style != true
-    and operations.any(operation => operation.action is :delete)
   for style in Style.all {
     candidate = Program { style, mistakes }
     if reproduces(candidate, dump, operations) { return candidate }
-    if not style_matters { break }
+    if not style_matters(mistakes, operations) { break }
   }
 
   none
+}
+
+fn style_matters(mistakes: Mistakes, operations: [Operation]) -> Bool {
+  mistakes.deleting?.overrides_style != true
+    and operations.any(operation => operation.action is :delete)
 }
 
 // Returns the operation at which a suspect parts from the correct program that it follows longest.

@@ -146,6 +146,19 @@ test "careless deletion is named" with scenarios {
   })
 }
 
+test "a mistake that depends on the deletion style says which it was replayed with" with scenarios {
+  with_files([], () => {
+    expect check_against("- - - 10 - 24 6", "insert 10 17 24 6\ndelete 17").stdout.contains("""
+      Mistakes that reproduce the dump
+        - deletion empties the slot, with no tombstone or shifting
+          It first goes wrong at 'delete 17', on line 2.
+        - probing moves two slots at a time
+          Replayed with deletions that shift later keys back.
+          It first goes wrong at 'insert 17', on line 1.
+      """)
+  })
+}
+
 test "bad operations are refused with the place and the reason" with scenarios {
   with_files([], () => {
     expect check_against("-", "insert 1\ngrow 2")

@@ -34,6 +34,10 @@ fn add_mistakes(edit out: Text, findings: Findings) {
 
   for suspect in findings.suspects {
     out.add("  - {suspect.program.mistakes.descriptions().join(", and ")}\n")
+    if suspect.style_matters {
+      out.add("    Replayed with {suspect.program.style.description}.\n")
+    }
+
     step = suspect.first_wrong
     out.add("    It first goes wrong at '{step.action.name} {step.key}', on line {step.line}.\n")
   }
