@@ -14,3 +14,17 @@
 4. A mistake is named only when replaying it gives exactly the student's table.
 5. A student whose table is right is never blamed, and a table that lost a key never passes.
 6. Input that can't be understood is refused, with the place and the reason.
+
+## Other rules
+- A tombstone's key is unknown, so an order takes its slot as filled from the start, whatever the formula.
+- A "before" line that follows from the others is left out.
+- A key that's stored twice fails the table. It's only unreachable if a search misses every copy.
+- No order is offered for a table that has an unreachable or a duplicate key.
+- A table with no empty slot that no order explains fails, unless the given operations produce it.
+- With operations, a table passes only if it's slot for slot what one of three correct styles gives: reusing tombstones, reusing them only when no slot is empty, or shifting keys back.
+- A correct table ignores the insertion of a key that it has, the deletion of one that it lacks, and an insertion when it's full. The report mentions the last of those.
+- No mistake is named for a table that a correct style gives.
+- Pairs of mistakes, from different parts of a program, are only tried if no single one fits. Three are never tried.
+- A replayed search gives up after as many attempts as there are slots, and shifting always goes forward a slot at a time, whatever the mistake in probing.
+- The formula is refused if, for a key in either file, it gives no slot of the table, divides by zero, has a negative exponent or needs more than 128 bits. Its result is never reduced to fit.
+- Inserting a key that's also the `--empty` or `--tombstone` marker is refused.

@@ -1,3 +1,90 @@
 # hashcheck
 
-Examines a student's dump of a hash table that uses linear probing.
+Examines a student's dump of a hash table that uses linear probing. It shows the keys that a search
+can't reach, works out an insertion order that explains the layout, and names the common mistakes
+that reproduce the dump.
+
+Build it with `stet build`, which writes tmp/main.
+
+    tmp/main DUMP --hash FORMULA [--ops FILE] [--empty WORD] [--tombstone WORD]
+
+It exits with 0 if the table passes, 1 if it fails, 2 for bad input and 3 if output was lost.
+
+## Examples
+
+    $ echo '13 1 7 - - - 6' | tmp/main - --hash 'k mod 7'
+    PASS: every key can be found, and an insertion order explains the table.
+    The table has 7 slots, with 4 keys and 0 tombstones.
+
+    Insertion order
+      insert 6 13 1 7
+
+    What had to come first, unless a deleted key's slot was reused
+      6 before 13
+      13 and 1 before 7
+
+With the operations, it also replays mistakes:
+
+    $ printf 'insert 10 17 3 6\ndelete 10\n' > tmp/ops
+    $ echo '[None, None, None, None, 17, 3, 6]' | tmp/main - --hash 'k mod 7' --ops tmp/ops
+    FAIL: some keys can't be found.
+    The table has 7 slots, with 3 keys and 0 tombstones.
+
+    Mistakes that reproduce the dump
+      - deletion empties the slot, with no tombstone or shifting
+        It first goes wrong at 'delete 10', on line 2.
+
+    Unreachable keys
+      17 is in slot 4, but a search from slot 3 stops at empty slot 3.
+      3 is in slot 5, but a search from slot 3 stops at empty slot 3.
+
+    Operations
+      Against the nearest correct table, with tombstones that insertions reuse:
+        slot 3 has nothing in place of a tombstone
+
+    Insertion order
+      There's none, since inserting never cuts a key off or stores it twice.
+
+src/program.stet lists the 23 mistakes, in hashing, probing, inserting and deleting. Several can
+give the same small table, so one that's named is a lead, and the student's code has the last word.
+
+## Input
+Keys are 64-bit whole numbers. In both files, `#` starts a comment, and case doesn't matter.
+
+- **The dump** is a file, or `-` for standard input. It's either one line with commas or spaces
+  between the slots, or a line for each slot, as in `0: 22`, numbered from 0.
+  - An empty slot is `-`, `_`, `.`, `empty`, `none`, `null`, `nil`, or nothing after the colon.
+  - A tombstone, which marks a deleted key's slot, is `x`, `del`, `deleted` or `tombstone`.
+  - Give the student's own markers, exactly as written, as in `--empty -1 --tombstone -2`.
+- **The formula** is written as in `h(k) = (3k + 1) mod m`, and the `h(k) =` is optional. The key is
+  `k`, `x` or `key`, and the number of slots is `m` or `size`. It can use whole numbers,
+  parentheses, `+ - * /`, `mod` or `%`, `^` or `**` for a power, and `abs(...)`. `mod` binds as `*`
+  does, so `1 + k mod 7` is `1 + (k mod 7)`. Division rounds down, and `-1 mod 7` is 6.
+- **The operations** are lines such as `insert 22 13`, `delete 22` and `search 13`. `add`, `remove`,
+  `find` and `lookup` work too.
+
+## What's proved
+These hold for every table, given the slots that were read and the home that the formula gives each
+key.
+- Putting each key of an offered order into the first empty slot from its home rebuilds the dump
+  slot for slot, starting from a table that has only the dump's tombstones.
+- The keys that are found to be unreachable are exactly those that a search misses, and each comes
+  with the first empty slot on its way.
+- A key is only said to come before another if the other went past its slot.
+
+## What's checked on every run
+A mistake is named only after its replay has been compared with the whole dump, and it's proved that
+nothing skips that comparison. That a replay does what its description says is only tested.
+
+## What's only tested
+- Reading the files, evaluating the formula, finding duplicates, the verdict and the printed report.
+- That an order is offered whenever one exists, and that the "before" lines imply exactly what holds
+  in every order. Both are compared with all the orders of every layout of up to 4 slots.
+- That a correct table is never blamed, one that lost a key never passes, and every mistake that
+  fits is named. test/students.py compares the reports with separately written student tables.
+
+## Speed
+Without operations, the time is linear, and a million slots take 0.2 s. With them, it depends on how
+many replays are needed. On four cores, a million slots and 700,000 to 800,000 operations took 0.6 s
+for a correct table, 2 s for one mistake, and 11 s to rule out every pair. A replay probes slot by
+slot, so it's quadratic if all the keys collide: 5,000 such keys took 3 s.
