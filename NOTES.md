@@ -20,7 +20,7 @@
 - A "before" line that follows from the others is left out.
 - A key that's stored twice fails the table. It's only unreachable if a search misses every copy.
 - No order is offered for a table that has an unreachable or a duplicate key.
-- A table with no empty slot that no order explains fails, unless the given operations produce it.
+- Without operations, a table passes if every key can be found and none is stored twice. That includes a table with no empty slot that no order explains, since reusing a deleted key's slot can give it.
 - With operations, a table passes only if it's slot for slot what one of three correct styles gives: reusing tombstones, reusing them only when no slot is empty, or shifting keys back.
 - A correct table ignores the insertion of a key that it has, the deletion of one that it lacks, and an insertion when it's full. The report mentions the last of those.
 - No mistake is named for a table that a correct style gives.

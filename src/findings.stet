@@ -25,11 +25,11 @@ pub type Findings {
 
 pub table Verdict | is_pass: Bool | summary: Str {
   sound           | true          | "every key can be found, and an insertion order explains the table"
+  reused_slot     | true          | "every key can be found, and reusing a deleted key's slot explains the table"
   matches         | true          | "the table is what the operations should give"
   unreachable     | false         | "some keys can't be found"
   duplicates      | false         | "some keys are stored more than once"
   mismatch        | false         | "the table isn't what the operations should give"
-  no_order        | false         | "every key can be found, but insertions alone can't give this table"
 }
 
 pub fn Findings.new(take layout: Layout, operations: List<Operation>?) -> Findings {
@@ -56,11 +56,11 @@ fn arrival_of(layout: Layout) -> Arrival {
 pub fn Findings.verdict(self) -> Verdict {
   if not @unreachable.is_empty() { return :unreachable }
   if not @duplicates.is_empty() { return :duplicates }
-
-  // Correct operations can leave a cycle, by reusing a tombstone.
   if @comparison is some(compared) {
     return if compared.differences.is_empty() { :matches } else { :mismatch }
   }
 
-  if @arrival is :cycle(_) { :no_order } else { :sound }
+  // A cycle is no fault. A correct program can put any key in any slot, if that slot has the only
+  // tombstone and no slot is empty.
+  if @arrival is :cycle(_) { :reused_slot } else { :sound }
 }

@@ -68,19 +68,24 @@ test "a sound table gets an order, and what had to come first" with scenarios {
   })
 }
 
-test "a full table that no order explains shows why" with scenarios {
+test "a full table that no order explains passes, and shows why there's none" with scenarios {
   with_files([], () => {
-    expect check("2 0 1") == printed(1, """
-      FAIL: every key can be found, but insertions alone can't give this table.
+    expect check("2 0 1") == printed(0, """
+      PASS: every key can be found, and reusing a deleted key's slot explains the table.
       The table has 3 slots, with 3 keys and 0 tombstones.
-
-      Mistakes that reproduce the dump
-        Give the operations with --ops to have the common ones replayed.
 
       Insertion order
         There's none, since these keys would each have to arrive before the next:
         0, 1, 2, and then 0 again.
       """)
+  })
+}
+
+test "a cycle only fails if the operations are given, and don't leave it" with scenarios {
+  with_files([], () => {
+    expect check("1 2").exit_code == 0
+    expect check_against("1 2", "insert 0 2\ndelete 0\ninsert 1").exit_code == 0
+    expect check_against("1 2", "insert 1 2").exit_code == 1
   })
 }
 

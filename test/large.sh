@@ -20,7 +20,7 @@ check cut
 # Every key is one slot past its home, all the way around.
 awk -v m=$size 'BEGIN { for (i = 0; i < m; i++) printf "%d ", i + m - 1 }' > ring
 check ring
-[ $code = 1 ]
+[ $code = 0 ]
 grep -q 'each have to arrive before the next' out
 
 # Pairs of keys collide, and the first of one pair is deleted carelessly.

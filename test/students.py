@@ -95,6 +95,7 @@ def run(size, style, mistakes, operations):
 
 
 def check_layout(dump, report):
+    """Returns the keys that a search misses."""
     table = Table(len(dump), "keep", set())
     table.slots = dump
     lost = []
@@ -109,14 +110,19 @@ def check_layout(dump, report):
         for key in order.split():
             table.insert(int(key))
         assert table.slots == dump, report
+    return lost
+
+
+def hashcheck(dump, *options):
+    command = [os.environ["PROGRAM"], "-", "--hash", "(3k + 1) mod m", *options]
+    return subprocess.run(command, input=str(dump).replace("'", ""), capture_output=True, text=True)
 
 
 def check(dump, operations):
     """Returns the sets of mistakes that the report names."""
     with open("ops", "w") as file:
         file.writelines(f"{action} {key}\n" for action, key in operations)
-    command = [os.environ["PROGRAM"], "-", "--hash", "(3k + 1) mod m", "--ops", "ops"]
-    done = subprocess.run(command, input=str(dump).replace("'", ""), capture_output=True, text=True)
+    done = hashcheck(dump, "--ops", "ops")
 
     def reproducing(candidates):
         return [mistakes for mistakes in candidates
@@ -129,6 +135,11 @@ def check(dump, operations):
              for line in re.findall(r"^  - (.*)", done.stdout, re.M)]
     assert sorted(map(sorted, named)) == sorted(map(sorted, expected)), (dump, operations, done)
     check_layout(dump, done.stdout)
+
+    alone = hashcheck(dump)
+    keys = [key for key in dump if key not in (None, "X")]
+    is_sound = not check_layout(dump, alone.stdout) and len(set(keys)) == len(keys)
+    assert alone.returncode == (0 if is_sound else 1) and (is_sound or not is_correct), alone
     return named
 
 
