@@ -55,7 +55,8 @@ Keys are 64-bit whole numbers. In both files, `#` starts a comment, and case doe
   between the slots, or a line for each slot, as in `0: 22`, numbered from 0.
   - An empty slot is `-`, `_`, `.`, `empty`, `none`, `null`, `nil`, or nothing after the colon.
   - A tombstone, which marks a deleted key's slot, is `x`, `del`, `deleted` or `tombstone`.
-  - Give the student's own markers, exactly as written, as in `--empty -1 --tombstone -2`.
+  - Give the student's own markers, exactly as written, as in `--empty -1 --tombstone -2`. One that
+    has a `#` is refused.
 - **The formula** is written as in `h(k) = (3k + 1) mod m`, and the `h(k) =` is optional. The key is
   `k`, `x` or `key`, and the number of slots is `m` or `size`. It can use whole numbers,
   parentheses, `+ - * /`, `mod` or `%`, `^` or `**` for a power, and `abs(...)`. `mod` binds as `*`

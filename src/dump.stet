@@ -52,7 +52,8 @@ fn parse_numbered(lines: [Line], markers: Markers) -> List<Slot> {
     }
 
     word = rest.trim()
-    slots.push(if word.is_empty() { :empty } else { parse_slot(word, line, markers) })
+    is_blank = word.is_empty() and markers.meaning(word) is none
+    slots.push(if is_blank { :empty } else { parse_slot(word, line, markers) })
   }
 
   slots

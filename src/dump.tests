@@ -16,6 +16,7 @@ test "a table can have one slot" { expect plain(each("7", "0: 7", "[7]")) == [:k
 test "the student's markers come first" {
   markers = Markers { empty: "-1", tombstone: "-" }
   expect parse("-1 - -2 none", markers) == [:empty, :tombstone, :key(-2), :empty]
+  expect parse("0:\n1: -", Markers { tombstone: "" }) == [:tombstone, :empty]
 }
 
 test "a dump with no slots is refused" {

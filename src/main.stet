@@ -12,13 +12,16 @@ import ./layout { Homeless, Layout }
 import ./operations { Operation }
 import ./report
 
+// The dump would lose such a marker, and all that follows it on its line.
+type Marker = Text where not it.has('#'), "can't have a '#', since that starts a comment"
+
 // Examines a student's dump of a hash table that uses linear probing.
 data Options {
   dump: cli.FileOrDash,  // the slots, as in "22 - X 13", or a line for each, as in "0: 22"
   hash: Text,  // the assigned formula, as in "(3k + 1) mod m", for key k and m slots
   ops: cli.File?,  // the operations performed, in lines such as "insert 22 13" and "delete 22"
-  empty: Text?,  // the student's own word for an empty slot, such as -1
-  tombstone: Text?,  // the student's own word for a deleted key's slot
+  empty: Marker?,  // the student's own word for an empty slot, such as -1
+  tombstone: Marker?,  // the student's own word for a deleted key's slot
 } where empty is none or empty != tombstone, "--empty and --tombstone have to differ"
 
 Options is cli.Cli {

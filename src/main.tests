@@ -183,6 +183,15 @@ test "a bad dump is refused with the place and the reason" with scenarios {
   })
 }
 
+test "a marker that would be read as a comment is refused" with scenarios {
+  with_files([], () => {
+    option = each("--empty", "--tombstone")
+    run = run_command("- --hash 'k mod m' {option} '#'", input: "0: #\n1: 3\n2: -")
+    expect run.exit_code == 2 and run.stdout == ""
+    expect run.stderr.contains(option) and run.stderr.contains("since that starts a comment")
+  })
+}
+
 test "a formula that's wrong, or doesn't fit the dump, is refused" with scenarios {
   with_files([("dump", "- 7 -")], () => {
     expect run_command("dump --hash 'k mod'")
