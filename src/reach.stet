@@ -97,19 +97,51 @@ fn first_gaps(slots: [Slot]) -> List<Size>? {
   gaps
 }
 
+pub spec fn has_each_key_once(slots: [Slot]) -> Bool {
+  every a in 0..slots.size {
+    every b in 0..slots.size {
+      if slots[a] is :key(_) and slots[a] == slots[b] { a == b }
+    }
+  }
+}
+
 // Lists the keys from the least to the greatest.
 pub fn duplicates(slots: [Slot]) -> List<Duplicate> {
+  claim result.is_empty() == has_each_key_once(slots)
+
   var places = List<(Int, Size)>(), repeated = List<Duplicate>()
   for at, slot in slots {
+    invariant every place in places { place.1 < at and slots[place.1] == :key(place.0) }
+    invariant places.all_distinct(place => place.1)
+    invariant every seen in 0..at {
+      if slots[seen] is :key(_) {
+        any place in places { place.1 == seen }
+      }
+    }
+
     if slot is :key(key) { places.push((key, at)) }
   }
 
+  prove places.all_distinct(place => place.0) == has_each_key_once(slots)
+  spec unsorted = places
   places.sort_by_int(place => place.0)
-  for copies in places.chunks_by(place => place.0) {
+  prove places.all_distinct(place => place.0) == unsorted.all_distinct(place => place.0)
+  proof long_runs(places)
+  runs = places.chunks_by(place => place.0)
+  for done, copies in runs {
+    invariant repeated.is_empty() == runs[..done].all(run => run.size == 1)
+
     if copies.size > 1 {
       repeated.push(Duplicate { key: copies[0].0, slots: copies.map(place => place.1) })
     }
   }
 
   repeated
+}
+
+// Sorting brings the copies of a key together.
+proof fn long_runs(places: [(Int, Size)]) {
+  require places.sorted((a, b) => a.0 < b.0)
+  claim places.all_distinct(place => place.0)
+    == places.chunks_by(place => place.0).all(run => run.size == 1)
 }

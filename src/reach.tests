@@ -23,6 +23,18 @@ test "each key that's stored twice is listed with its slots" {
     == [Duplicate { key: -3, slots: [1, 6] }, Duplicate { key: 7, slots: [0, 2, 7] }]
 }
 
+test "every small table's duplicates are the keys that several slots have" {
+  each_table(each(1..=5), [:empty, :tombstone, :key(-1), :key(0), :key(7)], slots => {
+    everywhere = List<Size>.filled_by(slots.size, at => at)
+    places = [-1, 0, 7].map(key => Duplicate {
+      key,
+      slots: everywhere.filter(at => slots[at] == :key(key)),
+    })
+
+    expect duplicates(slots) == places.filter(copies => copies.slots.size > 1)
+  })
+}
+
 // The textbook search. Returns the empty slot where it gives up, or none if it finds the key.
 fn search_stops_at(slots: [Slot], key: Int) -> Int? {
   for step in 0..slots.size {
