@@ -15,7 +15,16 @@ pub data Comparison {
   refused: List<Operation>,  // Insertions that even a correct table has no room for.
 }
 
+// Whether a program with no mistakes leaves exactly this table.
+pub spec fn is_correct(dump: [Slot], operations: [Operation]) -> Bool {
+  any style: Style {
+    final_slots(Program { style }, operations, dump.size) == dump
+  }
+}
+
 pub fn compare(dump: [Slot], operations: [Operation]) -> Comparison {
+  claim result.differences.is_empty() == is_correct(dump, operations)
+
   (style, differences) = nearest_style(dump, operations)
   (expected, refused) = expected_keys(operations, dump.size)
   dumped = Set.of(dump.filter_map(slot => if slot is :key(key) { some(key) } else { none }))
@@ -29,6 +38,8 @@ pub fn compare(dump: [Slot], operations: [Operation]) -> Comparison {
 }
 
 fn nearest_style(dump: [Slot], operations: [Operation]) -> (Style, List<Difference>) {
+  claim result.1.is_empty() == is_correct(dump, operations)
+
   candidates = parallel.map(Style.all, style => {
     (style, differences(dump, final_slots(Program { style }, operations, dump.size)))
   })

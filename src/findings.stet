@@ -1,11 +1,12 @@
 // Everything that's known about a dump, and the verdict that follows from it.
-import ./comparison { Comparison }
+import ./comparison { Comparison, is_correct }
 import ./diagnosis { Suspect }
 import ./layout { Layout }
 import ./operations { Operation }
 import ./order { rebuilt }
 import ./precedence { Wait }
-import ./reach { Duplicate, Unreachable }
+import ./reach { Duplicate, Unreachable, has_each_key_once, is_sound, lists_the_unreachable }
+import ./replay { final_slots }
 
 // How insertions could have built the table. The numbers are slots.
 pub type Arrival =
@@ -15,13 +16,28 @@ pub type Arrival =
 
 pub type Findings {
   pub readonly layout: Layout,
+  pub readonly operations: List<Operation>?,
   pub readonly unreachable: List<Unreachable>,
   pub readonly duplicates: List<Duplicate>,
   pub readonly arrival: Arrival,
-  pub readonly comparison: Comparison?,  // This is none if the operations weren't given.
+  pub readonly comparison: Comparison?,
   pub readonly suspects: List<Suspect>,  // The mistaken programs that reproduce the dump.
 }
+  claim lists_the_unreachable(@layout, @unreachable)
+  claim @duplicates.is_empty() == has_each_key_once(@layout.slots)
   claim if @arrival is :ordered(slots, _) { rebuilt(@layout, slots) == @layout.slots }
+  claim match @operations {
+    none => @comparison is none
+    some(performed) => @comparison is some(compared)
+      and compared.differences.is_empty() == is_correct(@layout.slots, performed)
+  }
+
+  // A mistake is only named if its replay gives the dump, and no correct program's does.
+  claim every suspect in @suspects {
+    @operations is some(performed)
+      and final_slots(suspect.program, performed, @layout.slots.size) == @layout.slots
+      and not is_correct(@layout.slots, performed)
+  }
 
 pub table Verdict | is_pass: Bool | summary: Str {
   sound           | true          | "every key can be found, and an insertion order explains the table"
@@ -32,18 +48,25 @@ pub table Verdict | is_pass: Bool | summary: Str {
   mismatch        | false         | "the table isn't what the operations should give"
 }
 
-pub fn Findings.new(take layout: Layout, operations: List<Operation>?) -> Findings {
+pub fn Findings.new(take layout: Layout, take operations: List<Operation>?) -> Findings {
+  claim result.layout == old layout and result.operations == old operations
+
   unreachable = reach.unreachable_keys(layout)
   duplicates = reach.duplicates(layout.slots)
-  is_sound = unreachable.is_empty() and duplicates.is_empty()
-  arrival = if is_sound { arrival_of(layout) } else { :broken }
-  var compared: Comparison? = none, suspects = List<Suspect>()
-  if operations is some(performed) {
-    compared = comparison.compare(layout.slots, performed)
-    suspects = diagnosis.suspects(layout.slots, performed)
+  arrival = if unreachable.is_empty() and duplicates.is_empty() {
+    arrival_of(layout)
+  } else {
+    :broken
   }
 
-  Findings { layout, unreachable, duplicates, arrival, comparison: compared, suspects }
+  var compared: Comparison? = none, suspects = List<Suspect>()
+  if operations is some(performed) {
+    nearest = comparison.compare(layout.slots, performed)
+    if not nearest.differences.is_empty() { suspects = diagnosis.suspects(layout.slots, performed) }
+    compared = nearest
+  }
+
+  Findings { layout, operations, unreachable, duplicates, arrival, comparison: compared, suspects }
 }
 
 // With no key cut off, only a cycle can rule out every order.
@@ -54,6 +77,11 @@ fn arrival_of(layout: Layout) -> Arrival {
 
 // The worst fault comes first.
 pub fn Findings.verdict(self) -> Verdict {
+  claim result.is_pass
+    == (is_sound(@layout)
+      and if @operations is some(performed) { is_correct(@layout.slots, performed) })
+  claim if result.is_pass { @unreachable.is_empty() and @suspects.is_empty() }
+
   if not @unreachable.is_empty() { return :unreachable }
   if not @duplicates.is_empty() { return :duplicates }
   if @comparison is some(compared) {

@@ -36,18 +36,27 @@ pub spec fn is_cut_off(layout: Layout, lost: Unreachable) -> Bool {
     and is_on_the_way(lost.home, lost.gap, lost.slot)
 }
 
+// Whether each key that's listed is cut off by the slot that's given, no key that a search finds is
+// listed, and every other key is.
+pub spec fn lists_the_unreachable(layout: Layout, listed: [Unreachable]) -> Bool {
+  (every lost in listed { is_cut_off(layout, lost) and not is_found(layout, lost.key) })
+    and every at in 0..layout.slots.size {
+      if layout.slots[at] is :key(key) and not is_found(layout, key) {
+        any lost in listed { lost.slot == at }
+      }
+    }
+}
+
+// Whether a search finds every key, and none is stored twice.
+pub spec fn is_sound(layout: Layout) -> Bool {
+  has_each_key_once(layout.slots) and every at in 0..layout.slots.size {
+    if layout.slots[at] is :key(key) { is_found(layout, key) }
+  }
+}
+
 // Lists the keys in the order of their slots.
 pub fn unreachable_keys(layout: Layout) -> List<Unreachable> {
-  // Each key that's listed is in the table, and is cut off by the slot that's given.
-  claim every lost in result { is_cut_off(layout, lost) }
-
-  // No key that a search finds is listed, and every other key is.
-  claim every lost in result { not is_found(layout, lost.key) }
-  claim every at in 0..layout.slots.size {
-    if layout.slots[at] is :key(key) and not is_found(layout, key) {
-      any lost in result { lost.slot == at }
-    }
-  }
+  claim lists_the_unreachable(layout, result)
 
   gaps = first_gaps(layout.slots) else return []
   var cut_off = List<Unreachable>(), found = Set<Int>()
