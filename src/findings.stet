@@ -3,7 +3,7 @@ import ./comparison { Comparison, is_correct }
 import ./diagnosis { Suspect }
 import ./layout { Layout }
 import ./operations { Operation }
-import ./order { rebuilt }
+import ./order { has_an_order, rebuilt }
 import ./precedence { Wait }
 import ./reach { Duplicate, Unreachable, has_each_key_once, is_sound, lists_the_unreachable }
 import ./replay { final_slots }
@@ -26,6 +26,9 @@ pub type Findings {
   claim lists_the_unreachable(@layout, @unreachable)
   claim @duplicates.is_empty() == has_each_key_once(@layout.slots)
   claim if @arrival is :ordered(slots, _) { rebuilt(@layout, slots) == @layout.slots }
+
+  // Inserting a key that's already there does nothing, so no order stores one twice.
+  claim (@arrival is :ordered(_, _)) == (has_each_key_once(@layout.slots) and has_an_order(@layout))
   claim match @operations {
     none => @comparison is none
     some(performed) => @comparison is some(compared)
@@ -53,6 +56,10 @@ pub fn Findings.new(take layout: Layout, take operations: List<Operation>?) -> F
 
   unreachable = reach.unreachable_keys(layout)
   duplicates = reach.duplicates(layout.slots)
+  prove if has_each_key_once(layout.slots) and has_an_order(layout) { is_sound(layout) } by {
+    order.ordered_is_sound(layout)
+  }
+
   arrival = if unreachable.is_empty() and duplicates.is_empty() {
     arrival_of(layout)
   } else {

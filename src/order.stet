@@ -5,8 +5,10 @@
 // over, going once around the table from just after it meets every key after those that it passed.
 //
 // Nothing is known of the key that a tombstone stands for, so its slot counts as taken all along.
+part proofs/order
+
 import ./layout { Layout, is_on_the_way }
-import ./reach { is_first_gap }
+import ./reach { has_each_key_once, is_first_gap, is_reached, is_sound }
 import ./slots { Slot, distance, forward }
 
 // Whether any key went past this slot on the way from its home.
@@ -16,7 +18,7 @@ pub spec fn is_passed_over(layout: Layout, slot: Int) -> Bool {
 
 // Where linear probing puts a key, if it may try this many slots.
 pub spec fn first_empty(slots: [Slot], at: Int, tries: Int) -> Int? {
-  claim if result is some(slot) { 0 <= slot < slots.size }
+  claim if result is some(slot) { 0 <= slot < slots.size and slots[slot] is :empty }
 
   if tries <= 0 or at < 0 or at >= slots.size { return none }
   if slots[at] is :empty { return at }
@@ -27,6 +29,9 @@ pub spec fn first_empty(slots: [Slot], at: Int, tries: Int) -> Int? {
 // only the dump's tombstones.
 pub spec fn rebuilt(layout: Layout, order: [Size]) -> [Slot] {
   claim result.size == layout.slots.size
+  claim every at in 0..result.size {
+    if layout.slots[at] is :tombstone { result[at] is :tombstone }
+  }
 
   last = order.last() else return layout.slots.map(slot => if slot is :tombstone {
     Slot.tombstone
@@ -40,6 +45,10 @@ pub spec fn rebuilt(layout: Layout, order: [Size]) -> [Slot] {
   before[..at] + [layout.slots[last]] + before[at + 1..]
 }
 
+pub spec fn has_an_order(layout: Layout) -> Bool {
+  any order: List<Size> { rebuilt(layout, order) == layout.slots }
+}
+
 // Returns the slots of the keys, in an order in which the keys could have arrived.
 pub fn insertion_order(layout: Layout) -> List<Size>? {
   claim if result is some(order) { rebuilt(layout, order) == layout.slots }
@@ -51,6 +60,14 @@ pub fn insertion_order(layout: Layout) -> List<Size>? {
   claim if result is none {
     (any at in 0..layout.slots.size { layout.slots[at] is :empty and is_passed_over(layout, at) })
       or (every at in 0..layout.slots.size { is_passed_over(layout, at) })
+  }
+
+  claim if has_each_key_once(layout.slots) and has_an_order(layout) { result is not none } by {
+    prove every order: List<Size> {
+      if rebuilt(layout, order) == layout.slots { result is not none }
+    } by {
+      needs_no_cycle(layout, order)
+    }
   }
 
   size = layout.size()
