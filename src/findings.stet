@@ -4,7 +4,7 @@ import ./diagnosis { Suspect }
 import ./layout { Layout }
 import ./operations { Operation }
 import ./order { has_an_order, rebuilt }
-import ./precedence { Wait }
+import ./precedence { Wait, are_forced }
 import ./reach { Duplicate, Unreachable, has_each_key_once, is_sound, lists_the_unreachable }
 import ./replay { final_slots }
 
@@ -25,7 +25,9 @@ pub type Findings {
 }
   claim lists_the_unreachable(@layout, @unreachable)
   claim @duplicates.is_empty() == has_each_key_once(@layout.slots)
-  claim if @arrival is :ordered(slots, _) { rebuilt(@layout, slots) == @layout.slots }
+  claim if @arrival is :ordered(slots, waits) {
+    rebuilt(@layout, slots) == @layout.slots and are_forced(@layout, waits)
+  }
 
   // Inserting a key that's already there does nothing, so no order stores one twice.
   claim (@arrival is :ordered(_, _)) == (has_each_key_once(@layout.slots) and has_an_order(@layout))
@@ -78,6 +80,8 @@ pub fn Findings.new(take layout: Layout, take operations: List<Operation>?) -> F
 
 // With no key cut off, only a cycle can rule out every order.
 fn arrival_of(layout: Layout) -> Arrival {
+  proved require is_sound(layout)
+
   slots = order.insertion_order(layout) else return :cycle(precedence.cycle(layout))
   :ordered(slots, precedence.waits(layout, slots))
 }

@@ -49,6 +49,18 @@ pub spec fn has_an_order(layout: Layout) -> Bool {
   any order: List<Size> { rebuilt(layout, order) == layout.slots }
 }
 
+pub spec fn comes_before(order: [Size], first: Size, second: Size) -> Bool {
+  order.has(second)
+    and any at in 0..order.size { order[at] == first and not order[..at + 1].has(second) }
+}
+
+// Whether no order rebuilds the dump unless the key in `first` arrives before the one in `second`.
+pub spec fn must_come_before(layout: Layout, first: Size, second: Size) -> Bool {
+  every order: List<Size> {
+    if rebuilt(layout, order) == layout.slots { comes_before(order, first, second) }
+  }
+}
+
 // Returns the slots of the keys, in an order in which the keys could have arrived.
 pub fn insertion_order(layout: Layout) -> List<Size>? {
   claim if result is some(order) { rebuilt(layout, order) == layout.slots }

@@ -3,14 +3,24 @@
 // A key arrived after every key that it passed over. That can be a quadratic number of pairs, but
 // most follow from others, and at most one for each key is left.
 import ./layout { Layout, is_on_the_way }
+import ./order { must_come_before, passed_comes_first }
+import ./reach { has_each_key_once }
 import ./slots { distance, forward }
 
 // The key in `slot` arrived after those in the `earlier` slots.
 pub data Wait { slot: Size, earlier: List<Size> }
 
+pub spec fn are_forced(layout: Layout, listed: [Wait]) -> Bool {
+  every wait in listed {
+    every earlier in wait.earlier { must_come_before(layout, earlier, wait.slot) }
+  }
+}
+
 // Lists the pairs that don't follow from others. `order` has to come from `insertion_order`.
 pub fn waits(layout: Layout, order: [Size]) -> List<Wait> {
-  proved require every at in order { at < layout.slots.size }
+  proved require has_each_key_once(layout.slots)
+  proved require every at in order { at < layout.slots.size and layout.slots[at] is :key(_) }
+  claim are_forced(layout, result)
   claim every wait in result {
     wait.slot < layout.slots.size and every earlier in wait.earlier {
       is_on_the_way(layout.homes[wait.slot], earlier, wait.slot)
@@ -22,6 +32,7 @@ pub fn waits(layout: Layout, order: [Size]) -> List<Wait> {
   for slot in order {
     var earlier = List<Size>()
     while unclaimed.last() is some(nearest) and passes(layout, slot, nearest) {
+      proof passed_comes_first(layout, nearest, slot)
       earlier.push(nearest)
       _ = unclaimed.pop()
     }

@@ -1,4 +1,6 @@
-import ./helpers { all_orders, each_layout, layout_of, slots_of }
+import random
+import ./helpers { all_orders, each_layout, layout_of, rebuild, slots_of }
+import ./slots { Slot }
 import ./order { insertion_order }
 
 // Each pair is an earlier key and a later one.
@@ -37,6 +39,22 @@ test "the pairs imply exactly what holds in every order, and none is spare" {
       expect not implies(pairs.filter(other => other != pair), pair.0, pair.1)
     }
   })
+}
+
+// This reaches tables that are too large to try every order of.
+test "any order that respects the pairs rebuilds the dump" (keys: Set<u8>, spare: u8, seed: u64) {
+  blank = List.filled(max(keys.size + Int(spare) % 3, 1), Slot.empty)
+  dump = rebuild(blank, keys.map(key => Int(key)))
+  pairs = pairs_in(layout_of(dump))
+  var rng = random.new(seed), left = keys.map(key => Int(key)), arrived = List<Int>()
+  while not left.is_empty() {
+    ready = left.filter(key => pairs.all(pair => pair.1 != key or arrived.has(pair.0)))
+    next = rng.choice(ready) else panic("the pairs have no cycle")
+    left.retain(key => key != next)
+    arrived.push(next)
+  }
+
+  expect rebuild(blank, arrived) == dump
 }
 
 test "a table with no order and no empty slot has a cycle of keys that passed each other" {

@@ -28,6 +28,34 @@ pub proof fn ordered_is_sound(layout: Layout) {
   }
 }
 
+// A key arrives after every key that it went past.
+pub proof fn passed_comes_first(layout: Layout, passed: Size, passer: Size) {
+  require has_each_key_once(layout.slots), passed < layout.slots.size, passer < layout.slots.size
+  require layout.slots[passed] is :key(_), is_on_the_way(layout.homes[passer], passed, passer)
+  claim must_come_before(layout, passed, passer)
+
+  prove every order: List<Size> {
+    if rebuilt(layout, order) == layout.slots { comes_before(order, passed, passer) }
+  } by {
+    passed_came_first(layout, order, passed, passer)
+  }
+}
+
+// The same holds at each point on the way to the dump.
+proof fn passed_came_first(layout: Layout, order: [Size], passed: Size, passer: Size) {
+  require has_each_key_once(layout.slots), passed < layout.slots.size, passer < layout.slots.size
+  require layout.slots[passed] is :key(_), is_on_the_way(layout.homes[passer], passed, passer)
+  require is_start_of(rebuilt(layout, order), layout.slots)
+  claim order.has(passed) == (rebuilt(layout, order)[passed] is :key(_))
+  claim order.has(passer) == (rebuilt(layout, order)[passer] is :key(_))
+  claim if order.has(passer) { comes_before(order, passed, passer) }
+
+  if order.size > 0 {
+    last_insertion(layout, order)
+    passed_came_first(layout, order[..order.size - 1], passed, passer)
+  }
+}
+
 // No key goes past a slot that stays empty, or past the one that's filled last.
 proof fn needs_no_cycle(layout: Layout, order: [Size]) {
   require has_each_key_once(layout.slots), is_start_of(rebuilt(layout, order), layout.slots)
