@@ -4,7 +4,7 @@ import ./diagnosis { Suspect }
 import ./layout { Layout }
 import ./operations { Operation }
 import ./order { has_an_order, rebuilt }
-import ./precedence { Wait, are_forced }
+import ./precedence { Wait, are_forced, is_cycle }
 import ./reach { Duplicate, Unreachable, has_each_key_once, is_sound, lists_the_unreachable }
 import ./replay { final_slots }
 
@@ -28,6 +28,8 @@ pub type Findings {
   claim if @arrival is :ordered(slots, waits) {
     rebuilt(@layout, slots) == @layout.slots and are_forced(@layout, waits)
   }
+
+  claim if @arrival is :cycle(ring) { is_cycle(@layout, ring) }
 
   // Inserting a key that's already there does nothing, so no order stores one twice.
   claim (@arrival is :ordered(_, _)) == (has_each_key_once(@layout.slots) and has_an_order(@layout))
