@@ -1,6 +1,10 @@
 // Runs operations on a table, as a given program would.
+part proofs/replay
+
+import ./layout { is_on_the_way }
 import ./operations { Operation }
-import ./program { Hashing, Probing, Program }
+import ./program { Hashing, Mistakes, Probing, Program }
+import ./reach { has_each_key_once }
 import ./slots { Slot, distance, forward }
 
 type Replay {
@@ -9,6 +13,7 @@ type Replay {
   homes: List<Size>,         // The home of the key in each slot, so that shifting needn't hash.
   written: List<Size> = [],  // The slots that the latest operation wrote.
 }
+  claim @homes.size == @slots.size
 
 // What a search saw. It ends at the key or at an empty slot, or when it has run out of slots. If it
 // finds the key, it offers no room.
@@ -68,6 +73,8 @@ fn hashed(mistake: Hashing?, operation: Operation, size: Size) -> Size? {
 }
 
 fn Replay.insert(edit self, key: Int, home: Size) {
+  claim if (old self).is_healthy() and (old self).agrees(key, home) { @is_healthy() }
+
   if @slot_to_fill(key, home) is some(at) { @write(at, :key(key), home) }
 }
 
@@ -114,8 +121,31 @@ fn Replay.slot_to_delete(self, key: Int, home: Size) -> Size? {
 
 // Makes as many attempts as there are slots. With no key, it only looks for room.
 fn Replay.search(self, key: Int?, home: Size, stops_at_tombstone: Bool = false) -> Search {
+  spec is_correct = @is_healthy() and not stops_at_tombstone and home < @slots.size
+  claim if is_correct and key is some(wanted) and @agrees(wanted, home) {
+    @is_complete(result, wanted, home)
+  }
+
   var at = home, first_tombstone: Size? = none
   for attempt in 1..=@slots.size {
+    invariant if is_correct {
+      at < @slots.size and distance(home, at, @slots.size) == attempt - 1
+    }
+
+    invariant if is_correct {
+      every seen in 0..@slots.size {
+        if distance(home, seen, @slots.size) < attempt - 1 {
+          match @slots[seen] {
+            :empty => false
+            :tombstone => first_tombstone is not none
+            :key(held) => key != held
+          }
+        }
+      }
+    }
+
+    invariant if is_correct and first_tombstone is some(free) { @is_room(home, free) }
+
     match @slots[at] {
       :key(held) => if key == held { return Search { found: at } }
       :empty => return Search { empty: at, first_tombstone }

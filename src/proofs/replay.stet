@@ -1,0 +1,64 @@
+// What a program with no mistakes keeps true of its table.
+part of replay
+
+// Whether the key in `at` went past `slot`.
+spec fn Replay.passes(self, at: Int, slot: Int) -> Bool {
+  0 <= at < @slots.size and @slots[at] is :key(_) and is_on_the_way(@homes[at], slot, at)
+}
+
+spec fn Replay.is_never_passed(self, slot: Int) -> Bool {
+  every at in 0..@slots.size { not @passes(at, slot) }
+}
+
+spec fn Replay.reaches_every_key(self) -> Bool {
+  every slot in 0..@slots.size {
+    if @slots[slot] is :empty { @is_never_passed(slot) }
+  }
+}
+
+// Shifting goes around the table only once. That's enough because it leaves no tombstone to reuse,
+// so there's always a slot that no key went past.
+spec fn Replay.can_shift(self) -> Bool {
+  not @slots.has(:tombstone) and any slot in 0..@slots.size { @is_never_passed(slot) }
+}
+
+spec fn Replay.is_healthy(self) -> Bool {
+  @program.mistakes == Mistakes {}
+    and (every home in @homes { home < @slots.size })
+    and has_each_key_once(@slots)
+    and @reaches_every_key()
+    and if @program.style is :shifts_back { @can_shift() }
+}
+
+// Whether the key was stored with this home, if it's there at all.
+spec fn Replay.agrees(self, key: Int, home: Int) -> Bool {
+  0 <= home < @slots.size and every at in 0..@slots.size {
+    if @slots[at] == :key(key) { @homes[at] == home }
+  }
+}
+
+// Whether a key with this home can go in this slot, and still be found.
+spec fn Replay.is_room(self, home: Int, at: Int) -> Bool {
+  0 <= at < @slots.size and @slots[at] is not :key(_) and every slot in 0..@slots.size {
+    if is_on_the_way(home, slot, at) { @slots[slot] is not :empty }
+  }
+}
+
+// Whether a search finds the key if it's there, and otherwise offers room if there's any.
+spec fn Replay.is_complete(self, search: Search, key: Int, home: Int) -> Bool {
+  if search.found is some(at) {
+    return at < @slots.size
+      and @slots[at] == :key(key)
+      and search.empty is none
+      and search.first_tombstone is none
+  }
+
+  not @slots.has(:key(key))
+    and (if search.empty is some(at) { @is_room(home, at) })
+    and (if search.first_tombstone is some(at) { @is_room(home, at) })
+    and if search.empty is none and search.first_tombstone is none { is_full(@slots) }
+}
+
+spec fn is_full(slots: [Slot]) -> Bool {
+  every slot in slots { slot is :key(_) }
+}
