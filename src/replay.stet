@@ -98,6 +98,8 @@ fn Replay.free_slot(self, search: Search) -> Size? {
 }
 
 fn Replay.delete(edit self, key: Int, home: Size) {
+  claim if (old self).is_healthy() and (old self).agrees(key, home) { @is_healthy() }
+
   at = @slot_to_delete(key, home) else return
   match @program.mistakes.deleting {
     some(:clears_slot) => @write(at, :empty, at)
@@ -176,9 +178,23 @@ inline fn next_probe(mistake: Probing?, at: Size, attempt: Size, size: Size) -> 
 // Empties a slot. Done correctly, each later key of the run that passed over the hole moves into
 // it.
 fn Replay.shift_back(edit self, deleted: Size) {
+  spec before = old self
+  spec is_correct = before.is_healthy()
+    and before.can_shift()
+    and deleted < before.slots.size
+    and before.slots[deleted] is :key(_)
+  claim @program == before.program and @slots.size == before.slots.size
+  claim if is_correct {
+    @is_healthy() and @can_shift() and @lost_only(@slots, before, deleted)
+  }
+
   size = @slots.size
   var hole = deleted
   for step in 1..size {
+    invariant @slots.size == size and @program == before.program
+    invariant if is_correct { @has_shifted(before, deleted, hole, step) }
+    invariant if is_correct { @is_clear_of(deleted, hole, step) }
+
     at = forward(deleted, step, size)
     :key(key) = @slots[at] else break
     home = @homes[at]

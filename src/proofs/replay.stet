@@ -62,3 +62,54 @@ spec fn Replay.is_complete(self, search: Search, key: Int, home: Int) -> Bool {
 spec fn is_full(slots: [Slot]) -> Bool {
   every slot in slots { slot is :key(_) }
 }
+
+// Whether `slots` has just what `before` had, apart from the key in `deleted`, and each key has the
+// home that it had.
+spec fn Replay.lost_only(self, slots: [Slot], before: Replay, deleted: Int) -> Bool {
+  slots.size == @slots.size
+    and 0 <= deleted < before.slots.size
+    and is_permutation(slots, before.slots.with_item_at(deleted, :empty))
+    and has_each_key_once(slots)
+    and every at in 0..slots.size {
+      if slots[at] is :key(_) {
+        any from in 0..before.slots.size {
+          from != deleted and before.slots[from] == slots[at] and before.homes[from] == @homes[at]
+        }
+      }
+    }
+}
+
+// Shifting has looked at the slots that are fewer than `steps` past `deleted`. None of them is
+// empty yet, since the hole still has a copy of the key that left it.
+spec fn Replay.has_shifted(self, before: Replay, deleted: Int, hole: Int, steps: Int) -> Bool {
+  size = @slots.size
+  size == before.slots.size
+    and 0 <= hole < size
+    and steps_to(deleted, hole, size) < steps
+    and (every home in @homes { home < size })
+    and @reaches_every_key()
+    and @lost_only(@slots.with_item_at(hole, :empty), before, deleted)
+    and every at in 0..size {
+      if steps_to(deleted, at, size) < steps {
+        @slots[at] is :key(_)
+      } else {
+        @slots[at] == before.slots[at] and @homes[at] == before.homes[at]
+      }
+    }
+}
+
+// None of those slots' keys went past the hole. The ones behind it can't have, since they'd have
+// wrapped around through a slot that no key went past.
+spec fn Replay.is_clear_of(self, deleted: Int, hole: Int, steps: Int) -> Bool {
+  size = @slots.size
+  (every at in 0..size {
+    if steps_to(deleted, at, size) < steps { not @passes(at, hole) }
+  })
+    and any slot in 0..size {
+      @is_never_passed(slot) and steps_to(deleted, hole, size) <= steps_to(deleted, slot, size)
+    }
+}
+
+spec fn steps_to(from: Int, to: Int, size: Int) -> Int {
+  if from <= to { to - from } else { to + size - from }
+}
