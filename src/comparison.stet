@@ -1,7 +1,9 @@
 // Compares a dump with what the operations should have left.
 import parallel
-import ./operations { Operation }
+import ./layout { Layout }
+import ./operations { Operation, hash_alike }
 import ./program { Program, Style }
+import ./reach { is_sound }
 import ./replay { final_slots }
 import ./slots { Slot }
 
@@ -20,6 +22,12 @@ pub spec fn is_correct(dump: [Slot], operations: [Operation]) -> Bool {
   any style: Style {
     final_slots(Program { style }, operations, dump.size) == dump
   }
+}
+
+// So a correct table passes whether or not its operations are given.
+pub proof fn correct_is_sound(layout: Layout, operations: [Operation]) {
+  require hash_alike(operations, layout), is_correct(layout.slots, operations)
+  claim is_sound(layout)
 }
 
 pub fn compare(dump: [Slot], operations: [Operation]) -> Comparison {

@@ -2,7 +2,7 @@
 import ./comparison { Comparison, is_correct }
 import ./diagnosis { Suspect }
 import ./layout { Layout }
-import ./operations { Operation }
+import ./operations { Operation, hash_alike }
 import ./order { has_an_order, rebuilt }
 import ./precedence { Wait, are_forced, is_cycle }
 import ./reach { Duplicate, Unreachable, has_each_key_once, is_sound, lists_the_unreachable }
@@ -23,6 +23,7 @@ pub type Findings {
   pub readonly comparison: Comparison?,
   pub readonly suspects: List<Suspect>,  // The mistaken programs that reproduce the dump.
 }
+  claim if @operations is some(performed) { hash_alike(performed, @layout) }
   claim lists_the_unreachable(@layout, @unreachable)
   claim @duplicates.is_empty() == has_each_key_once(@layout.slots)
   claim if @arrival is :ordered(slots, waits) {
@@ -56,6 +57,7 @@ pub table Verdict | is_pass: Bool | summary: Str {
 }
 
 pub fn Findings.new(take layout: Layout, take operations: List<Operation>?) -> Findings {
+  proved require if operations is some(performed) { hash_alike(performed, layout) }
   claim result.layout == old layout and result.operations == old operations
 
   unreachable = reach.unreachable_keys(layout)
@@ -91,9 +93,21 @@ fn arrival_of(layout: Layout) -> Arrival {
 // The worst fault comes first.
 pub fn Findings.verdict(self) -> Verdict {
   claim result.is_pass
-    == (is_sound(@layout)
-      and if @operations is some(performed) { is_correct(@layout.slots, performed) })
-  claim if result.is_pass { @unreachable.is_empty() and @suspects.is_empty() }
+    == if @operations is some(performed) {
+      is_correct(@layout.slots, performed)
+    } else {
+      is_sound(@layout)
+    }
+
+  claim if result.is_pass {
+    is_sound(@layout) and @unreachable.is_empty() and @suspects.is_empty()
+  }
+
+  prove if @operations is some(performed) and is_correct(@layout.slots, performed) {
+    is_sound(@layout)
+  } by {
+    comparison.correct_is_sound(@layout, @operations else [])
+  }
 
   if not @unreachable.is_empty() { return :unreachable }
   if not @duplicates.is_empty() { return :duplicates }

@@ -9,7 +9,7 @@ import ./findings { Findings }
 import ./formula { Formula }
 import ./input { BadInput }
 import ./layout { Homeless, Layout }
-import ./operations { Operation }
+import ./operations { Operation, are_hashed_by }
 import ./report
 
 // The dump would lose such a marker, and all that follows it on its line.
@@ -69,6 +69,8 @@ fn examine(options: Options) -> Findings {
 }
 
 fn read_operations(path: Path, hash: Formula, size: Size, markers: Markers) -> List<Operation> {
+  claim if succeeds { are_hashed_by(result, hash, size) }
+
   text = read_text(path)
   operations.parse(text, hash, size, markers) catch e {
     fail match e {

@@ -2,7 +2,7 @@
 import ./dump { Markers }
 import ./formula { Formula }
 import ./input { content_lines, quoted }
-import ./layout { home_of }
+import ./layout { Layout, home_of }
 
 const separators = ascii_set(" \t,")
 
@@ -16,16 +16,46 @@ pub data Operation {
   unsigned_home: Size?,  // The home of the key's absolute value, if the formula gives it one.
 }
 
+pub spec fn are_hashed_by(operations: [Operation], formula: Formula, size: Size) -> Bool {
+  every operation in operations {
+    formula.home(operation.key, size) returns home and home == operation.home and home < size
+  }
+}
+
+// Whether each key has one home, which is a slot of the table.
+pub spec fn have_fixed_homes(operations: [Operation], size: Int) -> Bool {
+  every a in operations {
+    a.home < size and every b in operations {
+      if a.key == b.key { a.home == b.home }
+    }
+  }
+}
+
+// Whether the operations and the dump give their keys the same homes, as one formula does.
+pub spec fn hash_alike(operations: [Operation], layout: Layout) -> Bool {
+  have_fixed_homes(operations, layout.slots.size) and every operation in operations {
+    every at in 0..layout.slots.size {
+      if layout.slots[at] == :key(operation.key) { layout.homes[at] == operation.home }
+    }
+  }
+}
+
 // `size` is the number of slots, and `markers` are those that the dump was read with.
 pub fn parse(text: Str, formula: Formula, size: Size, markers: Markers) -> List<Operation> {
+  claim if succeeds { are_hashed_by(result, formula, size) }
+
   var operations = List<Operation>()
   for line in content_lines(text) {
+    invariant are_hashed_by(operations, formula, size)
+
     words = line.text.split_in(separators).filter(word => not word.is_empty())
     action = action_named(words.first() else "")
       else fail line.error("expected insert, delete or search, but found {quoted(line.text)}")
 
     if words.size == 1 { fail line.error("expected a key after {quoted(words[0])}") }
     for word in words[1..] {
+      invariant are_hashed_by(operations, formula, size)
+
       key = word.to_int() else fail line.error("{quoted(word)} isn't a 64-bit whole number")
       if action is :insert and markers.is_marker(key) {
         fail line.error("the dump can't show key {key}, since that marks a slot with no key")

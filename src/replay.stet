@@ -2,7 +2,7 @@
 part proofs/replay
 
 import ./layout { is_on_the_way }
-import ./operations { Operation }
+import ./operations { Operation, have_fixed_homes }
 import ./program { Hashing, Mistakes, Probing, Program }
 import ./reach { has_each_key_once }
 import ./slots { Slot, distance, forward }
@@ -24,10 +24,37 @@ pub fn can_run(program: Program, operations: [Operation], size: Size) -> Bool {
   operations.all(operation => hashed(program.mistakes.hashing, operation, size) is not none)
 }
 
+// Whether a search finds each key in the table, from the home that an operation gives it.
+pub spec fn finds_every_key(slots: [Slot], operations: [Operation]) -> Bool {
+  every at in 0..slots.size {
+    if slots[at] is :key(key) {
+      any operation in operations {
+        operation.key == key and every slot in 0..slots.size {
+          if is_on_the_way(operation.home, slot, at) { slots[slot] is not :empty }
+        }
+      }
+    }
+  }
+}
+
 // Returns the slots that an empty table ends up with, if the program can run.
 pub fn final_slots(program: Program, operations: [Operation], size: Size) -> List<Slot> {
+  spec is_correct =
+    program.mistakes == Mistakes {} and size > 0 and have_fixed_homes(operations, size)
+  claim result.size == size
+  claim if is_correct {
+    has_each_key_once(result) and finds_every_key(result, operations)
+  }
+
   var replay = Replay.new(program, size)
-  for operation in operations { replay.apply(operation) }
+  prove if is_correct { replay.is_never_passed(0) }
+  for operation in operations {
+    invariant replay.slots.size == size
+    invariant if is_correct { replay.is_healthy() and replay.has_homes_from(operations) }
+
+    replay.apply(operation)
+  }
+
   take replay.slots
 }
 
@@ -52,6 +79,11 @@ fn Replay.new(program: Program, size: Size) -> Replay {
 }
 
 fn Replay.apply(edit self, operation: Operation) {
+  claim @slots.size == old @slots.size
+  claim if (old self).is_healthy() and (old self).agrees(operation.key, operation.home) {
+    @is_healthy() and @keeps_homes(old self, operation)
+  }
+
   home = hashed(@program.mistakes.hashing, operation, @slots.size) else panic("the program can run")
   @written.clear()
   match operation.action {

@@ -37,6 +37,25 @@ spec fn Replay.agrees(self, key: Int, home: Int) -> Bool {
   }
 }
 
+spec fn Replay.has_homes_from(self, operations: [Operation]) -> Bool {
+  every at in 0..@slots.size {
+    if @slots[at] is :key(key) {
+      any operation in operations { operation.key == key and operation.home == @homes[at] }
+    }
+  }
+}
+
+// Whether each key has the home that it had before, or else the one that the operation gave it.
+spec fn Replay.keeps_homes(self, before: Replay, operation: Operation) -> Bool {
+  every at in 0..@slots.size {
+    if @slots[at] is :key(key) {
+      (key == operation.key and @homes[at] == operation.home) or any from in 0..before.slots.size {
+        before.slots[from] == @slots[at] and before.homes[from] == @homes[at]
+      }
+    }
+  }
+}
+
 // Whether a key with this home can go in this slot, and still be found.
 spec fn Replay.is_room(self, home: Int, at: Int) -> Bool {
   0 <= at < @slots.size and @slots[at] is not :key(_) and every slot in 0..@slots.size {
