@@ -1,7 +1,7 @@
 // Compares a dump with what the operations should have left.
 import parallel
 import ./layout { Layout }
-import ./operations { Operation, hash_alike }
+import ./operations { Operation, has_the_right_keys, hash_alike, kept_keys }
 import ./program { Program, Style }
 import ./reach { is_sound }
 import ./replay { final_slots }
@@ -27,11 +27,19 @@ pub spec fn is_correct(dump: [Slot], operations: [Operation]) -> Bool {
 // So a correct table passes whether or not its operations are given.
 pub proof fn correct_is_sound(layout: Layout, operations: [Operation]) {
   require hash_alike(operations, layout), is_correct(layout.slots, operations)
-  claim is_sound(layout)
+  claim is_sound(layout) and has_the_right_keys(layout.slots, operations)
 }
 
 pub fn compare(dump: [Slot], operations: [Operation]) -> Comparison {
+  spec kept = kept_keys(operations, dump.size)
   claim result.differences.is_empty() == is_correct(dump, operations)
+  claim every key: Int {
+    result.missing.has(key) == (kept.has(key) and not dump.has(:key(key)))
+  }
+
+  claim every key: Int {
+    result.extra.has(key) == (dump.has(:key(key)) and not kept.has(key))
+  }
 
   (style, differences) = nearest_style(dump, operations)
   (expected, refused) = expected_keys(operations, dump.size)
@@ -71,8 +79,16 @@ fn differences(dump: [Slot], expected: [Slot]) -> List<Difference> {
 
 // Returns the keys that should be left, and the insertions that came when every slot had a key.
 fn expected_keys(operations: [Operation], size: Size) -> (Set<Int>, List<Operation>) {
+  claim every key: Int { result.0.has(key) == kept_keys(operations, size).has(key) }
+
   var keys = Set<Int>(), refused = List<Operation>()
-  for operation in operations {
+  for done, operation in operations {
+    invariant every key: Int {
+      keys.has(key) == kept_keys(operations[..done], size).has(key)
+    }
+
+    invariant keys.size == kept_keys(operations[..done], size).size() and keys.size <= size
+
     match operation.action {
       :insert if keys.size == size and not keys.has(operation.key) => refused.push(operation)
       :insert => keys.add(operation.key)

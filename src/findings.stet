@@ -2,7 +2,7 @@
 import ./comparison { Comparison, is_correct }
 import ./diagnosis { Suspect }
 import ./layout { Layout }
-import ./operations { Operation, hash_alike }
+import ./operations { Operation, has_the_right_keys, hash_alike }
 import ./order { has_an_order, rebuilt }
 import ./precedence { Wait, are_forced, is_cycle }
 import ./reach { Duplicate, Unreachable, has_each_key_once, is_sound, lists_the_unreachable }
@@ -103,8 +103,12 @@ pub fn Findings.verdict(self) -> Verdict {
     is_sound(@layout) and @unreachable.is_empty() and @suspects.is_empty()
   }
 
+  claim if result.is_pass and @operations is some(performed) {
+    has_the_right_keys(@layout.slots, performed)
+  }
+
   prove if @operations is some(performed) and is_correct(@layout.slots, performed) {
-    is_sound(@layout)
+    is_sound(@layout) and has_the_right_keys(@layout.slots, performed)
   } by {
     comparison.correct_is_sound(@layout, @operations else [])
   }

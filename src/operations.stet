@@ -3,6 +3,7 @@ import ./dump { Markers }
 import ./formula { Formula }
 import ./input { content_lines, quoted }
 import ./layout { Layout, home_of }
+import ./slots { Slot }
 
 const separators = ascii_set(" \t,")
 
@@ -37,6 +38,24 @@ pub spec fn hash_alike(operations: [Operation], layout: Layout) -> Bool {
     every at in 0..layout.slots.size {
       if layout.slots[at] == :key(operation.key) { layout.homes[at] == operation.home }
     }
+  }
+}
+
+// The keys that should be left in a table of this size. This knows nothing of slots or probing.
+pub spec fn kept_keys(operations: [Operation], size: Int) -> SpecSet<Int> {
+  last = operations.last() else return SpecSet<Int>()
+  keys = kept_keys(operations[..operations.size - 1], size)
+  match last.action {
+    :insert => if keys.size() < size { keys.with_key(last.key) } else { keys }
+    :delete => keys.without(last.key)
+    :search => keys
+  }
+}
+
+// Whether the table has every key that it should have, and no other.
+pub spec fn has_the_right_keys(slots: [Slot], operations: [Operation]) -> Bool {
+  every key: Int {
+    slots.has(:key(key)) == kept_keys(operations, slots.size).has(key)
   }
 }
 

@@ -2,7 +2,7 @@
 part proofs/replay
 
 import ./layout { is_on_the_way }
-import ./operations { Operation, have_fixed_homes }
+import ./operations { Operation, has_the_right_keys, have_fixed_homes, kept_keys }
 import ./program { Hashing, Mistakes, Probing, Program }
 import ./reach { has_each_key_once }
 import ./slots { Slot, distance, forward }
@@ -46,9 +46,16 @@ pub fn final_slots(program: Program, operations: [Operation], size: Size) -> Lis
     has_each_key_once(result) and finds_every_key(result, operations)
   }
 
+  claim if is_correct { has_the_right_keys(result, operations) }
+
   var replay = Replay.new(program, size)
   prove if is_correct { replay.is_never_passed(0) }
-  for operation in operations {
+  for done, operation in operations {
+    invariant if is_correct { has_the_right_keys(replay.slots, operations[..done]) }
+    invariant if is_correct {
+      key_count(replay.slots) == kept_keys(operations[..done], size).size()
+    }
+
     invariant replay.slots.size == size
     invariant if is_correct { replay.is_healthy() and replay.has_homes_from(operations) }
 
@@ -81,7 +88,7 @@ fn Replay.new(program: Program, size: Size) -> Replay {
 fn Replay.apply(edit self, operation: Operation) {
   claim @slots.size == old @slots.size
   claim if (old self).is_healthy() and (old self).agrees(operation.key, operation.home) {
-    @is_healthy() and @keeps_homes(old self, operation)
+    @is_healthy() and @keeps_homes(old self, operation) and is_done(operation, old @slots, @slots)
   }
 
   home = hashed(@program.mistakes.hashing, operation, @slots.size) else panic("the program can run")
@@ -105,7 +112,9 @@ fn hashed(mistake: Hashing?, operation: Operation, size: Size) -> Size? {
 }
 
 fn Replay.insert(edit self, key: Int, home: Size) {
-  claim if (old self).is_healthy() and (old self).agrees(key, home) { @is_healthy() }
+  claim if (old self).is_healthy() and (old self).agrees(key, home) {
+    @is_healthy() and is_inserted(key, old @slots, @slots)
+  }
 
   if @slot_to_fill(key, home) is some(at) { @write(at, :key(key), home) }
 }
@@ -130,7 +139,9 @@ fn Replay.free_slot(self, search: Search) -> Size? {
 }
 
 fn Replay.delete(edit self, key: Int, home: Size) {
-  claim if (old self).is_healthy() and (old self).agrees(key, home) { @is_healthy() }
+  claim if (old self).is_healthy() and (old self).agrees(key, home) {
+    @is_healthy() and is_deleted(key, old @slots, @slots)
+  }
 
   at = @slot_to_delete(key, home) else return
   match @program.mistakes.deleting {

@@ -82,6 +82,30 @@ spec fn is_full(slots: [Slot]) -> Bool {
   every slot in slots { slot is :key(_) }
 }
 
+spec fn key_count(slots: [Slot]) -> Int { slots.count(slot => slot is :key(_)) }
+
+spec fn is_done(operation: Operation, before: [Slot], after: [Slot]) -> Bool {
+  match operation.action {
+    :insert => is_inserted(operation.key, before, after)
+    :delete => is_deleted(operation.key, before, after)
+    :search => after == before
+  }
+}
+
+spec fn is_inserted(key: Int, before: [Slot], after: [Slot]) -> Bool {
+  if before.has(:key(key)) or key_count(before) == before.size { return after == before }
+  key_count(after) == key_count(before) + 1 and every other: Int {
+    after.has(:key(other)) == (other == key or before.has(:key(other)))
+  }
+}
+
+spec fn is_deleted(key: Int, before: [Slot], after: [Slot]) -> Bool {
+  if not before.has(:key(key)) { return after == before }
+  key_count(after) == key_count(before) - 1 and every other: Int {
+    after.has(:key(other)) == (other != key and before.has(:key(other)))
+  }
+}
+
 // Whether `slots` has just what `before` had, apart from the key in `deleted`, and each key has the
 // home that it had.
 spec fn Replay.lost_only(self, slots: [Slot], before: Replay, deleted: Int) -> Bool {
