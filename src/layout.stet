@@ -10,13 +10,17 @@ pub type Layout { pub readonly slots: List<Slot>, pub readonly homes: List<Size>
 
 pub data Homeless { key: Int, reason: NoHome }
 
-pub fn Layout.new(take slots: Slots, formula: Formula) -> Layout {
-  claim if succeeds { result.slots == old slots }
-  claim if succeeds {
-    every at in 0..result.slots.size {
-      if result.slots[at] is :key(key) { result.homes[at] == formula.home(key, result.slots.size) }
+pub spec fn is_hashed_by(layout: Layout, formula: Formula) -> Bool {
+  every at in 0..layout.slots.size {
+    if layout.slots[at] is :key(key) {
+      formula.home(key, layout.slots.size) returns home and home == layout.homes[at]
     }
   }
+}
+
+pub fn Layout.new(take slots: Slots, formula: Formula) -> Layout {
+  claim if succeeds { result.slots == old slots }
+  claim if succeeds { is_hashed_by(result, formula) }
 
   var homes = List<Size>()
   for at, slot in slots {

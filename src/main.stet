@@ -8,7 +8,7 @@ import ./dump { Markers }
 import ./findings { Findings }
 import ./formula { Formula }
 import ./input { BadInput }
-import ./layout { Homeless, Layout }
+import ./layout { Homeless, Layout, is_hashed_by }
 import ./operations { Operation, are_hashed_by }
 import ./report
 
@@ -55,6 +55,23 @@ fn read_text(path: Path?) -> Text {
 }
 
 fn examine(options: Options) -> Findings {
+  // The findings are about the slots, the formula and the operations that were read.
+  claim if succeeds {
+    last dump.parse(_, _) returned slots and result.layout.slots == slots
+  }
+
+  claim if succeeds {
+    last formula.parse(_) returned hash and is_hashed_by(result.layout, hash)
+  }
+
+  claim if succeeds {
+    if options.ops is none {
+      result.operations is none
+    } else {
+      last operations.parse(_, _, _, _) returned performed and result.operations == performed
+    }
+  }
+
   hash = formula.parse(options.hash) catch bad {
     fail Refusal { message: "formula, column {bad.column}: {bad.reason}" }
   }
@@ -81,6 +98,15 @@ fn read_operations(path: Path, hash: Formula, size: Size, markers: Markers) -> L
 }
 
 fn main() -> u8 {
+  // Unless output is lost, it prints just the findings' report, and exits as their verdict says.
+  claim every examine(_) returned findings {
+    result == 3
+      or (io.printed() == report.text(findings).bytes
+        and result == if findings.verdict().is_pass { 0 } else { 1 })
+  }
+
+  claim if examine(_) failed _ { result == 2 and io.write_stdout never called }
+
   options = cli.read<Options>("hashcheck") catch e { return cli.report(e) }
   findings = examine(options) catch refused {
     return io.report(2, "hashcheck: {system.unquoted_line(refused.message)}")
