@@ -64,6 +64,7 @@ test "a sound table gets an order, and what had to come first" with scenarios {
         6 before 13
         13 and 1 before 7
       """)
+    expect check("X X 0").stdout.contains("With slots 0 and 1 already taken")
     expect check("- -").stdout.ends_with("Insertion order\n  There are no keys to insert.\n")
   })
 }
@@ -199,6 +200,10 @@ test "a formula that's wrong, or doesn't fit the dump, is refused" with scenario
     expect run_command("dump --hash 'k mod 11'")
       == refused("for key 7, the formula gives 7, but the dump's slots are 0 to 2")
     expect run_command("dump --hash k/0") == refused("for key 7, the formula divides by zero")
+    expect run_command("dump --hash 2^-k")
+      == refused("for key 7, the formula has a negative exponent")
+    expect run_command("dump --hash k^50")
+      == refused("for key 7, the formula needs more than 128 bits")
   })
 }
 

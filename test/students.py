@@ -94,8 +94,16 @@ def run(size, style, mistakes, operations):
     return table.slots
 
 
+def keys_of(dump):
+    return [key for key in dump if key not in (None, "X")]
+
+
+def numbers(text):
+    return [int(number) for number in re.findall(r"-?\d+", text)]
+
+
 def check_layout(dump, report):
-    """Returns the keys that a search misses."""
+    """Returns whether every key can be found, and none is stored twice."""
     table = Table(len(dump), "keep", set())
     table.slots = dump
     lost = []
@@ -105,17 +113,53 @@ def check_layout(dump, report):
     shown = re.findall(r"(\S+) is in slot (\d+), but .* slot (\d+) stops at empty slot (\d+)", report)
     assert [tuple(map(int, row)) for row in shown] == lost, report
 
-    for order in re.findall(r"^  insert (.*)", report, re.M):
-        table.slots = [held if held == "X" else None for held in dump]
-        for key in order.split():
-            table.insert(int(key))
-        assert table.slots == dump, report
-    return lost
+    keys = keys_of(dump)
+    repeated = [[key] + [at for at, held in enumerate(dump) if held == key]
+                for key in sorted(set(keys)) if keys.count(key) > 1]
+    shown = re.findall(r"^  (.* is in slots .*)", report, re.M)
+    assert [numbers(line) for line in shown] == repeated, report
+
+    if lost or repeated:
+        assert "There's none, since inserting never" in report, report
+        return False
+    check_arrival(table, report)
+    return True
+
+
+def check_arrival(table, report):
+    """A sound table has to get an order that rebuilds it, or else a cycle that rules them all out."""
+    dump = table.slots
+
+    def went_past(later, earlier):
+        path = [dump[at] for at in table.path(later)]
+        return earlier in path[:path.index(later)]
+
+    if cycle := re.search(r"^  (.*, and then .*) again", report, re.M):
+        ring = numbers(cycle[1])
+        assert ring[0] == ring[-1] and all(map(went_past, ring[1:], ring)), report
+        return
+
+    for earlier, later in re.findall(r"^  (.*) before (\S+)$", report, re.M):
+        assert all(went_past(int(later), key) for key in numbers(earlier)), report
+
+    rebuilt = Table(len(dump), "keep", set())
+    rebuilt.slots = [held if held == "X" else None for held in dump]
+    for key in numbers("".join(re.findall(r"^  insert (.*)", report, re.M))):
+        rebuilt.insert(key)
+    assert rebuilt.slots == dump, report
+
+
+def check_keys(dump, operations, report):
+    held, kept = set(keys_of(dump)), set(keys_of(run(len(dump), "keep", set(), operations)))
+    for words, keys in [("Should be there", kept - held), ("Shouldn't be there", held - kept)]:
+        assert numbers("".join(re.findall(f"{words}: (.*)", report))) == sorted(keys), report
 
 
 def hashcheck(dump, *options):
     command = [os.environ["PROGRAM"], "-", "--hash", "(3k + 1) mod m", *options]
-    return subprocess.run(command, input=str(dump).replace("'", ""), capture_output=True, text=True)
+    done = subprocess.run(command, input=str(dump).replace("'", ""), capture_output=True, text=True)
+    assert (done.returncode, done.stdout[:6]) in [(0, "PASS: "), (1, "FAIL: ")], done
+    return done
 
 
 def check(dump, operations):
@@ -135,10 +179,10 @@ def check(dump, operations):
              for line in re.findall(r"^  - (.*)", done.stdout, re.M)]
     assert sorted(map(sorted, named)) == sorted(map(sorted, expected)), (dump, operations, done)
     check_layout(dump, done.stdout)
+    check_keys(dump, operations, done.stdout)
 
     alone = hashcheck(dump)
-    keys = [key for key in dump if key not in (None, "X")]
-    is_sound = not check_layout(dump, alone.stdout) and len(set(keys)) == len(keys)
+    is_sound = check_layout(dump, alone.stdout)
     assert alone.returncode == (0 if is_sound else 1) and (is_sound or not is_correct), alone
     return named
 
