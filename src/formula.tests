@@ -72,3 +72,100 @@ test "any formula is refused or evaluated, without a panic" (tokens: List<Token>
   home = home_of(tokens.map(token => token.text).join(""), key) catch _ { return }
   expect 0 <= home < 11
 }
+
+// A wrong home would blame a right table, so formulas are compared with a plain model: a tree
+// that's written with as few parentheses as it needs.
+type Digit = Int where 0 <= it <= 9
+type SmallKey = Int where -20 <= it <= 20
+
+type Tree =
+  | digit(Digit)
+  | key
+  | size
+  | negated(Tree)
+  | absolute(Tree)
+  | multiple(Digit, Tree)
+  | joined(Tree, Sign, Tree)
+
+table Sign | text: Str | level: Int {
+  plus     | "+"       | 1
+  minus    | "-"       | 1
+  times    | "*"       | 2
+  over     | "/"       | 2
+  modulo   | "mod"     | 2
+  power    | "^"       | 5
+}
+
+// Adds parentheses if the tree binds less tightly than `least`.
+fn written(tree: Tree, least: Int) -> Text {
+  (text, level): (Text, Int) = match tree {
+    :digit(digit) => ("{digit}", 6)
+    :key => ("k", 6)
+    :size => ("m", 6)
+    :negated(inner) => ("-{written(inner, 3)}", 3)
+    :absolute(inner) => ("abs({written(inner, 0)})", 6)
+    :multiple(digit, inner) => {
+      factor = written(inner, 5)
+      (if factor[0].is_digit() { "{digit}({factor})" } else { "{digit}{factor}" }, 4)
+    }
+    :joined(left, :power, right) => ("{written(left, 6)}^{written(right, 5)}", 5)
+    :joined(left, sign, right) =>
+      ("{written(left, sign.level)} {sign.text} {written(right, sign.level + 1)}", sign.level)
+  }
+
+  if level < least { "({text})" } else { text }
+}
+
+// Returns none if the formula has to be refused. The table has 11 slots.
+fn value_of(tree: Tree, key: Int) -> i128? {
+  match tree {
+    :digit(digit) => i128(digit)
+    :key => i128(key)
+    :size => 11
+    :negated(inner) => i128(0).checked_sub(try value_of(inner, key))
+    :absolute(inner) => max(try value_of(inner, key), try value_of(:negated(inner), key))
+    :multiple(digit, inner) => i128(digit).checked_mul(try value_of(inner, key))
+    :joined(left, sign, right) => combined(try value_of(left, key), sign, try value_of(right, key))
+  }
+}
+
+fn combined(left: i128, sign: Sign, right: i128) -> i128? {
+  if (sign is :over | :modulo and right == 0) or (sign is :power and right < 0) { return none }
+  match sign {
+    :plus => left.checked_add(right)
+    :minus => left.checked_sub(right)
+    :times => left.checked_mul(right)
+    :over if right == -1 => i128(0).checked_sub(left)
+    :over => left / right - Int(left % right != 0 and (left < 0) != (right < 0))
+    :modulo => left % right
+      + if left % right != 0 and (left < 0) != (right < 0) { right } else { 0 }
+    :power => {
+      // Only the powers of -1, 0 and 1 fit beyond this, and they repeat.
+      var product = i128(1)
+      for _ in 0..Int(min(right, 128 + right % 2)) { product = try product.checked_mul(left) }
+      product
+    }
+  }
+}
+
+fn outcome_of(text: Str, key: Int) -> i128? {
+  formula = parse(text)
+  i128(formula.home(key, 11)) catch reason {
+    if reason is :outside(value) { some(value) } else { none }
+  }
+}
+
+test "any formula gives what its tree does" (tree: Tree, key: SmallKey) {
+  expect outcome_of(written(tree, 0), key) == value_of(tree, key)
+}
+
+test "every two operators bind as the tree says" {
+  (first, second) = (each(Sign.all), each(Sign.all))
+  key = each(-7, 9)
+  tree = each(
+    Tree.joined(:joined(:key, first, :digit(3)), second, :digit(2)),
+    Tree.joined(:key, first, :joined(:digit(3), second, :digit(2))),
+    Tree.joined(:negated(:key), first, :multiple(2, :joined(:size, second, :digit(2)))),
+  )
+  expect outcome_of(written(tree, 0), key) == value_of(tree, key)
+}
