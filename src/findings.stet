@@ -107,6 +107,7 @@ pub fn Findings.verdict(self) -> Verdict {
     has_the_right_keys(@layout.slots, performed)
   }
 
+  // A correct table has neither of the first two faults.
   prove if @operations is some(performed) and is_correct(@layout.slots, performed) {
     is_sound(@layout) and has_the_right_keys(@layout.slots, performed)
   } by {

@@ -73,8 +73,6 @@ pub fn parse(text: Str, formula: Formula, size: Size, markers: Markers) -> List<
 
     if words.size == 1 { fail line.error("expected a key after {quoted(words[0])}") }
     for word in words[1..] {
-      invariant are_hashed_by(operations, formula, size)
-
       key = word.to_int() else fail line.error("{quoted(word)} isn't a 64-bit whole number")
       if action is :insert and markers.is_marker(key) {
         fail line.error("the dump can't show key {key}, since that marks a slot with no key")

@@ -8,7 +8,7 @@
 part proofs/order
 
 import ./layout { Layout, is_on_the_way }
-import ./reach { has_each_key_once, is_first_gap, is_reached, is_sound }
+import ./reach { has_each_key_once, is_first_gap, is_sound }
 import ./slots { Slot, distance, forward }
 
 // Whether any key went past this slot on the way from its home.
@@ -107,6 +107,7 @@ pub fn insertion_order(layout: Layout) -> List<Size>? {
 
     at = forward(first, step, size)
     if layout.slots[at] is :key(_) {
+      // Every slot that this key went past is already filled in.
       proof lands_in_its_slot(layout, rebuilt(layout, order), last, at)
       order.push(at)
     }

@@ -67,8 +67,6 @@ pub fn cycle(layout: Layout) -> List<Size> {
   // The second lap of the table falls into step with the first, so this takes linear time.
   var at = next_to_pass(layout, 0)
   while not is_in_chain[at] {
-    invariant at < layout.slots.size and layout.slots[at] is :key(_)
-    invariant every link in chain { link < layout.slots.size and layout.slots[link] is :key(_) }
     invariant every next in 1..chain.size { went_past(layout, chain[next], chain[next - 1]) }
     invariant if chain.last() is some(link) { went_past(layout, at, link) }
 

@@ -121,20 +121,12 @@ pub fn duplicates(slots: [Slot]) -> List<Duplicate> {
   var places = List<(Int, Size)>(), repeated = List<Duplicate>()
   for at, slot in slots {
     invariant every place in places { place.1 < at and slots[place.1] == :key(place.0) }
-    invariant places.all_distinct(place => place.1)
-    invariant every seen in 0..at {
-      if slots[seen] is :key(_) {
-        any place in places { place.1 == seen }
-      }
-    }
 
     if slot is :key(key) { places.push((key, at)) }
   }
 
   prove places.all_distinct(place => place.0) == has_each_key_once(slots)
-  spec unsorted = places
   places.sort_by_int(place => place.0)
-  prove places.all_distinct(place => place.0) == unsorted.all_distinct(place => place.0)
   proof long_runs(places)
   runs = places.chunks_by(place => place.0)
   for done, copies in runs {

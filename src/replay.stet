@@ -49,14 +49,12 @@ pub fn final_slots(program: Program, operations: [Operation], size: Size) -> Lis
   claim if is_correct { has_the_right_keys(result, operations) }
 
   var replay = Replay.new(program, size)
-  prove if is_correct { replay.is_never_passed(0) }
   for done, operation in operations {
     invariant if is_correct { has_the_right_keys(replay.slots, operations[..done]) }
     invariant if is_correct {
       key_count(replay.slots) == kept_keys(operations[..done], size).size()
     }
 
-    invariant replay.slots.size == size
     invariant if is_correct { replay.is_healthy() and replay.has_homes_from(operations) }
 
     replay.apply(operation)
@@ -189,8 +187,6 @@ fn Replay.search(self, key: Int?, home: Size, stops_at_tombstone: Bool = false) 
       }
     }
 
-    invariant if is_correct and first_tombstone is some(free) { @is_room(home, free) }
-
     match @slots[at] {
       :key(held) => if key == held { return Search { found: at } }
       :empty => return Search { empty: at, first_tombstone }
@@ -234,7 +230,6 @@ fn Replay.shift_back(edit self, deleted: Size) {
   size = @slots.size
   var hole = deleted
   for step in 1..size {
-    invariant @slots.size == size and @program == before.program
     invariant if is_correct { @has_shifted(before, deleted, hole, step) }
     invariant if is_correct { @is_clear_of(deleted, hole, step) }
 

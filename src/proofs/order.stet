@@ -24,7 +24,6 @@ pub proof fn ordered_is_sound(layout: Layout) {
     if rebuilt(layout, order) == layout.slots { is_sound(layout) }
   } by {
     needs_no_cycle(layout, order)
-    prove every at in 0..layout.slots.size { is_reached(layout, at) }
   }
 }
 
@@ -70,11 +69,6 @@ proof fn needs_no_cycle(layout: Layout, order: [Size]) {
   if order.last() is some(last) {
     last_insertion(layout, order)
     needs_no_cycle(layout, order[..order.size - 1])
-    if rebuilt(layout, order) != rebuilt(layout, order[..order.size - 1]) {
-      prove is_never_passed(layout, rebuilt(layout, order), last)
-    }
-  } else {
-    prove is_never_passed(layout, rebuilt(layout, order), 0)
   }
 }
 
