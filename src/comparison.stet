@@ -30,16 +30,17 @@ pub proof fn correct_is_sound(layout: Layout, operations: [Operation]) {
   claim is_sound(layout) and has_the_right_keys(layout.slots, operations)
 }
 
-pub fn compare(dump: [Slot], operations: [Operation]) -> Comparison {
-  spec kept = kept_keys(operations, dump.size)
-  claim result.differences.is_empty() == is_correct(dump, operations)
-  claim every key: Int {
-    result.missing.has(key) == (kept.has(key) and not dump.has(:key(key)))
+// Whether it has differences just when the table isn't correct, and lists the right keys.
+pub spec fn Comparison.is_true_of(self, dump: [Slot], operations: [Operation]) -> Bool {
+  kept = kept_keys(operations, dump.size)
+  @differences.is_empty() == is_correct(dump, operations) and every key: Int {
+    @missing.has(key) == (kept.has(key) and not dump.has(:key(key)))
+      and @extra.has(key) == (dump.has(:key(key)) and not kept.has(key))
   }
+}
 
-  claim every key: Int {
-    result.extra.has(key) == (dump.has(:key(key)) and not kept.has(key))
-  }
+pub fn compare(dump: [Slot], operations: [Operation]) -> Comparison {
+  claim result.is_true_of(dump, operations)
 
   (style, differences) = nearest_style(dump, operations)
   (expected, refused) = expected_keys(operations, dump.size)

@@ -31,13 +31,14 @@ pub type Findings {
   }
 
   claim if @arrival is :cycle(ring) { is_cycle(@layout, ring) }
+  claim (@arrival is :broken) == not is_sound(@layout)
 
   // Inserting a key that's already there does nothing, so no order stores one twice.
   claim (@arrival is :ordered(_, _)) == (has_each_key_once(@layout.slots) and has_an_order(@layout))
   claim match @operations {
     none => @comparison is none
-    some(performed) => @comparison is some(compared)
-      and compared.differences.is_empty() == is_correct(@layout.slots, performed)
+    some(performed) =>
+      @comparison is some(compared) and compared.is_true_of(@layout.slots, performed)
   }
 
   // A mistake is only named if its replay gives the dump, and no correct program's does.

@@ -98,11 +98,17 @@ fn read_operations(path: Path, hash: Formula, size: Size, markers: Markers) -> L
 }
 
 fn main() -> u8 {
+  claim after cli.read<Options>(_, _, _, _, _) returned _ { examine(_) called }
+
   // Unless output is lost, it prints just the findings' report, and exits as their verdict says.
   claim every examine(_) returned findings {
     result == 3
       or (io.printed() == report.text(findings).bytes
         and result == if findings.verdict().is_pass { 0 } else { 1 })
+  }
+
+  claim after examine(_) returned _ {
+    if result == 3 { io.write_stdout(_) failed _ }
   }
 
   claim if examine(_) failed _ { result == 2 and io.write_stdout never called }
