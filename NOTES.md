@@ -5,7 +5,8 @@
 - **Is any scheme but linear probing assigned?** It's the only one that the spec names, so every table is judged by it. Other ways to probe are only replayed as mistakes.
 - **Can a table grow?** Its size is taken from the dump, and is the same for all the operations.
 - **Should a mistake be named without the operations?** None is. Some made-up history would let careless deletion explain nearly any table, which says nothing about this student.
-- **Which deletion is assigned?** Tombstones and shifting keys back are both accepted.
+- **Which deletion is assigned?** Tombstones and shifting keys back are both accepted. Rule 5 takes a table to be right if one of the three styles below gives it. A student who deletes in another sound way, such as clearing a tombstone that ends a run, passes without the operations but can fail with them.
+- **Should a full table that no order explains pass without the operations?** It does, to keep rule 5, since a correct program can leave it. So can a wrong one, such as one that uses another formula, and only the operations tell them apart.
 
 ## Rules that must always hold
 1. Any insertion order that's offered rebuilds the dump slot for slot, and one is offered whenever one exists.
@@ -20,7 +21,7 @@
 - A "before" line that follows from the others is left out.
 - A key that's stored twice fails the table. It's only unreachable if a search misses every copy.
 - No order is offered for a table that has an unreachable or a duplicate key.
-- Without operations, a table passes if every key can be found and none is stored twice. That includes a table with no empty slot that no order explains, since reusing a deleted key's slot can give it.
+- Without operations, a key only counts as lost if it's in the dump and a search misses it. One that was dropped altogether leaves no trace.
 - With operations, a table passes only if it's slot for slot what one of three correct styles gives: reusing tombstones, reusing them only when no slot is empty, or shifting keys back.
 - A correct table ignores the insertion of a key that it has, the deletion of one that it lacks, and an insertion when it's full. The report mentions the last of those.
 - No mistake is named for a table that a correct style gives.

@@ -65,24 +65,47 @@ Keys are 64-bit whole numbers. In both files, `#` starts a comment, and case doe
   `find` and `lookup` work too.
 
 ## What's proved
-These hold for every table, given the slots that were read and the home that the formula gives each
-key.
-- Putting each key of an offered order into the first empty slot from its home rebuilds the dump
-  slot for slot, starting from a table that has only the dump's tombstones.
-- The keys that are found to be unreachable are exactly those that a search misses, and each comes
-  with the first empty slot on its way.
-- A key is only said to come before another if the other went past its slot.
+These hold for every table, given the slots and operations that were read, and the home that the
+formula gives each key. They're about the findings that the report is worded from, and about runs
+that finish: that nothing crashes is only tested.
+
+- **The order.** Putting each key of an offered order into the first empty slot from its home
+  rebuilds the dump slot for slot, starting from a table that has only the dump's tombstones. One is
+  offered whenever such an order exists, and no key is stored twice.
+- **What came first.** If a key is said to come before another, it does so in every such order. In a
+  cycle that's shown, each key went past the slot of the one before it.
+- **Lost keys.** The keys that are found to be unreachable are exactly those that a search misses,
+  and each comes with the first empty slot on its way. Duplicates are reported just when some key is
+  stored twice.
+- **The correct styles.** After any operations, each of the three leaves every key where a search
+  finds it, stores none twice, and has just the keys that a set with room for that many would have.
+  The keys that are said to be missing or extra are the dump's differences from that set.
+- **The verdict.** Without operations, a table passes just when a search finds every key and none is
+  stored twice. With them, it passes just when one of the three styles gives it. So a table that one
+  of them gives passes either way, and has no mistake named. A table with an unreachable key never
+  passes, and nor does one that lacks a key which the given operations should leave.
+- **The command.** It prints the report on those findings, and exits with 0 for a pass and 1 for a
+  failure, or with 3 if the output couldn't be written. If it refuses a file or the formula, it
+  exits with 2 and prints no report.
 
 ## What's checked on every run
 A mistake is named only after its replay has been compared with the whole dump, and it's proved that
-nothing skips that comparison. That a replay does what its description says is only tested.
+nothing skips that comparison.
 
 ## What's only tested
-- Reading the files, evaluating the formula, finding duplicates, the verdict and the printed report.
-- That an order is offered whenever one exists, and that the "before" lines imply exactly what holds
-  in every order. Both are compared with all the orders of every layout of up to 4 slots.
-- That a correct table is never blamed, one that lost a key never passes, and every mistake that
-  fits is named. test/students.py compares the reports with separately written student tables.
+- Reading the files and evaluating the formula, including which input is refused. Formulas are
+  compared with a plain model.
+- The wording of the report from the findings, its PASS or FAIL included, and which keys and slots
+  are listed as duplicates.
+- That the "before" lines leave nothing out, and that none is spare. They're compared with all the
+  orders of every layout of up to 4 slots. On larger tables, random orders that respect them have to
+  rebuild the dump.
+- That each style and each mistake picks the slots that its description says, that every mistake
+  that fits is named, and where it first goes wrong.
+- Which correct table is nearest, the slots that differ from it, and the insertions that a full
+  table refuses.
+
+test/students.py compares the printed reports with separately written student tables.
 
 ## Speed
 Without operations, the time is linear, and a million slots take 0.2 s. With them, it depends on how
