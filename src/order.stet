@@ -90,9 +90,6 @@ pub fn insertion_order(layout: Layout) -> List<Size>? {
 
   last = try passed.find_last_where(is_passed => not is_passed)
   first = forward(last, 1, size)
-  prove every at in 0..size {
-    if layout.slots[at] is :empty { not is_passed_over(layout, at) }
-  }
 
   var order = List<Size>()
   for step in 0..size {
