@@ -193,6 +193,27 @@ test "a marker that would be read as a comment is refused" with scenarios {
   })
 }
 
+test "a marker counts whatever its case or padding" with scenarios {
+  (options, dump, plain) = each(
+    ("--empty x", "X X X X 17 3 6", "- - - - 17 3 6"),
+    ("--empty 0", "000 000 005", "- - 5"),
+    ("--empty ' -1'", " -1  -1   2", "- - 2"),
+    ("--tombstone ' '", "0:  \n1: 3\n2: -", "X 3 -"),
+  )
+  with_files([], () => {
+    expect run_command("- --hash 'k mod m' {options}", input: dump) == check(plain)
+  })
+}
+
+test "a marker that a one-line dump would lose is refused" with scenarios {
+  (marker, dump) = each(("", "13\t1\t7\t\t\t\t6"), ("-1 -1", "3 -1 -1 5"), ("-,-", "3, -,-, 5"))
+  with_files([], () => {
+    expect run_command("- --hash 'k mod m' --empty '{marker}'", input: dump) == refused(
+      "dump, line 1: the marker '{marker}' can't be told from the separators, so give each slot a line"
+    )
+  })
+}
+
 test "a formula that's wrong, or doesn't fit the dump, is refused" with scenarios {
   with_files([("dump", "- 7 -")], () => {
     expect run_command("dump --hash 'k mod'")
