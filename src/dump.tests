@@ -43,3 +43,64 @@ test "any table reads back from either form" (slots: Slots) {
   expect plain(words.join(" ")) == slots
   expect plain(List.filled_by(words.size, at => "{at}: {words[at]}").join("\n")) == slots
 }
+
+// Each of these words means something else if its marker is missed.
+table Word | given: Str | printed: Str | has_gap: Bool | has_comma: Bool {
+  cross    | "x"        | "X"          | false         | false
+  nothing  | "None"     | "NONE"       | false         | false
+  dash     | "-"        | "-"          | false         | false
+  number   | "1000"     | "001000"     | false         | false
+  negative | "-01000"   | "-1000"      | false         | false
+  blank    | ""         | ""           | true          | false
+  spaced   | "_ _"      | "_ _"        | true          | false
+  pair     | "-1,-1"    | "-1,-1"      | false         | true
+}
+
+table Form | separator: Str {
+  spaces   | " "
+  tabs     | "\t"
+  commas   | ","
+  lines    | "\n"
+}
+
+type Cell = empty | tombstone | key(u8)
+type Padding = Int where 0 <= it <= 2
+
+test "a table reads back with any markers, unless its form can't show them" (
+  cells: List<Cell>,
+  given_padding: Padding,
+  printed_padding: Padding,
+) {
+  (empty, tombstone, form) = (each(Word.all), each(Word.all), each(Form.all))
+  if empty == tombstone { return }
+  slots = [Slot.empty, :key(1), :tombstone] + cells.map(cell => match cell {
+    :empty => Slot.empty
+    :tombstone => :tombstone
+    :key(key) => :key(key)
+  })
+
+  words = List.filled_by(slots.size, at => {
+    word = match slots[at] {
+      :empty => "{empty.printed}"
+      :tombstone => "{tombstone.printed}"
+      :key(key) => "{key}"
+    }
+
+    "{if form is :lines { "{at}:" } else { "" }}{" ".repeat(printed_padding)}{word}"
+  })
+
+  padding = " ".repeat(given_padding)
+  markers = Markers { empty: "{padding}{empty.given}", tombstone: "{tombstone.given}{padding}" }
+  is_ambiguous = [empty, tombstone].any(word => match form {
+    :spaces | :tabs => word.has_gap or word.has_comma
+    :commas => word.has_comma
+    :lines => false
+  })
+
+  text = words.join(form.separator)
+  if is_ambiguous {
+    expect parse(text, markers) fails BadInput { line: 1, .. }
+  } else {
+    expect parse(text, markers) == slots
+  }
+}
