@@ -55,8 +55,9 @@ Keys are 64-bit whole numbers. In both files, `#` starts a comment, and case doe
   between the slots, or a line for each slot, as in `0: 22`, numbered from 0.
   - An empty slot is `-`, `_`, `.`, `empty`, `none`, `null`, `nil`, or nothing after the colon.
   - A tombstone, which marks a deleted key's slot, is `x`, `del`, `deleted` or `tombstone`.
-  - Give the student's own markers, exactly as written, as in `--empty -1 --tombstone -2`. One that
-    has a `#` is refused.
+  - Give the student's own markers, as in `--empty -1 --tombstone -2`. Case and padding don't
+    matter, so `0` matches `000`. One that has a `#` is refused. So is a one-line dump whose
+    separators would split a marker or swallow a blank one.
 - **The formula** is written as in `h(k) = (3k + 1) mod m`, and the `h(k) =` is optional. The key is
   `k`, `x` or `key`, and the number of slots is `m` or `size`. It can use whole numbers,
   parentheses, `+ - * /`, `mod` or `%`, `^` or `**` for a power, and `abs(...)`. `mod` binds as `*`

@@ -10,15 +10,19 @@ const tombstone_words: List<Text> = ["x", "del", "deleted", "tombstone"]
 // meaning that the word has.
 pub data Markers { empty: Text? = none, tombstone: Text? = none }
 
+// Neither case nor padding tells two words apart, so " -1" is "-01".
+pub fn is_same_word(a: Str, b: Str) -> Bool {
+  if a.trim().to_int() is some(number) { return b.trim().to_int() == number }
+  a.trim().equals_no_case_ascii(b.trim())
+}
+
 fn Markers.meaning(self, word: Str) -> Slot? {
-  if @empty is some(marker) and marker == word { return :empty }
-  if @tombstone is some(marker) and marker == word { return :tombstone }
+  if @empty is some(marker) and is_same_word(marker, word) { return :empty }
+  if @tombstone is some(marker) and is_same_word(marker, word) { return :tombstone }
   none
 }
 
-pub fn Markers.is_marker(self, key: Int) -> Bool {
-  @empty?.to_int() == key or @tombstone?.to_int() == key
-}
+pub fn Markers.is_marker(self, key: Int) -> Bool { @meaning("{key}") is not none }
 
 pub fn parse(text: Str, markers: Markers) -> Slots {
   lines = content_lines(text)
@@ -37,8 +41,21 @@ pub fn parse(text: Str, markers: Markers) -> Slots {
 
 fn parse_list(line: Line, markers: Markers) -> List<Slot> {
   items = line.text.strip_prefix("[")?.strip_suffix("]") else line.text
-  words = if items.has(',') { items.split(',').list() } else { items.words().list() }
-  words.map(word => parse_slot(word.trim(), line, markers))
+  has_commas = items.has(',')
+  for given in [markers.empty, markers.tombstone] {
+    // Such a marker would fill several slots or none, and move every slot after it.
+    if given is some(marker) and split(marker, has_commas).size != 1 {
+      fail line.error(
+        "the marker {quoted(marker)} can't be told from the separators, so give each slot a line"
+      )
+    }
+  }
+
+  split(items, has_commas).map(word => parse_slot(word.trim(), line, markers))
+}
+
+fn split(items: Str, at_commas: Bool) -> List<Str> {
+  if at_commas { items.split(',').list() } else { items.words().list() }
 }
 
 fn parse_numbered(lines: [Line], markers: Markers) -> List<Slot> {

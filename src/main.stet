@@ -4,7 +4,7 @@
 import cli
 import io
 import system
-import ./dump { Markers }
+import ./dump { Markers, is_same_word }
 import ./findings { Findings }
 import ./formula { Formula }
 import ./input { BadInput }
@@ -22,7 +22,9 @@ data Options {
   ops: cli.File?,  // the operations performed, in lines such as "insert 22 13" and "delete 22"
   empty: Marker?,  // the student's own word for an empty slot, such as -1
   tombstone: Marker?,  // the student's own word for a deleted key's slot
-} where empty is none or empty != tombstone, "--empty and --tombstone have to differ"
+}
+  where not (empty is some(a) and tombstone is some(b) and is_same_word(a, b)),
+    "--empty and --tombstone have to differ"
 
 Options is cli.Cli {
   dump as "DUMP", hash as "--hash FORMULA", empty as "--empty WORD", tombstone as "--tombstone WORD"

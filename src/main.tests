@@ -205,10 +205,18 @@ test "a marker counts whatever its case or padding" with scenarios {
   })
 }
 
+test "two spellings of one marker can't stand for different slots" with scenarios {
+  options = each("--empty x --tombstone X", "--empty 0 --tombstone ' 00'")
+  with_files([], () => {
+    run = run_command("- --hash k {options}", input: "-")
+    expect run.exit_code == 2 and run.stderr.contains("have to differ")
+  })
+}
+
 test "a marker that a one-line dump would lose is refused" with scenarios {
   (marker, dump) = each(("", "13\t1\t7\t\t\t\t6"), ("-1 -1", "3 -1 -1 5"), ("-,-", "3, -,-, 5"))
   with_files([], () => {
-    expect run_command("- --hash 'k mod m' --empty '{marker}'", input: dump) == refused(
+    expect run_command("- --hash 'k mod m' --empty='{marker}'", input: dump) == refused(
       "dump, line 1: the marker '{marker}' can't be told from the separators, so give each slot a line"
     )
   })

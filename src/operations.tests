@@ -21,6 +21,6 @@ test "a key that the formula can't place is refused" {
 }
 
 test "a key that looks like a marker can't be inserted" {
-  markers = each(Markers { empty: "0" }, Markers { tombstone: "0" })
+  markers = each(Markers { empty: "0" }, Markers { tombstone: "0" }, Markers { empty: " 00" })
   expect parse("insert 0", formula.parse("k"), 7, markers) fails BadInput { line: 1, .. }
 }
