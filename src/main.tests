@@ -236,6 +236,14 @@ test "a formula that's wrong, or doesn't fit the dump, is refused" with scenario
   })
 }
 
+test "an x that means times isn't taken for the key" with scenarios {
+  with_files([("dump", "2 - 5 - 1 - -")], () => {
+    expect run_command("dump --hash '(3 * k + 1) mod 7'").exit_code == 0
+    expect run_command("dump --hash '(3 x k + 1) mod 7'")
+      == refused("formula, column 6: 'x' and 'k' can't both be the key, and times is written '*'")
+  })
+}
+
 test "lost output has an exit code of its own" with scenarios {
   with_files([("dump", "0")], () => {
     process = start_command("dump --hash k")
