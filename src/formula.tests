@@ -159,6 +159,18 @@ test "any formula gives what its tree does" (tree: Tree, key: SmallKey) {
   expect outcome_of(written(tree, 0), key) == value_of(tree, key)
 }
 
+test "a formula that's written in another notation means the same, or is refused" (
+  left: Tree,
+  right: Tree,
+  key: SmallKey,
+) {
+  times = each("x", "X", "×", "·", ".", "times")
+  tree = Tree.joined(:joined(left, :times, right), :plus, :key)
+  text = written(tree, 0).replace("k", each("k", "key")).replace("*", times)
+  outcome = outcome_of(text, key) catch _ { return }
+  expect outcome == value_of(tree, key)
+}
+
 test "every two operators bind as the tree says" {
   (first, second) = (each(Sign.all), each(Sign.all))
   key = each(-7, 9)
