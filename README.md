@@ -61,7 +61,8 @@ Keys are 64-bit whole numbers. In both files, `#` starts a comment, and case doe
 - **The formula** is written as in `h(k) = (3k + 1) mod m`, and the `h(k) =` is optional. The key is
   `k`, `x` or `key`, and the number of slots is `m` or `size`. It can use whole numbers,
   parentheses, `+ - * /`, `mod` or `%`, `^` or `**` for a power, and `abs(...)`. `mod` binds as `*`
-  does, so `1 + k mod 7` is `1 + (k mod 7)`. Division rounds down, and `-1 mod 7` is 6.
+  does, so `1 + k mod 7` is `1 + (k mod 7)`. Division rounds down, and `-1 mod 7` is 6. A formula
+  with two names for the key, such as `3 x k`, is refused.
 - **The operations** are lines such as `insert 22 13`, `delete 22` and `search 13`. `add`, `remove`,
   `find` and `lookup` work too.
 

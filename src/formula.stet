@@ -90,7 +90,12 @@ fn power(base: i128, exponent: i128) -> i128? {
 type Waiting = operator(Operator) | parenthesis
 
 // This is the shunting-yard algorithm.
-type Parser { scanner: Scanner, terms: List<Term> = [], waiting: List<Waiting> = [] }
+type Parser {
+  scanner: Scanner,
+  terms: List<Term> = [],
+  waiting: List<Waiting> = [],
+  key_name: Text? = none,
+}
 
 pub fn parse(text: Str) -> Formula {
   lower = text.lower_ascii()
@@ -131,12 +136,23 @@ fn Parser.read_operand(edit self) {
     return
   }
 
-  @terms.push(match @scanner.eat_word(letters) {
-    "k" | "x" | "key" => :key
+  name = @scanner.eat_word(letters)
+  @terms.push(match name {
+    "k" | "x" | "key" => @key_named(name, start)
     "m" | "size" => :size
     "" => fail error_at(start, "expected a number, k, m or '('")
-    name => fail error_at(start, "{quoted(name)} is unknown: the key is k, and the size is m")
+    else => fail error_at(start, "{quoted(name)} is unknown: the key is k, and the size is m")
   })
+}
+
+// A formula has one name for the key. Otherwise "3 x k" would be read as 3k^2.
+fn Parser.key_named(edit self, name: Str, start: Int) -> Term {
+  if @key_name is some(first) and first != name {
+    fail error_at(start, "'{first}' and '{name}' can't both be the key, and times is written '*'")
+  }
+
+  @key_name = name
+  :key
 }
 
 fn Parser.read_operator(edit self) {
