@@ -165,6 +165,13 @@ test "a mistake that depends on the deletion style says which it was replayed wi
   })
 }
 
+test "a comment ends at a carriage return" with scenarios {
+  with_files([], () => {
+    expect check("0: 0 # at home\r1: -\r2: 3\r") == check("0 - 3")
+    expect check_against("0 1 -", "insert 0 # first\rinsert 1\r").exit_code == 0
+  })
+}
+
 test "bad operations are refused with the place and the reason" with scenarios {
   with_files([], () => {
     expect check_against("-", "insert 1\ngrow 2")
