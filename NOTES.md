@@ -28,4 +28,5 @@
 - Pairs of mistakes, from different parts of a program, are only tried if no single one fits. Three are never tried.
 - A replayed search gives up after as many attempts as there are slots, and shifting always goes forward a slot at a time, whatever the mistake in probing.
 - The formula is refused if, for a key in either file, it gives no slot of the table, divides by zero, has a negative exponent or needs more than 128 bits. Its result is never reduced to fit.
+- A line in either file ends with LF, CR LF or CR.
 - Inserting a key that's also the `--empty` or `--tombstone` marker is refused.

@@ -6,9 +6,10 @@ pub data Line { number: Int, text: Str }
 // Input that can't be understood. It has no line if the file as a whole is at fault.
 pub data BadInput { line: Int?, reason: Text }
 
+// A line ends with LF, CR LF or CR.
 pub fn content_lines(text: Str) -> List<Line> {
   var lines = List<Line>()
-  for index, line in text.lines() {
+  for index, line in text.lines().flat_map(piece => piece.split('\r').list()) {
     content = line.cut('#').0.trim()
     if not content.is_empty() { lines.push(Line { number: index + 1, text: content }) }
   }
