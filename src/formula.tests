@@ -164,10 +164,14 @@ test "a formula that's written in another notation means the same, or is refused
   right: Tree,
   key: SmallKey,
 ) {
-  times = each("x", "X", "×", "·", ".", "times")
+  times = each("*", "x", "X", "×", "·", ".", "times")
   tree = Tree.joined(:joined(left, :times, right), :plus, :key)
   text = written(tree, 0).replace("k", each("k", "key")).replace("*", times)
-  outcome = outcome_of(text, key) catch _ { return }
+  outcome = outcome_of(text, key) catch _ {
+    expect times != "*"
+    return
+  }
+
   expect outcome == value_of(tree, key)
 }
 
