@@ -165,6 +165,17 @@ test "a mistake that depends on the deletion style says which it was replayed wi
   })
 }
 
+test "a program that never reuses a tombstone isn't said to reuse them" with scenarios {
+  with_files([], () => {
+    expect check_against("X 2", "insert 0\ndelete 0\ninsert 2 4").stdout.contains("""
+      Mistakes that reproduce the dump
+        - insertion never reuses a tombstone, even when no slot is empty
+          Replayed with deletions that leave tombstones.
+          It first goes wrong at 'insert 4', on line 3.
+      """)
+  })
+}
+
 test "a comment ends at a carriage return" with scenarios {
   with_files([], () => {
     expect check("0: 0 # at home\r1: -\r2: 3\r") == check("0 - 3")
