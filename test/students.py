@@ -11,6 +11,13 @@ import re
 import subprocess
 
 STYLES = ["reuse", "keep", "shift"]
+STYLE_WORDS = {
+    "": STYLES,
+    "deletions that leave tombstones": ["reuse", "keep"],
+    "tombstones that insertions reuse": ["reuse"],
+    "tombstones that are only reused when no slot is empty": ["keep"],
+    "deletions that shift later keys back": ["shift"],
+}
 PARTS = [
     ["one slot after", "k mod m,", "k mod (m - 1)", "absolute value"],
     ["last slot, and doesn't", "to slot 1", "backward", "two slots", "attempt's number", "quadratic"],
@@ -155,6 +162,15 @@ def check_keys(dump, operations, report):
         assert numbers("".join(re.findall(f"{words}: (.*)", report))) == sorted(keys), report
 
 
+def check_replays(dump, operations, report):
+    """Each named mistake has to give the dump in every style that the words under it allow."""
+    for named, words in re.findall(r"^  - (.*)\n(?:    Replayed with (.*)\.)?", report, re.M):
+        mistakes = {mistake for mistake in MISTAKES if mistake in named}
+        if "reuse" in words: mistakes.discard("never reuses")
+        for style in STYLE_WORDS[words]:
+            assert run(len(dump), style, mistakes, operations) == dump, report
+
+
 def hashcheck(dump, *options):
     command = [os.environ["PROGRAM"], "-", "--hash", "(3k + 1) mod m", *options]
     done = subprocess.run(command, input=str(dump).replace("'", ""), capture_output=True, text=True)
@@ -180,6 +196,7 @@ def check(dump, operations):
     assert sorted(map(sorted, named)) == sorted(map(sorted, expected)), (dump, operations, done)
     check_layout(dump, done.stdout)
     check_keys(dump, operations, done.stdout)
+    check_replays(dump, operations, done.stdout)
 
     alone = hashcheck(dump)
     is_sound = check_layout(dump, alone.stdout)
