@@ -53,6 +53,15 @@ pub data Mistakes {
 
 pub data Program { style: Style, mistakes: Mistakes = Mistakes {} }
 
+// The two styles with tombstones only differ in how they reuse them.
+pub fn Program.style_description(self) -> Str {
+  if @mistakes.inserting == :never_reuses and @style is not :shifts_back {
+    "deletions that leave tombstones"
+  } else {
+    @style.description
+  }
+}
+
 pub fn Mistakes.descriptions(self) -> List<Str> {
   [
     @hashing?.description,

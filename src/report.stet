@@ -35,7 +35,7 @@ fn add_mistakes(edit out: Text, findings: Findings) {
   for suspect in findings.suspects {
     out.add("  - {suspect.program.mistakes.descriptions().join(", and ")}\n")
     if suspect.style_matters {
-      out.add("    Replayed with {suspect.program.style.description}.\n")
+      out.add("    Replayed with {suspect.program.style_description()}.\n")
     }
 
     step = suspect.first_wrong
