@@ -33,3 +33,11 @@ check careless --ops ops
 [ $code = 1 ]
 grep -q 'deletion empties the slot' out
 grep -q '1000008 is in slot 9, but a search from slot 8 stops at empty slot 8' out
+
+# Consecutive keys never collide, but they make one long run. The last has been lost.
+seq 0 99999 | sed 's/^/insert /' > ops
+seq 0 2 99999 | sed 's/^/delete /' >> ops
+awk 'BEGIN { for (i = 0; i < 200001; i++) printf "%s ", (i >= 99999 ? "-" : i % 2 ? i : "X") }' > run
+timeout 30 "$PROGRAM" run --hash 'k mod m' --ops ops > out && code=0 || code=$?
+[ $code = 1 ]
+grep -q 'Should be there: 99999\.' out
