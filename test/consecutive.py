@@ -1,0 +1,44 @@
+#!/usr/bin/env python3
+"""Checks that a stress test with consecutive keys gets its report in seconds.
+
+The keys never collide, so the student's own program is quick. But they make one long run, which a
+replay mustn't go through for every deletion, whichever keys are deleted and whatever went wrong.
+"""
+import os
+import random
+import subprocess
+
+COUNT, SIZE = 50_000, 100_001
+
+
+def dumps(keys, deleted):
+    """Yields each student's table, with words that its report has to have."""
+    def table(left_behind):
+        slots = ["-"] * SIZE
+        for key in keys: slots[key % SIZE] = key
+        for key in deleted: slots[key % SIZE] = left_behind or key
+        return slots
+
+    yield table("X"), "PASS: "
+    yield table("-"), "PASS: "
+    yield table(None), "deletion leaves the key in the table"
+
+    first, second = [key % SIZE for key in sorted(set(keys) - set(deleted))[-2:]]
+    lost, swapped = table("X"), table("-")
+    lost[second] = "-"
+    swapped[first], swapped[second] = swapped[second], swapped[first]
+    yield lost, "None of the common ones does"
+    yield swapped, "None of the common ones does"
+
+
+random.seed(1)
+for start in [0, SIZE - COUNT // 3]:  # The second run wraps around.
+    keys = range(start, start + COUNT)
+    for deleted in [keys[::2], keys[:COUNT // 2], keys[::-2], random.sample(keys, COUNT // 2)]:
+        with open("ops", "w") as file:
+            print("insert", *keys, "\ndelete", *deleted, file=file)
+        for dump, words in dumps(keys, deleted):
+            command = [os.environ["PROGRAM"], "-", "--hash", "k mod m", "--ops", "ops"]
+            text = " ".join(map(str, dump))
+            done = subprocess.run(command, input=text, capture_output=True, text=True, timeout=30)
+            assert words in done.stdout, (start, deleted[:3], words, done.stdout[:500], done.stderr)
