@@ -2,7 +2,7 @@
 import parallel
 import ./operations { Operation }
 import ./program { Mistakes, Program, Style }
-import ./replay { can_run, final_slots, first_difference }
+import ./replay { can_run, fills_the_same_slots, final_slots, first_difference }
 import ./slots { Slot }
 
 pub data Suspect { program: Program, style_matters: Bool, first_wrong: Operation }
@@ -47,7 +47,11 @@ fn find_program(mistakes: Mistakes, dump: [Slot], operations: [Operation]) -> Pr
 
   for style in Style.all {
     candidate = Program { style, mistakes }
-    if reproduces(candidate, dump, operations) { return candidate }
+    if fills_the_same_slots(candidate, operations, dump)
+        and reproduces(candidate, dump, operations) {
+      return candidate
+    }
+
     if not style_matters(mistakes, operations) { break }
   }
 

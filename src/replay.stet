@@ -10,10 +10,14 @@ import ./slots { Slot, distance, forward }
 type Replay {
   program: Program,
   slots: List<Slot>,
-  homes: List<Size>,         // The home of the key in each slot, so that shifting needn't hash.
+  homes: List<Size>,  // The home of the key in each slot, so that shifting needn't hash.
+  at_home: List<u8>,  // 1 where a key is in its home, and otherwise 0. Bytes are quick to scan.
   written: List<Size> = [],  // The slots that the latest operation wrote.
 }
-  claim @homes.size == @slots.size
+  claim @homes.size == @slots.size and @at_home.size == @slots.size
+  claim every at in 0..@slots.size {
+    (@at_home[at] != 0) == (@slots[at] is :key(_) and @homes[at] == at)
+  }
 
 // What a search saw. It ends at the key or at an empty slot, or when it has run out of slots. If it
 // finds the key, it offers no room.
@@ -63,6 +67,31 @@ pub fn final_slots(program: Program, operations: [Operation], size: Size) -> Lis
   take replay.slots
 }
 
+// Whether the program ends with keys in just the slots where the dump has them. Even a mistaken
+// insertion fills at most one slot, and a deletion frees at most one. So this stops once too few of
+// either are left, which drops most wrong programs before their searches get long.
+pub fn fills_the_same_slots(program: Program, operations: [Operation], dump: [Slot]) -> Bool {
+  if not can_run(program, operations, dump.size) { return false }
+  var replay = Replay.new(program, dump.size), is_filled = List.filled(dump.size, false)
+  var insertions = operations.count(operation => operation.action is :insert)
+  var deletions = operations.count(operation => operation.action is :delete)
+  var to_fill = dump.count(slot => slot is :key(_)), to_free = 0
+  for operation in operations {
+    if to_fill > insertions or to_free > deletions { return false }
+    replay.apply(operation)
+    insertions -= Int(operation.action is :insert)
+    deletions -= Int(operation.action is :delete)
+    for at in replay.written {
+      has_key = replay.slots[at] is :key(_)
+      change = Int(has_key) - Int(is_filled[at])
+      is_filled[at] = has_key
+      if dump[at] is :key(_) { to_fill -= change } else { to_free += change }
+    }
+  }
+
+  to_fill == 0 and to_free == 0
+}
+
 // Returns the index of the first operation after which the two programs' tables differ.
 pub fn first_difference(a: Program, b: Program, operations: [Operation], size: Size) -> Size? {
   var left = Replay.new(a, size), right = Replay.new(b, size)
@@ -80,7 +109,12 @@ fn Replay.wrote_otherwise(self, other: Replay) -> Bool {
 }
 
 fn Replay.new(program: Program, size: Size) -> Replay {
-  Replay { program, slots: List.filled(size, :empty), homes: List.filled(size, 0) }
+  Replay {
+    program,
+    slots: List.filled(size, :empty),
+    homes: List.filled(size, 0),
+    at_home: List.filled(size, 0),
+  }
 }
 
 fn Replay.apply(edit self, operation: Operation) {
@@ -228,8 +262,8 @@ fn Replay.shift_back(edit self, deleted: Size) {
   }
 
   size = @slots.size
-  var hole = deleted
-  for step in 1..size {
+  var hole = deleted, step: Size = 1
+  while step < size {
     invariant if is_correct { @has_shifted(before, deleted, hole, step) }
     invariant if is_correct { @is_clear_of(deleted, hole, step) }
 
@@ -247,6 +281,11 @@ fn Replay.shift_back(edit self, deleted: Size) {
       @write(hole, :key(key), home)
       hole = at
     }
+
+    // If a key stays in its home, so do those like it that come next. Consecutive keys make long
+    // runs of them, which every deletion would otherwise go through.
+    staying = if not moves and home == at { @at_home[at..].find(0) else (size - at) } else { 1 }
+    step = min(step + staying, size)
   }
 
   @write(hole, :empty, hole)
@@ -255,5 +294,6 @@ fn Replay.shift_back(edit self, deleted: Size) {
 fn Replay.write(edit self, at: Size, slot: Slot, home: Size) {
   @slots[at] = slot
   @homes[at] = home
+  @at_home[at] = if slot is :key(_) and home == at { 1 } else { 0 }
   @written.push(at)
 }

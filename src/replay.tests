@@ -112,3 +112,20 @@ test "two programs part at the shortest prefix that gives different tables" (
   expect first_difference(a, b, operations, size)
     == prefixes.find_where(prefix => final_slots(a, prefix, size) != final_slots(b, prefix, size))
 }
+
+fn filled(slots: [Slot]) -> List<Bool> { slots.map(slot => slot is :key(_)) }
+
+test "stopping early gives the answer that a whole replay does" (
+  student: Program,
+  other: Program,
+  steps: List<Step>,
+  size: SmallSize,
+) {
+  operations = operations_from(steps, size)
+  if not can_run(student, operations, size) { return }  // It leaves no dump.
+  dump = final_slots(student, operations, size)
+  expect fills_the_same_slots(student, operations, dump)
+  expect fills_the_same_slots(other, operations, dump)
+    == (can_run(other, operations, size)
+      and filled(final_slots(other, operations, size)) == filled(dump))
+}
