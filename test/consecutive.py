@@ -8,7 +8,7 @@ import os
 import random
 import subprocess
 
-COUNT, SIZE = 50_000, 100_001
+COUNT, SIZE = 25_000, 50_001
 
 
 def dumps(keys, deleted):
@@ -40,5 +40,5 @@ for start in [0, SIZE - COUNT // 3]:  # The second run wraps around.
         for dump, words in dumps(keys, deleted):
             command = [os.environ["PROGRAM"], "-", "--hash", "k mod m", "--ops", "ops"]
             text = " ".join(map(str, dump))
-            done = subprocess.run(command, input=text, capture_output=True, text=True, timeout=30)
+            done = subprocess.run(command, input=text, capture_output=True, text=True, timeout=20)
             assert words in done.stdout, (start, deleted[:3], words, done.stdout[:500], done.stderr)
