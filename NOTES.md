@@ -1,12 +1,15 @@
 # Notes
 
 ## Open questions about the spec
+- **Which deletion is assigned?** Tombstones and shifting keys back are both accepted. Rule 5 takes a table to be right if one of README.md's three styles gives it. A student who deletes in another sound way passes without the operations, but can fail with them, and even have a mistake named. One who empties a slot when the next is empty leaves `X 5 - - -` after `insert 0 5 3` and `delete 0 3`, which fails by `k mod 5`. The alternative is to pass any table that has the right keys and finds them all, which would also pass some that were probed wrongly.
+- **Can a table grow?** Its size is taken from the dump, and is the same for all the operations. Growing changes the order of the keys, so a right table can fail with the operations: `insert 8 3 13` into 5 slots that then double gives `- - - 13 3 - - - 8 -`. Replaying that would need the rule for growing.
+- **Should a full table that no order explains pass without the operations?** It does, to keep rule 5, since a correct program can leave it. So can a wrong one, such as `3 0 1 2` by `k mod m`, which has every key one slot late. Only the operations tell them apart. The alternative is a third verdict, for a table that needs a look.
+- **Should the assigned size be given?** A dump that's cut short, has `#` for a tombstone or has blank cells between tabs is judged as a smaller table, so `7 # - 14 - - -` passes as one slot. A `--size` option would catch those.
+- **Is a file with no operations a mistake?** It's taken to mean that none were performed, so only an empty table passes. The alternative is to refuse it, as an empty dump is.
+- **How large can a table be?** There's no limit. Replays of long runs can be quadratic (README.md has times), so hundreds of thousands of such keys can take minutes. The alternative is to give up on slow replays, and say so in the report.
 - **Can keys be words?** The spec doesn't say. Keys are whole numbers that fit in 64 bits.
 - **Is any scheme but linear probing assigned?** It's the only one that the spec names, so every table is judged by it. Other ways to probe are only replayed as mistakes.
-- **Can a table grow?** Its size is taken from the dump, and is the same for all the operations.
 - **Should a mistake be named without the operations?** None is. Some made-up history would let careless deletion explain nearly any table, which says nothing about this student.
-- **Which deletion is assigned?** Tombstones and shifting keys back are both accepted. Rule 5 takes a table to be right if one of the three styles below gives it. A student who deletes in another sound way, such as clearing a tombstone that ends a run, passes without the operations but can fail with them.
-- **Should a full table that no order explains pass without the operations?** It does, to keep rule 5, since a correct program can leave it. So can a wrong one, such as one that uses another formula, and only the operations tell them apart.
 
 ## Rules that must always hold
 1. Any insertion order that's offered rebuilds the dump slot for slot, and one is offered whenever one exists.
@@ -22,11 +25,11 @@
 - A key that's stored twice fails the table. It's only unreachable if a search misses every copy.
 - No order is offered for a table that has an unreachable or a duplicate key.
 - Without operations, a key only counts as lost if it's in the dump and a search misses it. One that was dropped altogether leaves no trace.
-- With operations, a table passes only if it's slot for slot what one of three correct styles gives: reusing tombstones, reusing them only when no slot is empty, or shifting keys back.
 - A correct table ignores the insertion of a key that it has, the deletion of one that it lacks, and an insertion when it's full. The report mentions the last of those.
 - No mistake is named for a table that a correct style gives.
 - Pairs of mistakes, from different parts of a program, are only tried if no single one fits. Three are never tried.
 - A replayed search gives up after as many attempts as there are slots, and shifting always goes forward a slot at a time, whatever the mistake in probing.
 - The formula is refused if, for a key in either file, it gives no slot of the table, divides by zero, has a negative exponent or needs more than 128 bits. Its result is never reduced to fit.
+- If an option is given twice, only the last counts.
 - A line in either file ends with LF, CR LF or CR.
 - Inserting a key that's also the `--empty` or `--tombstone` marker is refused.

@@ -48,8 +48,14 @@ With the operations, it also replays mistakes:
 src/program.stet lists the 23 mistakes, in hashing, probing, inserting and deleting. Several can
 give the same small table, so one that's named is a lead, and the student's code has the last word.
 
+With the operations, a table has to match one of three correct styles, slot for slot: reusing
+tombstones, reusing them only when no slot is empty, or shifting keys back. A right program that
+works another way, such as one that grows its table, can fail. Suspect that when a report has no
+unreachable, duplicate, missing or extra key.
+
 ## Input
-Keys are 64-bit whole numbers. In both files, `#` starts a comment, and case doesn't matter.
+Keys are 64-bit whole numbers. In both files, `#` starts a comment, and case doesn't matter. The
+table's size is the number of slots that were read, so check it on the report's second line.
 
 - **The dump** is a file, or `-` for standard input. It's either one line with commas or spaces
   between the slots, or a line for each slot, as in `0: 22`, numbered from 0.
@@ -112,5 +118,8 @@ test/students.py compares the printed reports with separately written student ta
 ## Speed
 Without operations, the time is linear, and a million slots take 0.2 s. With them, it depends on how
 many replays are needed. On four cores, a million slots and 700,000 to 800,000 operations took 0.6 s
-for a correct table, 2 s for one mistake, and 11 s to rule out every pair. A replay probes slot by
-slot, so it's quadratic if all the keys collide: 5,000 such keys took 3 s.
+for a correct table, 2 s for one mistake, and about 10 s to rule out every pair.
+
+Replays can take quadratic time when the keys make a long run, whether or not they collide. Ruling
+out every pair took 3 s for 5,000 keys that all collide. It took from 0.5 to 14 s for 100,000
+consecutive keys, of which half were deleted.
