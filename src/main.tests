@@ -176,6 +176,81 @@ test "a program that never reuses a tombstone isn't said to reuse them" with sce
   })
 }
 
+test "a deletion needs no tombstone before an empty slot" with scenarios {
+  with_files([], () => {
+    expect check_against("X 5 - - -", "insert 0 5 3\ndelete 0 3") == printed(0, """
+      PASS: the table is what the operations should give.
+      The table has 5 slots, with 1 key and 1 tombstone.
+
+      Operations
+        This is exactly the correct table, with tombstones that insertions reuse, and no new tombstone when the next slot is empty.
+
+      Insertion order
+        With slot 0 already taken, and deleted from afterward:
+        insert 5
+      """)
+  })
+}
+
+test "a deletion may clear the tombstones before an empty slot, around the end" with scenarios {
+  with_files([], () => {
+    expect check_against("- - X 9 - - -", "insert 6 13 2 9\ndelete 6 2 13") == printed(0, """
+      PASS: the table is what the operations should give.
+      The table has 7 slots, with 1 key and 1 tombstone.
+
+      Operations
+        This is exactly the correct table, with tombstones that insertions reuse, and tombstones cleared back from an empty slot.
+
+      Insertion order
+        With slot 2 already taken, and deleted from afterward:
+        insert 9
+      """)
+  })
+}
+
+test "a program that spares a tombstone needn't reuse the others" with scenarios {
+  with_files([], () => {
+    expect check_against("X 7 14 - - - -", "insert 0 7 4\ndelete 0 4\ninsert 14") == printed(0, """
+      PASS: the table is what the operations should give.
+      The table has 7 slots, with 2 keys and 1 tombstone.
+
+      Operations
+        This is exactly the correct table, with tombstones that are only reused when no slot is empty, and no new tombstone when the next slot is empty.
+
+      Insertion order
+        With slot 0 already taken, and deleted from afterward:
+        insert 7 14
+
+      What had to come first, unless a deleted key's slot was reused
+        7 before 14
+      """)
+  })
+}
+
+test "emptying a slot isn't blamed until the next slot has a key" with scenarios {
+  with_files([], () => {
+    operations = "insert 10 17 6 1\ndelete 6\ndelete 10"
+    expect check_against("- 1 - - 17 - -", operations) == printed(1, """
+      FAIL: some keys can't be found.
+      The table has 7 slots, with 2 keys and 0 tombstones.
+
+      Mistakes that reproduce the dump
+        - deletion empties the slot, with no tombstone or shifting
+          It first goes wrong at 'delete 10', on line 3.
+
+      Unreachable keys
+        17 is in slot 4, but a search from slot 3 stops at empty slot 3.
+
+      Operations
+        Against the nearest correct table, with tombstones that insertions reuse, and no new tombstone when the next slot is empty:
+          slot 3 has nothing in place of a tombstone
+
+      Insertion order
+        There's none, since inserting never cuts a key off or stores it twice.
+      """)
+  })
+}
+
 test "a comment ends at a carriage return" with scenarios {
   with_files([], () => {
     expect check("0: 0 # at home\r1: -\r2: 3\r") == check("0 - 3")
