@@ -4,20 +4,27 @@
 The tables here share no code with the program's replay. Each mistake is known by its words in the
 report, so this also checks that the words fit what was replayed.
 """
+import functools
 import itertools
 import os
 import random
 import re
 import subprocess
 
-STYLES = ["reuse", "keep", "shift"]
-STYLE_WORDS = {
-    "": STYLES,
-    "deletions that leave tombstones": ["reuse", "keep"],
-    "tombstones that insertions reuse": ["reuse"],
-    "tombstones that are only reused when no slot is empty": ["keep"],
-    "deletions that shift later keys back": ["shift"],
+METHOD_WORDS = {
+    "reuse": "tombstones that insertions reuse",
+    "keep": "tombstones that are only reused when no slot is empty",
+    "shift": "deletions that shift later keys back",
 }
+TIDYING_WORDS = {
+    None: "",
+    "spare": ", and no new tombstone when the next slot is empty",
+    "clear": ", and tombstones cleared back from an empty slot",
+}
+# Ties go to the earliest.
+STYLES = [("reuse", None), ("keep", None), ("shift", None),
+          ("reuse", "spare"), ("keep", "spare"), ("reuse", "clear"), ("keep", "clear")]
+PLAIN = ("keep", None)
 PARTS = [
     ["one slot after", "k mod m,", "k mod (m - 1)", "absolute value"],
     ["last slot, and doesn't", "to slot 1", "backward", "two slots", "attempt's number", "quadratic"],
@@ -33,9 +40,26 @@ def assigned(key, size):
     return (3 * key + 1) % size
 
 
+@functools.cache
+def probes(home, size, mistakes):
+    """The slots that a search tries, if nothing stops it."""
+    slots = []
+    for i in range(size):
+        at = home + i
+        if "last slot, and doesn't" in mistakes and at >= size: break
+        if "to slot 1" in mistakes and at >= size: at = (at - 1) % (size - 1) + 1
+        if "backward" in mistakes: at = home - i
+        if "two slots" in mistakes: at = home + 2 * i
+        if "attempt's number" in mistakes: at = home + i * (i + 1) // 2
+        if "quadratic" in mistakes: at = home + i * i
+        slots.append(at % size)
+    return slots
+
+
 class Table:
     def __init__(self, size, style, mistakes):
-        self.slots, self.size, self.style, self.mistakes = [None] * size, size, style, mistakes
+        self.slots, self.size, self.mistakes = [None] * size, size, frozenset(mistakes)
+        self.method, self.tidying = style
 
     def home(self, key):
         if "one slot after" in self.mistakes: return (assigned(key, self.size) + 1) % self.size
@@ -45,16 +69,9 @@ class Table:
 
     def path(self, key, stop_at_tombstone=False):
         """The slots that a search looks at, up to the first empty one."""
-        for i in range(self.size):
-            at = self.home(key) + i
-            if "last slot, and doesn't" in self.mistakes and at >= self.size: return
-            if "to slot 1" in self.mistakes and at >= self.size: at = (at - 1) % (self.size - 1) + 1
-            if "backward" in self.mistakes: at = self.home(key) - i
-            if "two slots" in self.mistakes: at = self.home(key) + 2 * i
-            if "attempt's number" in self.mistakes: at = self.home(key) + i * (i + 1) // 2
-            if "quadratic" in self.mistakes: at = self.home(key) + i * i
-            held = self.slots[at % self.size]
-            yield at % self.size
+        for at in probes(self.home(key), self.size, self.mistakes):
+            held = self.slots[at]
+            yield at
             if held is None or (held == "X" and stop_at_tombstone): return
 
     def insert(self, key):
@@ -66,7 +83,7 @@ class Table:
         if "never checks" not in self.mistakes and key in [self.slots[at] for at in path]: return
         empty = [at for at in path if self.slots[at] is None]
         marked = [at for at in path if self.slots[at] == "X" and "never reuses" not in self.mistakes]
-        free = empty + marked if self.style == "keep" else marked + empty
+        free = empty + marked if self.method == "keep" else marked + empty
         if free: self.slots[free[0]] = key
 
     def delete(self, key):
@@ -77,8 +94,13 @@ class Table:
         if not found or key in (None, "X") or "leaves the key" in self.mistakes: return
         if "empties the slot" in self.mistakes:
             self.slots[found[0]] = None
-        elif self.style == "shift" or self.mistakes & set(PARTS[3][2:5]):
+        elif self.method == "shift" or self.mistakes & set(PARTS[3][2:5]):
             self.shift(found[0])
+        elif self.tidying and self.slots[(found[0] + 1) % self.size] is None:
+            self.slots[found[0]] = None
+            at = found[0] - 1  # A negative index wraps around.
+            while self.tidying == "clear" and self.slots[at] == "X":
+                self.slots[at], at = None, at - 1
         else:
             self.slots[found[0]] = "X"
 
@@ -111,7 +133,7 @@ def numbers(text):
 
 def check_layout(dump, report):
     """Returns whether every key can be found, and none is stored twice."""
-    table = Table(len(dump), "keep", set())
+    table = Table(len(dump), PLAIN, set())
     table.slots = dump
     lost = []
     for at, key in enumerate(dump):
@@ -149,7 +171,7 @@ def check_arrival(table, report):
     for earlier, later in re.findall(r"^  (.*) before (\S+)$", report, re.M):
         assert all(went_past(int(later), key) for key in numbers(earlier)), report
 
-    rebuilt = Table(len(dump), "keep", set())
+    rebuilt = Table(len(dump), PLAIN, set())
     rebuilt.slots = [held if held == "X" else None for held in dump]
     for key in numbers("".join(re.findall(r"^  insert (.*)", report, re.M))):
         rebuilt.insert(key)
@@ -157,18 +179,62 @@ def check_arrival(table, report):
 
 
 def check_keys(dump, operations, report):
-    held, kept = set(keys_of(dump)), set(keys_of(run(len(dump), "keep", set(), operations)))
+    held, kept = set(keys_of(dump)), set(keys_of(run(len(dump), PLAIN, set(), operations)))
     for words, keys in [("Should be there", kept - held), ("Shouldn't be there", held - kept)]:
         assert numbers("".join(re.findall(f"{words}: (.*)", report))) == sorted(keys), report
 
 
+def style_words(style, mistakes=()):
+    method, tidying = style
+    leaves = "never reuses" in mistakes and method != "shift"
+    words = "deletions that leave tombstones" if leaves else METHOD_WORDS[method]
+    return words + TIDYING_WORDS[tidying]
+
+
+def has_deletion(operations):
+    return any(action == "delete" for action, _ in operations)
+
+
+def check_nearest(dump, operations, report):
+    """The dump has to be compared with the first of the correct tables that differ from it least."""
+    def differences(style):
+        words = {None: "nothing", "X": "a tombstone"}
+        pairs = enumerate(zip(dump, run(len(dump), style, set(), operations)))
+        return [f"slot {at} has {words.get(held, held)} in place of {words.get(right, right)}"
+                for at, (held, right) in pairs if held != right]
+
+    nearest = min(STYLES, key=lambda style: len(differences(style)))
+    words = f", with {style_words(nearest)}" if has_deletion(operations) else ""
+    assert re.findall(r"correct table(.*)[.:]$", report, re.M) == [words], report
+    assert re.findall(r"^    (slot .*)", report, re.M) == differences(nearest), report
+    if not differences(nearest): passed_styles.add(nearest)
+
+
+def parting_line(a, b, operations):
+    for line, (action, key) in enumerate(operations, 1):
+        for table in a, b: getattr(table, action)(key)
+        if a.slots != b.slots: return line
+
+
 def check_replays(dump, operations, report):
-    """Each named mistake has to give the dump in every style that the words under it allow."""
-    for named, words in re.findall(r"^  - (.*)\n(?:    Replayed with (.*)\.)?", report, re.M):
+    """Each named mistake has to give the dump in every style that the words under it allow.
+
+    They have to allow the first style that gives it. With that one, it goes wrong where it parts
+    from the last of the correct styles.
+    """
+    size = len(dump)
+    entries = re.findall(r"^  - (.*)\n(?:    Replayed with (.*)\.\n)?(.*)", report, re.M)
+    for named, words, first_wrong in entries:
         mistakes = {mistake for mistake in MISTAKES if mistake in named}
-        if "reuse" in words: mistakes.discard("never reuses")
-        for style in STYLE_WORDS[words]:
-            assert run(len(dump), style, mistakes, operations) == dump, report
+        fitting = [style for style in STYLES if run(size, style, mistakes, operations) == dump]
+        allowed = [style for style in STYLES if words in ("", style_words(style, mistakes))]
+        assert fitting[0] in allowed and set(allowed) <= set(fitting), report
+
+        line = max(parting_line(Table(size, fitting[0], mistakes), Table(size, style, set()), operations)
+                   for style in STYLES)
+        action, key = operations[line - 1]
+        assert first_wrong == f"    It first goes wrong at '{action} {key}', on line {line}.", report
+        replay_words.add(words)
 
 
 def hashcheck(dump, *options):
@@ -196,6 +262,7 @@ def check(dump, operations):
     assert sorted(map(sorted, named)) == sorted(map(sorted, expected)), (dump, operations, done)
     check_layout(dump, done.stdout)
     check_keys(dump, operations, done.stdout)
+    check_nearest(dump, operations, done.stdout)
     check_replays(dump, operations, done.stdout)
 
     alone = hashcheck(dump)
@@ -205,7 +272,7 @@ def check(dump, operations):
 
 
 random.seed(1)
-named = []
+named, passed_styles, replay_words = [], set(), set()
 for mistakes in [set()] * 40 + [{mistake} for mistake in MISTAKES] * 25 + PAIRS:
     size = random.randint(2, 9)
     keys = random.sample(range(-20, 60), size + 3)
@@ -213,4 +280,19 @@ for mistakes in [set()] * 40 + [{mistake} for mistake in MISTAKES] * 25 + PAIRS:
                   for _ in range(4 * size)]
     named += check(run(size, random.choice(STYLES), mistakes, operations), operations)
 
+# Those tables are crowded. The styles differ more in one that keeps some of its slots empty.
+for mistakes in [set()] * 40 + [{"never reuses"}] * 10 + [{mistake} for mistake in MISTAKES]:
+    for style in STYLES:
+        table, operations = Table(random.randint(2, 9), style, mistakes), []
+        for _ in range(4 * table.size):
+            held = keys_of(table.slots)
+            deletes = held and random.random() < 0.4
+            action, key = ("delete", random.choice(held)) if deletes else ("insert", random.randint(-20, 60))
+            getattr(table, action)(key)
+            operations.append((action, key))
+        check(table.slots, operations)
+
 assert all({mistake} in named for mistake in MISTAKES), "a mistake was never named alone"
+assert passed_styles == set(STYLES), "a style was never the one that passed a table"
+assert replay_words >= {style_words(style, mistakes) for style in STYLES
+                        for mistakes in [(), {"never reuses"}]}, "a style was never replayed with"
