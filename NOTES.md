@@ -1,7 +1,6 @@
 # Notes
 
 ## Open questions about the spec
-- **Which deletion is assigned?** Tombstones and shifting keys back are both accepted. Rule 5 takes a table to be right if one of README.md's three styles gives it. A student who deletes in another sound way passes without the operations, but can fail with them, and even have a mistake named. One who empties a slot when the next is empty leaves `X 5 - - -` after `insert 0 5 3` and `delete 0 3`, which fails by `k mod 5`. The alternative is to pass any table that has the right keys and finds them all, which would also pass some that were probed wrongly.
 - **Can a table grow?** Its size is taken from the dump, and is the same for all the operations. Growing changes the order of the keys, so a right table can fail with the operations: `insert 8 3 13` into 5 slots that then double gives `- - - 13 3 - - - 8 -`. Replaying that would need the rule for growing.
 - **Should a full table that no order explains pass without the operations?** It does, to keep rule 5, since a correct program can leave it. So can a wrong one, such as `3 0 1 2` by `k mod m`, which has every key one slot late. Only the operations tell them apart. The alternative is a third verdict, for a table that needs a look.
 - **Should the assigned size be given?** A dump that's cut short, has `#` for a tombstone or has blank cells between tabs is judged as a smaller table, so `7 # - 14 - - -` passes as one slot. A `--size` option would catch those.
@@ -29,6 +28,7 @@
 - No mistake is named for a table that a correct style gives.
 - Pairs of mistakes, from different parts of a program, are only tried if no single one fits. Three are never tried.
 - A replayed search gives up after as many attempts as there are slots, and shifting always goes forward a slot at a time, whatever the mistake in probing.
+- A deletion's "next slot" and its row of tombstones are the neighbors in the table, whatever the mistake in probing. In a table of one slot, the next slot is the key's own, so it gets a tombstone.
 - The formula is refused if, for a key in either file, it gives no slot of the table, divides by zero, has a negative exponent or needs more than 128 bits. Its result is never reduced to fit.
 - If an option is given twice, only the last counts.
 - A line in either file ends with LF, CR LF or CR.

@@ -48,10 +48,18 @@ With the operations, it also replays mistakes:
 src/program.stet lists the 23 mistakes, in hashing, probing, inserting and deleting. Several can
 give the same small table, so one that's named is a lead, and the student's code has the last word.
 
-With the operations, a table has to match one of three correct styles, slot for slot: reusing
-tombstones, reusing them only when no slot is empty, or shifting keys back. A right program that
-works another way, such as one that grows its table, can fail. Suspect that when a report has no
-unreachable, duplicate, missing or extra key.
+With the operations, a table has to match one of seven correct styles, slot for slot. Three are
+reusing tombstones, reusing them only when no slot is empty, and shifting keys back. The other four
+pair either way of reusing tombstones with either of these ways to delete:
+
+- If the next slot is already empty, the key's slot is emptied. Otherwise it gets a tombstone.
+- The same, but emptying the slot also empties the unbroken row of tombstones just before it.
+
+Both wrap around. Ties go to the first three styles, then the first way, then the second, and within
+each to tombstones that insertions reuse.
+
+A right program that works another way, such as one that grows its table, can fail. Suspect that
+when a report has no unreachable, duplicate, missing or extra key.
 
 ## Input
 Keys are 64-bit whole numbers. In both files, `#` starts a comment, and case doesn't matter. The
@@ -85,11 +93,11 @@ that finish: that nothing crashes is only tested.
 - **Lost keys.** The keys that are found to be unreachable are exactly those that a search misses,
   and each comes with the first empty slot on its way. Duplicates are reported just when some key is
   stored twice.
-- **The correct styles.** After any operations, each of the three leaves every key where a search
+- **The correct styles.** After any operations, each of the seven leaves every key where a search
   finds it, stores none twice, and has just the keys that a set with room for that many would have.
   The keys that are said to be missing or extra are the dump's differences from that set.
 - **The verdict.** Without operations, a table passes just when a search finds every key and none is
-  stored twice. With them, it passes just when one of the three styles gives it. So a table that one
+  stored twice. With them, it passes just when one of the seven styles gives it. So a table that one
   of them gives passes either way, and has no mistake named. A table with an unreachable key never
   passes, and nor does one that lacks a key which the given operations should leave.
 - **The command.** It prints the report on those findings, and exits with 0 for a pass and 1 for a

@@ -112,7 +112,7 @@ pub fn Findings.verdict(self) -> Verdict {
   prove if @operations is some(performed) and is_correct(@layout.slots, performed) {
     is_sound(@layout) and has_the_right_keys(@layout.slots, performed)
   } by {
-    // This is where the proofs about the three styles come in.
+    // This is where the proofs about the correct styles come in.
     comparison.correct_is_sound(@layout, @operations else [])
   }
 

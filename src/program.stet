@@ -1,11 +1,33 @@
 // The ways in which a student's program might work.
 
-// The correct ways to delete. They all keep the same keys, but not in the same slots.
-pub table Style     | description: Str {
+// What becomes of a deleted key's slot.
+pub table Method    | description: Str {
   reuses_tombstones | "tombstones that insertions reuse"
   keeps_tombstones  | "tombstones that are only reused when no slot is empty"
   shifts_back       | "deletions that shift later keys back"
 }
+
+// No search needs a tombstone that comes just before an empty slot. A deletion can spare its own,
+// and can then clear the row of them that led up to it.
+pub table Tidying | suffix: Str {
+  leaves_all      | ""
+  spares_one      | ", and no new tombstone when the next slot is empty"
+  clears_row      | ", and tombstones cleared back from an empty slot"
+}
+
+// The correct ways to delete. They all keep the same keys, but not in the same slots. Where several
+// fit a dump equally well, the first is reported.
+pub table Style     | method: Method     | tidying: Tidying {
+  reuses_tombstones | :reuses_tombstones | :leaves_all
+  keeps_tombstones  | :keeps_tombstones  | :leaves_all
+  shifts_back       | :shifts_back       | :leaves_all
+  reuses_and_spares | :reuses_tombstones | :spares_one
+  keeps_and_spares  | :keeps_tombstones  | :spares_one
+  reuses_and_clears | :reuses_tombstones | :clears_row
+  keeps_and_clears  | :keeps_tombstones  | :clears_row
+}
+
+pub fn Style.description(self) -> Text { @method.description + @tidying.suffix }
 
 pub table Hashing | description: Str {
   starts_late     | "probing starts one slot after the home"
@@ -53,12 +75,12 @@ pub data Mistakes {
 
 pub data Program { style: Style, mistakes: Mistakes = Mistakes {} }
 
-// The two styles with tombstones only differ in how they reuse them.
-pub fn Program.style_description(self) -> Str {
-  if @mistakes.inserting == :never_reuses and @style is not :shifts_back {
-    "deletions that leave tombstones"
+// The two methods with tombstones only differ in how they reuse them.
+pub fn Program.style_description(self) -> Text {
+  if @mistakes.inserting == :never_reuses and @style.method is not :shifts_back {
+    "deletions that leave tombstones{@style.tidying.suffix}"
   } else {
-    @style.description
+    @style.description()
   }
 }
 

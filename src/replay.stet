@@ -164,7 +164,7 @@ fn Replay.slot_to_fill(self, key: Int, home: Size) -> Size? {
 }
 
 fn Replay.free_slot(self, search: Search) -> Size? {
-  match @program.style {
+  match @program.style.method {
     :keeps_tombstones => search.empty else search.first_tombstone
     :reuses_tombstones | :shifts_back => search.first_tombstone else search.empty
   }
@@ -180,9 +180,8 @@ fn Replay.delete(edit self, key: Int, home: Size) {
     some(:clears_slot) => @write(at, :empty, at)
     some(:does_nothing) => {}
     some(:shifts_all | :stops_shifting | :shifts_unwrapped) => @shift_back(at)
-    some(:takes_home_slot | :never_probes | :stops_at_tombstone) | none => match @program.style {
-      :reuses_tombstones | :keeps_tombstones => @write(at, :tombstone, at)
-      :shifts_back => @shift_back(at)
+    some(:takes_home_slot | :never_probes | :stops_at_tombstone) | none => {
+      if @program.style.method is :shifts_back { @shift_back(at) } else { @vacate(at) }
     }
   }
 }
@@ -245,6 +244,37 @@ inline fn next_probe(mistake: Probing?, at: Size, attempt: Size, size: Size) -> 
     some(:adds_up_steps) => forward(at, attempt, size)
     // The square of n is n + (n - 1) more than the one before it.
     some(:squares_steps) => forward(forward(at, attempt, size), attempt - 1, size)
+  }
+}
+
+// Leaves a tombstone in a key's slot, unless the style tidies and the next slot is empty.
+fn Replay.vacate(edit self, deleted: Size) {
+  size = @slots.size
+  tidying = @program.style.tidying
+  if tidying is :leaves_all or @slots[forward(deleted, 1, size)] is not :empty {
+    @write(deleted, :tombstone, deleted)
+    return
+  }
+
+  @write(deleted, :empty, deleted)
+  if tidying is :clears_row { @clear_back_from(deleted) }
+}
+
+// Empties the unbroken row of tombstones just before an empty slot.
+fn Replay.clear_back_from(edit self, gap: Size) {
+  spec before = old self
+  spec is_correct = before.is_healthy() and gap < before.slots.size and before.slots[gap] is :empty
+  claim @program == before.program and @slots.size == before.slots.size
+  claim if is_correct { @is_healthy() and @has_the_keys_of(before) }
+
+  size = @slots.size
+  var at = forward(gap, size - 1, size)
+  while @slots[at] is :tombstone {
+    invariant if is_correct { at < size and @slots[forward(at, 1, size)] is :empty }
+    invariant if is_correct { @is_healthy() and @has_the_keys_of(before) }
+
+    @write(at, :empty, at)
+    at = forward(at, size - 1, size)
   }
 }
 

@@ -14,6 +14,26 @@ test "each style deletes in its own way" {
   expect gives(Program { style: :shifts_back }, operations, "14 1 19 - 4")
 }
 
+test "a deletion before an empty slot can spare a tombstone or clear a row, around the end" {
+  (style, dump) = each(
+    (Style.reuses_tombstones, "X X - X 4 X"),
+    (Style.keeps_tombstones, "X X - X 4 X"),
+    (Style.reuses_and_spares, "X - - X 4 X"),
+    (Style.keeps_and_spares, "X - - X 4 X"),
+    (Style.reuses_and_clears, "- - - X 4 -"),
+    (Style.keeps_and_clears, "- - - X 4 -"),
+  )
+  expect gives(Program { style }, "insert 3 4 5 0 1;delete 3 5 0 1", dump)
+}
+
+test "the slot after the last is the first, even if that's the key's own" {
+  style = each(Style.all.filter(style => style.tidying is not :leaves_all))
+  expect gives(Program { style }, "insert 2;delete 2", "- - -")
+  expect gives(Program { style }, "insert 2 5;delete 2", "5 - X")
+  expect gives(Program { style }, "insert 0 1;delete 0 1", "X X")
+  expect gives(Program { style }, "insert 0;delete 0", "X")
+}
+
 fn mistake_gives(mistakes: Mistakes, operations: Str, dump: Str) -> Bool {
   gives(Program { style: :reuses_tombstones, mistakes }, operations, dump)
 }

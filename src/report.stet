@@ -68,7 +68,7 @@ fn add_comparison(edit out: Text, compared: Comparison) {
 
   if not compared.missing.is_empty() { out.add("  Should be there: {listed(compared.missing)}.\n") }
   if not compared.extra.is_empty() { out.add("  Shouldn't be there: {listed(compared.extra)}.\n") }
-  style = if compared.style is some(used) { ", with {used.description}" } else { "" }
+  style = if compared.style is some(used) { ", with {used.description()}" } else { "" }
   if compared.differences.is_empty() {
     out.add("  This is exactly the correct table{style}.\n")
     return

@@ -27,7 +27,7 @@ spec fn Replay.is_healthy(self) -> Bool {
     and (every home in @homes { home < @slots.size })
     and has_each_key_once(@slots)
     and @reaches_every_key()
-    and if @program.style is :shifts_back { @can_shift() }
+    and if @program.style.method is :shifts_back { @can_shift() }
 }
 
 // Whether the key was stored with this home, if it's there at all.
@@ -83,6 +83,17 @@ spec fn is_full(slots: [Slot]) -> Bool {
 }
 
 spec fn key_count(slots: [Slot]) -> Int { slots.count(slot => slot is :key(_)) }
+
+// Whether no key has come, gone, moved or changed its home.
+spec fn Replay.has_the_keys_of(self, before: Replay) -> Bool {
+  @slots.size == before.slots.size
+    and key_count(@slots) == key_count(before.slots)
+    and every at in 0..@slots.size {
+      if @slots[at] is :key(_) or before.slots[at] is :key(_) {
+        @slots[at] == before.slots[at] and @homes[at] == before.homes[at]
+      }
+    }
+}
 
 spec fn is_done(operation: Operation, before: [Slot], after: [Slot]) -> Bool {
   match operation.action {
