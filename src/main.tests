@@ -129,6 +129,30 @@ test "a sound table fails if the operations don't give it" with scenarios {
   })
 }
 
+test "a table that only fails by its slots is said to be possibly sound" with scenarios {
+  with_files([], () => {
+    expect check_against("- - - 13 3 - - - 8 -", "insert 8 3 13") == printed(1, """
+      FAIL: the table isn't what the operations should give.
+      The table has 10 slots, with 3 keys and 0 tombstones.
+      It has the right keys and finds them all, so the program may be sound but work another way.
+
+      Mistakes that reproduce the dump
+        None of the common ones does.
+
+      Operations
+        Against the nearest correct table:
+          slot 3 has 13 in place of 3
+          slot 4 has 3 in place of 13
+
+      Insertion order
+        insert 13 3 8
+
+      What had to come first, unless a deleted key's slot was reused
+        13 before 3
+      """)
+  })
+}
+
 test "careless deletion is named" with scenarios {
   with_files([], () => {
     expect check_against("- - - - 17 - 6", "insert 10 17 6\ndelete 10") == printed(1, """
