@@ -34,6 +34,7 @@ PARTS = [
 ]
 MISTAKES = [mistake for part in PARTS for mistake in part]
 PAIRS = [{a, b} for x, y in itertools.combinations(PARTS, 2) for a in x for b in y]
+MAY_BE_SOUND = "It has the right keys and finds them all, so the program may be sound but work another way."
 
 
 def assigned(key, size):
@@ -179,9 +180,11 @@ def check_arrival(table, report):
 
 
 def check_keys(dump, operations, report):
+    """Returns whether the dump has just the keys that it should."""
     held, kept = set(keys_of(dump)), set(keys_of(run(len(dump), PLAIN, set(), operations)))
     for words, keys in [("Should be there", kept - held), ("Shouldn't be there", held - kept)]:
         assert numbers("".join(re.findall(f"{words}: (.*)", report))) == sorted(keys), report
+    return held == kept
 
 
 def style_words(style, mistakes=()):
@@ -260,13 +263,15 @@ def check(dump, operations):
     named = [{mistake for mistake in MISTAKES if mistake in line}
              for line in re.findall(r"^  - (.*)", done.stdout, re.M)]
     assert sorted(map(sorted, named)) == sorted(map(sorted, expected)), (dump, operations, done)
-    check_layout(dump, done.stdout)
-    check_keys(dump, operations, done.stdout)
+    is_sound = check_layout(dump, done.stdout)
+    has_right_keys = check_keys(dump, operations, done.stdout)
+    may_be_sound = is_sound and has_right_keys and not is_correct
+    assert done.stdout.splitlines()[2] == (MAY_BE_SOUND if may_be_sound else ""), done
     check_nearest(dump, operations, done.stdout)
     check_replays(dump, operations, done.stdout)
 
     alone = hashcheck(dump)
-    is_sound = check_layout(dump, alone.stdout)
+    check_layout(dump, alone.stdout)
     assert alone.returncode == (0 if is_sound else 1) and (is_sound or not is_correct), alone
     return named
 
