@@ -58,8 +58,11 @@ pair either way of reusing tombstones with either of these ways to delete:
 Both wrap around. Ties go to the first three styles, then the first way, then the second, and within
 each to tombstones that insertions reuse.
 
-A right program that works another way, such as one that grows its table, can fail. Suspect that
-when a report has no unreachable, duplicate, missing or extra key.
+No list has every sound program, so one that works another way, such as by growing its table, can
+fail and even have a mistake named. When a table fails against its operations with no unreachable,
+duplicate, missing or extra key, the report's third line is:
+
+    It has the right keys and finds them all, so the program may be sound but work another way.
 
 ## Input
 Keys are 64-bit whole numbers. In both files, `#` starts a comment, and case doesn't matter. The
@@ -100,6 +103,8 @@ that finish: that nothing crashes is only tested.
   stored twice. With them, it passes just when one of the seven styles gives it. So a table that one
   of them gives passes either way, and has no mistake named. A table with an unreachable key never
   passes, and nor does one that lacks a key which the given operations should leave.
+- **The third line.** A program is said to be possibly sound just when none of the seven styles
+  gives its table, yet that has just the right keys, once each, where a search finds them.
 - **The command.** It prints the report on those findings, and exits with 0 for a pass and 1 for a
   failure, or with 3 if the output couldn't be written. If it refuses a file or the formula, it
   exits with 2 and prints no report.

@@ -57,6 +57,11 @@ pub table Verdict | is_pass: Bool | summary: Str {
   mismatch        | false         | "the table isn't what the operations should give"
 }
 
+// Why a verdict shows less than it seems to.
+pub table Caveat | sentence: Str {
+  may_be_sound   | "It has the right keys and finds them all, so the program may be sound but work another way."
+}
+
 pub fn Findings.new(take layout: Layout, take operations: List<Operation>?) -> Findings {
   proved require if operations is some(performed) { hash_alike(performed, layout) }
   claim result.layout == old layout and result.operations == old operations
@@ -125,4 +130,16 @@ pub fn Findings.verdict(self) -> Verdict {
   // A cycle is no fault. A correct program can put any key in any slot, if that slot has the only
   // tombstone and no slot is empty.
   if @arrival is :cycle(_) { :reused_slot } else { :sound }
+}
+
+pub fn Findings.caveat(self) -> Caveat? {
+  claim (result == :may_be_sound)
+    == (@operations is some(performed)
+      and not is_correct(@layout.slots, performed)
+      and is_sound(@layout)
+      and has_the_right_keys(@layout.slots, performed))
+
+  compared = try @comparison
+  has_right_keys = compared.missing.is_empty() and compared.extra.is_empty()
+  if @verdict() is :mismatch and has_right_keys { :may_be_sound } else { none }
 }

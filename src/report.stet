@@ -10,6 +10,7 @@ pub fn text(findings: Findings) -> Text {
   verdict = findings.verdict()
   var out = "{if verdict.is_pass { "PASS" } else { "FAIL" }}: {verdict.summary}.\n"
   add_counts(edit out, findings.layout.slots)
+  if findings.caveat() is some(caveat) { out.add("{caveat.sentence}\n") }
   if not verdict.is_pass { add_mistakes(edit out, findings) }
   add_unreachable(edit out, findings.unreachable)
   add_duplicates(edit out, findings.duplicates)
