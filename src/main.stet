@@ -1,4 +1,4 @@
-// hashcheck DUMP --hash FORMULA [--ops FILE]
+// hashcheck DUMP --hash FORMULA [--ops FILE] [--size N]
 //
 // Reads the files, and prints the report. No other module uses a port.
 import cli
@@ -15,11 +15,14 @@ import ./report
 // The dump would lose such a marker, and all that follows it on its line.
 type Marker = Text where not it.has('#'), "can't have a '#', since that starts a comment"
 
+type SlotCount = Int where it >= 1, "has to be at least 1"
+
 // Examines a student's dump of a hash table that uses linear probing.
 data Options {
   dump: cli.FileOrDash,  // the slots, as in "22 - X 13", or a line for each, as in "0: 22"
   hash: Text,  // the assigned formula, as in "(3k + 1) mod m", for key k and m slots
   ops: cli.File?,  // the operations performed, in lines such as "insert 22 13" and "delete 22"
+  size: SlotCount?,  // the assigned number of slots, to refuse a dump that has more or fewer
   empty: Marker?,  // the student's own word for an empty slot, such as -1
   tombstone: Marker?,  // the student's own word for a deleted key's slot
 }
@@ -74,6 +77,8 @@ fn examine(options: Options) -> Findings {
     }
   }
 
+  claim if succeeds and options.size is some(assigned) { result.layout.slots.size == assigned }
+
   hash = formula.parse(options.hash) catch bad {
     fail Refusal { message: "formula, column {bad.column}: {bad.reason}" }
   }
@@ -107,6 +112,15 @@ fn main() -> u8 {
     result == 3
       or (io.printed() == report.text(findings).bytes
         and result == if findings.verdict().is_pass { 0 } else { 1 })
+  }
+
+  // With --size, a dump of another size never gets a verdict.
+  claim every cli.read<Options>(_, _, _, _, _) returned options {
+    every dump.parse(_, _) returned slots {
+      if options.size is some(assigned) and slots.size != assigned {
+        result == 2 and io.write_stdout never called
+      }
+    }
   }
 
   claim after examine(_) returned _ {

@@ -1,5 +1,6 @@
 // These tests run the real main on a simulated machine.
 import server/scenarios { CommandResult, run_command, start_command, write_file }
+import ./helpers { SmallKey }
 
 fn with_files(files: [(Str, [u8])], scene: fn()) {
   scenarios.run(main, autostart: false, files: files, scene)
@@ -218,7 +219,9 @@ test "a deletion needs no tombstone before an empty slot" with scenarios {
 
 test "a deletion may clear the tombstones before an empty slot, around the end" with scenarios {
   with_files([], () => {
-    expect check_against("- - X 9 - - -", "insert 6 13 2 9\ndelete 6 2 13") == printed(0, """
+    write_file("ops", "insert 6 13 2 9\ndelete 6 2 13")
+    run = run_command("- --hash 'k mod 7' --ops ops --size 7", input: "- - X 9 - - -")
+    expect run == printed(0, """
       PASS: the table is what the operations should give.
       The table has 7 slots, with 1 key and 1 tombstone.
 
@@ -305,6 +308,51 @@ test "a dump that's cut short is refused if the size is given" with scenarios {
   with_files([], () => {
     expect run_command("- --hash 'k mod 7' --size 7", input: "7 # - 14 - - -\n")
       == refused("dump: the dump has 1 slot, but --size is 7")
+  })
+}
+
+type Cells = List<SmallKey?> where 1 <= it.size <= 7
+
+test "the dump's own size changes nothing, and any other is refused" (
+  cells: Cells,
+  is_numbered: Bool,
+  has_operations: Bool,
+) with scenarios {
+  var dump = ""
+  for at, cell in cells {
+    word = if cell is some(key) { "{key}" } else { "-" }
+    dump.add(if is_numbered { "{at}: {word}\n" } else { "{word} " })
+  }
+
+  command = "- --hash 'k mod m' {if has_operations { "--ops ops" } else { "" }}"
+  count = if cells.size == 1 { "1 slot" } else { "{cells.size} slots" }
+  with_files([("ops", "insert 0 1\ndelete 1")], () => {
+    unsized = run_command(command, input: dump)
+    expect unsized.exit_code <= 1
+    for size in 1..=8 {
+      run = run_command("{command} --size {size}", input: dump)
+      if size == cells.size {
+        expect run == unsized
+      } else {
+        expect run == refused("dump: the dump has {count}, but --size is {size}")
+      }
+    }
+  })
+}
+
+test "the size is checked before the formula is applied" with scenarios {
+  with_files([], () => {
+    expect run_command("- --hash 'k mod 7' --size 7", input: "- 6")
+      == refused("dump: the dump has 2 slots, but --size is 7")
+  })
+}
+
+test "a size that isn't a whole number of at least 1 is refused" with scenarios {
+  size = each("0", "-1", "1.5", "1e0", "one", "''", "18446744073709551617")
+  with_files([], () => {
+    run = run_command("- --hash k --size {size}", input: "0")
+    expect run.exit_code == 2 and run.stdout == ""
+    expect run.stderr.starts_with("hashcheck: --size") and run.stderr.contains("has to be")
   })
 }
 
