@@ -6,7 +6,7 @@ that reproduce the dump.
 
 Build it with `stet build`, which writes tmp/main.
 
-    tmp/main DUMP --hash FORMULA [--ops FILE] [--empty WORD] [--tombstone WORD]
+    tmp/main DUMP --hash FORMULA [--ops FILE] [--size N] [--empty WORD] [--tombstone WORD]
 
 It exits with 0 if the table passes, 1 if it fails, 2 for bad input and 3 if output was lost.
 
@@ -66,7 +66,9 @@ duplicate, missing or extra key, the report's third line is:
 
 ## Input
 Keys are 64-bit whole numbers. In both files, `#` starts a comment, and case doesn't matter. The
-table's size is the number of slots that were read, so check it on the report's second line.
+table's size is the number of slots that were read, so a dump that's cut short looks like a smaller
+table. Give the assigned number of slots, as in `--size 7`, to have a dump of any other size refused
+before the formula is applied to its keys. It has to be a whole number of at least 1.
 
 - **The dump** is a file, or `-` for standard input. It's either one line with commas or spaces
   between the slots, or a line for each slot, as in `0: 22`, numbered from 0.
@@ -107,7 +109,8 @@ that finish: that nothing crashes is only tested.
   gives its table, yet that has just the right keys, once each, where a search finds them.
 - **The command.** It prints the report on those findings, and exits with 0 for a pass and 1 for a
   failure, or with 3 if the output couldn't be written. If it refuses a file or the formula, it
-  exits with 2 and prints no report.
+  exits with 2 and prints no report. With `--size`, it does so whenever it has read another number
+  of slots.
 
 ## What's checked on every run
 A mistake is named only after its replay has been compared with the whole dump, and it's proved that
@@ -116,6 +119,7 @@ nothing skips that comparison.
 ## What's only tested
 - Reading the files and evaluating the formula, including which input is refused. Formulas are
   compared with a plain model.
+- That a matching `--size` changes nothing.
 - The wording of the report from the findings, its PASS or FAIL included, and which keys and slots
   are listed as duplicates.
 - That the "before" lines leave nothing out, and that none is spare. They're compared with all the

@@ -41,6 +41,10 @@ fn refusal(source: Str, bad: BadInput) -> Refusal {
   Refusal { message: "{place}: {bad.reason}" }
 }
 
+fn size_refusal(size: Size, assigned: SlotCount) -> Refusal {
+  Refusal { message: "dump: the dump has {size.with_noun("slot")}, but --size is {assigned}" }
+}
+
 fn homeless_refusal(homeless: Homeless, size: Size) -> Refusal {
   problem = match homeless.reason {
     :division_by_zero => "divides by zero"
@@ -87,6 +91,7 @@ fn examine(options: Options) -> Findings {
   dump_text = read_text(options.dump.path())
   slots = dump.parse(dump_text, markers) catch bad { fail refusal("dump", bad) }
   size = slots.size
+  if options.size is some(assigned) and assigned != size { fail size_refusal(size, assigned) }
   layout = Layout.new(slots, hash) catch homeless { fail homeless_refusal(homeless, size) }
   file = options.ops else return Findings.new(layout, none)
   Findings.new(layout, read_operations(file.path(), hash, size, markers))

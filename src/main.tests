@@ -348,11 +348,18 @@ test "the size is checked before the formula is applied" with scenarios {
 }
 
 test "a size that isn't a whole number of at least 1 is refused" with scenarios {
-  size = each("0", "-1", "1.5", "1e0", "one", "''", "18446744073709551617")
+  (size, problem) = each(
+    ("0", ": has to be at least 1"),
+    ("-1", ": has to be at least 1"),
+    ("1.5", " has to be an integer"),
+    ("1e0", " has to be an integer"),
+    ("one", " has to be an integer"),
+    ("''", " has to be an integer"),
+    ("18446744073709551617", " is out of range"),
+  )
   with_files([], () => {
-    run = run_command("- --hash k --size {size}", input: "0")
-    expect run.exit_code == 2 and run.stdout == ""
-    expect run.stderr.starts_with("hashcheck: --size") and run.stderr.contains("has to be")
+    expect run_command("- --hash k --size {size}", input: "0")
+      == refused("--size{problem} (see --help)")
   })
 }
 
