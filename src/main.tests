@@ -83,6 +83,20 @@ test "a full table that no order explains passes, and shows why there's none" wi
   })
 }
 
+test "a full table with every key misplaced passes, with a warning" with scenarios {
+  with_files([], () => {
+    expect check("3 0 1 2") == printed(0, """
+      PASS: every key can be found, and reusing a deleted key's slot explains the table.
+      The table has 4 slots, with 4 keys and 0 tombstones.
+      No slot is empty, so even a misplaced key is found. Give the operations with --ops to check the slots.
+
+      Insertion order
+        There's none, since these keys would each have to arrive before the next:
+        0, 1, 2, 3, and then 0 again.
+      """)
+  })
+}
+
 test "a cycle only fails if the operations are given, and don't leave it" with scenarios {
   with_files([], () => {
     expect check("1 2").exit_code == 0
