@@ -35,6 +35,8 @@ PARTS = [
 MISTAKES = [mistake for part in PARTS for mistake in part]
 PAIRS = [{a, b} for x, y in itertools.combinations(PARTS, 2) for a in x for b in y]
 MAY_BE_SOUND = "It has the right keys and finds them all, so the program may be sound but work another way."
+NO_EMPTY_SLOT = ("No slot is empty, so even a misplaced key is found. "
+                 "Give the operations with --ops to check the slots.")
 
 
 def assigned(key, size):
@@ -273,6 +275,7 @@ def check(dump, operations):
     alone = hashcheck(dump)
     check_layout(dump, alone.stdout)
     assert alone.returncode == (0 if is_sound else 1) and (is_sound or not is_correct), alone
+    assert alone.stdout.splitlines()[2] == (NO_EMPTY_SLOT if is_sound and None not in dump else ""), alone
     return named
 
 
