@@ -64,6 +64,11 @@ duplicate, missing or extra key, the report's third line is:
 
     It has the right keys and finds them all, so the program may be sound but work another way.
 
+Without the operations, any table with no empty slot and no duplicate passes, since a right program
+can leave it. A tombstone isn't an empty slot. The report's third line is then:
+
+    No slot is empty, so even a misplaced key is found. Give the operations with --ops to check the slots.
+
 ## Input
 Keys are 64-bit whole numbers. In both files, `#` starts a comment, and case doesn't matter. The
 table's size is the number of slots that were read, so a dump that's cut short looks like a smaller
@@ -106,7 +111,8 @@ that finish: that nothing crashes is only tested.
   of them gives passes either way, and has no mistake named. A table with an unreachable key never
   passes, and nor does one that lacks a key which the given operations should leave.
 - **The third line.** A program is said to be possibly sound just when none of the seven styles
-  gives its table, yet that has just the right keys, once each, where a search finds them.
+  gives its table, yet that has just the right keys, once each, where a search finds them. The
+  warning that no slot is empty is chosen just when such a table passes without operations.
 - **The command.** It prints the report on those findings, and exits with 0 for a pass and 1 for a
   failure, or with 3 if the output couldn't be written. If it refuses a file or the formula, it
   exits with 2 and prints no report. With `--size`, it does so whenever it has read another number

@@ -60,6 +60,7 @@ pub table Verdict | is_pass: Bool | summary: Str {
 // Why a verdict shows less than it seems to.
 pub table Caveat | sentence: Str {
   may_be_sound   | "It has the right keys and finds them all, so the program may be sound but work another way."
+  no_empty_slot  | "No slot is empty, so even a misplaced key is found. Give the operations with --ops to check the slots."
 }
 
 pub fn Findings.new(take layout: Layout, take operations: List<Operation>?) -> Findings {
@@ -139,7 +140,13 @@ pub fn Findings.caveat(self) -> Caveat? {
       and is_sound(@layout)
       and has_the_right_keys(@layout.slots, performed))
 
-  compared = try @comparison
+  claim (result == :no_empty_slot)
+    == (@operations is none and is_sound(@layout) and not @layout.slots.has(:empty))
+
+  compared = @comparison else {
+    return if @verdict().is_pass and not @layout.slots.has(:empty) { :no_empty_slot } else { none }
+  }
+
   has_right_keys = compared.missing.is_empty() and compared.extra.is_empty()
   if @verdict() is :mismatch and has_right_keys { :may_be_sound } else { none }
 }

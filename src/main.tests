@@ -75,6 +75,7 @@ test "a full table that no order explains passes, and shows why there's none" wi
     expect check("2 0 1") == printed(0, """
       PASS: every key can be found, and reusing a deleted key's slot explains the table.
       The table has 3 slots, with 3 keys and 0 tombstones.
+      No slot is empty, so even a misplaced key is found. Give the operations with --ops to check the slots.
 
       Insertion order
         There's none, since these keys would each have to arrive before the next:
