@@ -310,6 +310,13 @@ test "bad operations are refused with the place and the reason" with scenarios {
   })
 }
 
+test "a file with no operations is refused" with scenarios {
+  with_files([], () => {
+    expect check_against("7 14 - - - - -", "# week 5\n\n")
+      == refused("operations: the file has no operations")
+  })
+}
+
 test "a bad dump is refused with the place and the reason" with scenarios {
   with_files([], () => {
     expect run_command("absent --hash k") == refused("\"absent\": no such file or folder")
