@@ -62,6 +62,7 @@ pub spec fn has_the_right_keys(slots: [Slot], operations: [Operation]) -> Bool {
 // `size` is the number of slots, and `markers` are those that the dump was read with.
 pub fn parse(text: Str, formula: Formula, size: Size, markers: Markers) -> List<Operation> {
   claim if succeeds { are_hashed_by(result, formula, size) }
+  claim if succeeds { not result.is_empty() }
 
   var operations = List<Operation>()
   for line in content_lines(text) {

@@ -16,6 +16,14 @@ test "a line that can't be understood is refused" {
   expect operations_of("insert 1;{line}", 7) fails BadInput { line: 2, .. }
 }
 
+test "blanks and comments alone are refused, but one search is enough" {
+  fillers = ["", " \t", "#", "  # insert 1"]
+  line_end = each("\n", "\r\n", "\r")
+  text = each("", "{each(fillers)}{line_end}{each(fillers)}")
+  expect operations_of(text, 7) fails BadInput { line: none, reason: "the file has no operations" }
+  expect operations_of("{text}{line_end}search 1", 7).size == 1
+}
+
 test "a key that the formula can't place is refused" {
   expect operations_of("delete 9", 7, "k") fails Homeless { key: 9, .. }
 }
