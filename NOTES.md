@@ -2,7 +2,6 @@
 
 ## Open questions about the spec
 - **Can a table grow?** Its size is taken from the dump, and is the same for all the operations. Growing changes the order of the keys, so a right table can fail with the operations: `insert 8 3 13` into 5 slots that then double gives `- - - 13 3 - - - 8 -`. Replaying that would need the rule for growing.
-- **Is a file with no operations a mistake?** It's taken to mean that none were performed, so only an empty table passes. The alternative is to refuse it, as an empty dump is.
 - **How large can a table be?** There's no limit. Replays of long runs can be quadratic (README.md has times), so hundreds of thousands of such keys can take minutes. The alternative is to give up on slow replays, and say so in the report.
 - **Can keys be words?** The spec doesn't say. Keys are whole numbers that fit in 64 bits.
 - **Is any scheme but linear probing assigned?** It's the only one that the spec names, so every table is judged by it. Other ways to probe are only replayed as mistakes.

@@ -88,7 +88,8 @@ before the formula is applied to its keys. It has to be a whole number of at lea
   does, so `1 + k mod 7` is `1 + (k mod 7)`. Division rounds down, and `-1 mod 7` is 6. A formula
   with two names for the key, such as `3 x k`, is refused.
 - **The operations** are lines such as `insert 22 13`, `delete 22` and `search 13`. `add`, `remove`,
-  `find` and `lookup` work too.
+  `find` and `lookup` work too. A file with nothing but blanks and comments is refused, but searches
+  alone are accepted.
 
 ## What's proved
 These hold for every table, given the slots and operations that were read, and the home that the
@@ -116,7 +117,7 @@ that finish: that nothing crashes is only tested.
 - **The command.** It prints the report on those findings, and exits with 0 for a pass and 1 for a
   failure, or with 3 if the output couldn't be written. If it refuses a file or the formula, it
   exits with 2 and prints no report. With `--size`, it does so whenever it has read another number
-  of slots.
+  of slots. No table is judged against an empty list of operations.
 
 ## What's checked on every run
 A mistake is named only after its replay has been compared with the whole dump, and it's proved that

@@ -64,6 +64,7 @@ pub type SmallSize = Int where 1 <= it <= 7
 pub type Step = insert(SmallKey) | delete(SmallKey)
 
 pub fn operations_from(steps: [Step], size: Size, hash: Str = "k mod m") -> List<Operation> {
+  if steps.is_empty() { return [] }  // The reader refuses a file with no operations.
   lines = steps.map(step => match step {
     :insert(key) => "insert {key}"
     :delete(key) => "delete {key}"

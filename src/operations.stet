@@ -1,7 +1,7 @@
 // Reads the operations that were performed, from lines such as "insert 22 33" and "delete 22".
 import ./dump { Markers }
 import ./formula { Formula }
-import ./input { content_lines, quoted }
+import ./input { BadInput, content_lines, quoted }
 import ./layout { Layout, home_of }
 import ./slots { Slot }
 
@@ -83,6 +83,10 @@ pub fn parse(text: Str, formula: Formula, size: Size, markers: Markers) -> List<
       unsigned_home = if key >= 0 { home } else { home_of_negation(key, formula, size) }
       operations.push(Operation { line: line.number, action, key, home, unsigned_home })
     }
+  }
+
+  if operations.is_empty() {
+    fail BadInput { line: none, reason: "the file has no operations" }
   }
 
   operations
