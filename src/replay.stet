@@ -271,6 +271,8 @@ fn Replay.clear_back_from(edit self, gap: Size) {
   var at = forward(gap, size - 1, size)
   while @slots[at] is :tombstone {
     invariant if is_correct { at < size and @slots[forward(at, 1, size)] is :empty }
+
+    // A key that went past this tombstone would be in the empty slot after it, or beyond that.
     invariant if is_correct { @is_healthy() and @has_the_keys_of(before) }
 
     @write(at, :empty, at)
