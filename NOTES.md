@@ -1,21 +1,23 @@
 # Notes
 
 ## Open questions about the spec
-- **Can a table grow?** Its size is taken from the dump, and is the same for all the operations. Growing changes the order of the keys, so a right table can fail with the operations: `insert 8 3 13` into 5 slots that then double gives `- - - 13 3 - - - 8 -`. Replaying that would need the rule for growing.
-- **How large can a table be?** There's no limit. Replays of long runs can be quadratic (README.md has times), so hundreds of thousands of such keys can take minutes. The alternative is to give up on slow replays, and say so in the report.
-- **Can keys be words?** The spec doesn't say. Keys are whole numbers that fit in 64 bits.
-- **Is any scheme but linear probing assigned?** It's the only one that the spec names, so every table is judged by it. Other ways to probe are only replayed as mistakes.
-- **Should a mistake be named without the operations?** None is. Some made-up history would let careless deletion explain nearly any table, which says nothing about this student.
+None.
 
 ## Rules that must always hold
 1. Any insertion order that's offered rebuilds the dump slot for slot, and one is offered whenever one exists.
 2. A key is only said to have arrived before another if no order rebuilds the dump otherwise.
 3. Every unreachable key is shown with the empty slot that cuts it off, and no key that a search finds is called unreachable.
 4. A mistake is named only when replaying it gives exactly the student's table.
-5. A student whose table is right is never blamed, and a table that lost a key never passes.
+5. A student whose table is right is never blamed: a table that any of the seven styles gives always passes, and has no mistake named.
 6. Input that can't be understood is refused, with the place and the reason.
+7. Each of the seven styles keeps exactly the right keys, once each, where a search finds them, so a table that lost a key never passes.
+8. With `--size`, a dump of another size never gets a verdict.
 
 ## Other rules
+- A table doesn't grow. Its size is the same for all the operations.
+- Every table is judged by linear probing. Other ways to probe are only replayed as mistakes.
+- No mistake is named without the operations.
+- Neither a table's size nor a replay's time is limited.
 - A tombstone's key is unknown, so an order takes its slot as filled from the start, whatever the formula.
 - A "before" line that follows from the others is left out.
 - A key that's stored twice fails the table. It's only unreachable if a search misses every copy.

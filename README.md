@@ -113,7 +113,7 @@ that finish: that nothing crashes is only tested.
   passes, and nor does one that lacks a key which the given operations should leave.
 - **The third line.** A program is said to be possibly sound just when none of the seven styles
   gives its table, yet that has just the right keys, once each, where a search finds them. The
-  warning that no slot is empty is chosen just when such a table passes without operations.
+  other warning is chosen just when a table with no empty slot passes without operations.
 - **The command.** It prints the report on those findings, and exits with 0 for a pass and 1 for a
   failure, or with 3 if the output couldn't be written. If it refuses a file or the formula, it
   exits with 2 and prints no report. With `--size`, it does so whenever it has read another number
@@ -134,16 +134,16 @@ nothing skips that comparison.
   rebuild the dump.
 - That each style and each mistake picks the slots that its description says, that every mistake
   that fits is named, and where it first goes wrong.
-- Which correct table is nearest, the slots that differ from it, and the insertions that a full
-  table refuses.
+- Which correct table is nearest, which style wins a tie, the slots that differ, and the insertions
+  that a full table refuses.
 
 test/students.py compares the printed reports with separately written student tables.
 
 ## Speed
 Without operations, the time is linear, and a million slots take 0.2 s. With them, it depends on how
-many replays are needed. On four cores, a million slots and 700,000 to 800,000 operations took 0.6 s
-for a correct table, 2 s for one mistake, and about 10 s to rule out every pair.
+many replays are needed. On four cores, a million slots and 750,000 operations took 0.9 s for a
+correct table, 5 s for one mistake, and about 25 s to rule out every pair.
 
 Replays can take quadratic time when the keys make a long run, whether or not they collide. Ruling
-out every pair took 3 s for 5,000 keys that all collide. It took from 0.5 to 14 s for 100,000
+out every pair took 4 s for 5,000 keys that all collide. It took from 1 to 10 s for 100,000
 consecutive keys, of which half were deleted.
