@@ -24,7 +24,6 @@ None.
 - No order is offered for a table that has an unreachable or a duplicate key.
 - Without operations, a key only counts as lost if it's in the dump and a search misses it. One that was dropped altogether leaves no trace.
 - A correct table ignores the insertion of a key that it has, the deletion of one that it lacks, and an insertion when it's full. The report mentions the last of those.
-- No mistake is named for a table that a correct style gives.
 - Pairs of mistakes, from different parts of a program, are only tried if no single one fits. Three are never tried.
 - A replayed search gives up after as many attempts as there are slots, and shifting always goes forward a slot at a time, whatever the mistake in probing.
 - A deletion's "next slot" and its row of tombstones are the neighbors in the table, whatever the mistake in probing. In a table of one slot, the next slot is the key's own, so it gets a tombstone.
