@@ -1,7 +1,8 @@
 // Compares a dump with what the operations should have left.
 import parallel
-import ./layout { Layout }
-import ./operations { Operation, has_the_right_keys, hash_alike, kept_keys }
+import ./exercise { Exercise, has_just }
+import ./layout { Layout, is_hashed_by }
+import ./operations { Operation }
 import ./program { Program, Style }
 import ./reach { is_sound }
 import ./replay { final_slots }
@@ -18,35 +19,33 @@ pub data Comparison {
 }
 
 // Whether a program with no mistakes leaves exactly this table.
-pub spec fn is_correct(dump: [Slot], operations: [Operation]) -> Bool {
-  any style: Style {
-    final_slots(Program { style }, operations, dump.size) == dump
-  }
+pub spec fn is_correct(dump: [Slot], exercise: Exercise) -> Bool {
+  any style: Style { final_slots(Program { style }, exercise) == dump }
 }
 
 // So a correct table passes whether or not its operations are given.
-pub proof fn correct_is_sound(layout: Layout, operations: [Operation]) {
-  require hash_alike(operations, layout), is_correct(layout.slots, operations)
-  claim is_sound(layout) and has_the_right_keys(layout.slots, operations)
+pub proof fn correct_is_sound(layout: Layout, exercise: Exercise) {
+  require is_hashed_by(layout, exercise.formula), is_correct(layout.slots, exercise)
+  claim is_sound(layout) and has_just(layout.slots, exercise.kept_keys())
 }
 
 // Whether it has differences just when the table isn't correct, and lists the right keys.
-pub spec fn Comparison.is_true_of(self, dump: [Slot], operations: [Operation]) -> Bool {
-  kept = kept_keys(operations, dump.size)
-  @differences.is_empty() == is_correct(dump, operations) and every key: Int {
+pub spec fn Comparison.is_true_of(self, dump: [Slot], exercise: Exercise) -> Bool {
+  kept = exercise.kept_keys()
+  @differences.is_empty() == is_correct(dump, exercise) and every key: Int {
     @missing.has(key) == (kept.has(key) and not dump.has(:key(key)))
       and @extra.has(key) == (dump.has(:key(key)) and not kept.has(key))
   }
 }
 
-pub fn compare(dump: [Slot], operations: [Operation]) -> Comparison {
-  claim result.is_true_of(dump, operations)
+pub fn compare(dump: [Slot], exercise: Exercise) -> Comparison {
+  claim result.is_true_of(dump, exercise)
 
-  (style, differences) = nearest_style(dump, operations)
-  (expected, refused) = expected_keys(operations, dump.size)
+  (style, differences) = nearest_style(dump, exercise)
+  (expected, refused) = expected_keys(exercise)
   dumped = Set.of(dump.filter_map(slot => if slot is :key(key) { some(key) } else { none }))
   Comparison {
-    style: if operations.any(operation => operation.action is :delete) { style } else { none },
+    style: if exercise.has_deletion() { style } else { none },
     differences,
     missing: expected.difference(dumped).keys().sorted(),
     extra: dumped.difference(expected).keys().sorted(),
@@ -54,11 +53,11 @@ pub fn compare(dump: [Slot], operations: [Operation]) -> Comparison {
   }
 }
 
-fn nearest_style(dump: [Slot], operations: [Operation]) -> (Style, List<Difference>) {
-  claim result.1.is_empty() == is_correct(dump, operations)
+fn nearest_style(dump: [Slot], exercise: Exercise) -> (Style, List<Difference>) {
+  claim result.1.is_empty() == is_correct(dump, exercise)
 
   candidates = parallel.map(Style.all, style => {
-    (style, differences(dump, final_slots(Program { style }, operations, dump.size)))
+    (style, differences(dump, final_slots(Program { style }, exercise)))
   })
 
   candidates.min_by(candidate => candidate.1.size) else panic("there are styles")
@@ -79,16 +78,15 @@ fn differences(dump: [Slot], expected: [Slot]) -> List<Difference> {
 }
 
 // Returns the keys that should be left, and the insertions that came when every slot had a key.
-fn expected_keys(operations: [Operation], size: Size) -> (Set<Int>, List<Operation>) {
-  claim every key: Int { result.0.has(key) == kept_keys(operations, size).has(key) }
+fn expected_keys(exercise: Exercise) -> (Set<Int>, List<Operation>) {
+  claim every key: Int { result.0.has(key) == exercise.kept_keys().has(key) }
 
+  size = exercise.dump_size
   var keys = Set<Int>(), refused = List<Operation>()
-  for done, operation in operations {
-    invariant every key: Int {
-      keys.has(key) == kept_keys(operations[..done], size).has(key)
-    }
+  for done, operation in exercise.operations {
+    invariant every key: Int { keys.has(key) == exercise.keys_after(done).has(key) }
 
-    invariant keys.size == kept_keys(operations[..done], size).size() and keys.size <= size
+    invariant keys.size == exercise.keys_after(done).size() and keys.size <= size
 
     match operation.action {
       :insert if keys.size == size and not keys.has(operation.key) => refused.push(operation)

@@ -1,8 +1,8 @@
-import ./helpers { SmallSize, Step, operations_from, operations_of, slots_of }
+import ./helpers { SmallSize, Step, exercise_from, exercise_of, slots_of }
 
 fn named(dump: Str, operations: Str) -> List<Mistakes> {
   slots = slots_of(dump)
-  suspects(slots, operations_of(operations, slots.size)).map(suspect => suspect.program.mistakes)
+  suspects(slots, exercise_of(operations, slots.size)).map(suspect => suspect.program.mistakes)
 }
 
 test "every mistake that gives the dump is named" {
@@ -22,7 +22,7 @@ test "a mistake that's one slot out isn't named" {
 }
 
 test "a mistake that would have crashed isn't named" {
-  expect suspects(slots_of("- - -"), operations_of("insert -1", 3, "-k")).is_empty()
+  expect suspects(slots_of("- - -"), exercise_of("insert -1", 3, "-k")).is_empty()
   expect named("-", "insert -9223372036854775808").is_empty()
 }
 
@@ -33,14 +33,14 @@ test "two mistakes are named together when neither is enough" {
 
 test "a careless deletion goes wrong when it first does harm" {
   careless = Program { style: :shifts_back, mistakes: Mistakes { deleting: :clears_slot } }
-  operations = operations_of("insert 0 5 3;delete 3;delete 0;insert 4", 5)
-  expect first_wrong_step(careless, operations, 5).line == 3
+  exercise = exercise_of("insert 0 5 3;delete 3;delete 0;insert 4", 5)
+  expect first_wrong_step(careless, exercise).line == 3
 }
 
 // Tries every style with every combination, with no shortcuts.
-fn plain_named(dump: [Slot], operations: [Operation], count: Int) -> List<Mistakes> {
+fn plain_named(dump: [Slot], exercise: Exercise, count: Int) -> List<Mistakes> {
   program.combinations(count).filter(mistakes => {
-    Style.all.any(style => reproduces(Program { style, mistakes }, dump, operations))
+    Style.all.any(style => reproduces(Program { style, mistakes }, dump, exercise))
   })
 }
 
@@ -49,10 +49,10 @@ test "whatever a student's program, the diagnosis is the plain one's" (
   steps: List<Step>,
   size: SmallSize,
 ) {
-  operations = operations_from(steps, size, "(3k + 1) mod m")
-  if not can_run(student, operations, size) { return }  // It leaves no dump.
-  dump = final_slots(student, operations, size)
-  fewest = [0, 1, 2].first_where(count => not plain_named(dump, operations, count).is_empty())
-  expect suspects(dump, operations).map(suspect => suspect.program.mistakes)
-    == if fewest is some(count) and count > 0 { plain_named(dump, operations, count) } else { [] }
+  exercise = exercise_from(steps, size, "(3k + 1) mod m")
+  if not can_run(student, exercise) { return }  // It leaves no dump.
+  dump = final_slots(student, exercise)
+  fewest = [0, 1, 2].first_where(count => not plain_named(dump, exercise, count).is_empty())
+  expect suspects(dump, exercise).map(suspect => suspect.program.mistakes)
+    == if fewest is some(count) and count > 0 { plain_named(dump, exercise, count) } else { [] }
 }

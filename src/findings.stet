@@ -1,8 +1,8 @@
 // Everything that's known about a dump, and the verdict that follows from it.
 import ./comparison { Comparison, is_correct }
 import ./diagnosis { Suspect }
-import ./layout { Layout }
-import ./operations { Operation, has_the_right_keys, hash_alike }
+import ./exercise { Exercise, has_just }
+import ./layout { Layout, is_hashed_by }
 import ./order { has_an_order, rebuilt }
 import ./precedence { Wait, are_forced, is_cycle }
 import ./reach { Duplicate, Unreachable, has_each_key_once, is_sound, lists_the_unreachable }
@@ -16,14 +16,14 @@ pub type Arrival =
 
 pub type Findings {
   pub readonly layout: Layout,
-  pub readonly operations: List<Operation>?,
+  pub readonly exercise: Exercise?,
   pub readonly unreachable: List<Unreachable>,
   pub readonly duplicates: List<Duplicate>,
   pub readonly arrival: Arrival,
   pub readonly comparison: Comparison?,
   pub readonly suspects: List<Suspect>,  // The mistaken programs that reproduce the dump.
 }
-  claim if @operations is some(performed) { hash_alike(performed, @layout) }
+  claim if @exercise is some(performed) { is_hashed_by(@layout, performed.formula) }
   claim lists_the_unreachable(@layout, @unreachable)
   claim @duplicates.is_empty() == has_each_key_once(@layout.slots)
   claim if @arrival is :ordered(slots, waits) {
@@ -35,7 +35,7 @@ pub type Findings {
 
   // Inserting a key that's already there does nothing, so no order stores one twice.
   claim (@arrival is :ordered(_, _)) == (has_each_key_once(@layout.slots) and has_an_order(@layout))
-  claim match @operations {
+  claim match @exercise {
     none => @comparison is none
     some(performed) =>
       @comparison is some(compared) and compared.is_true_of(@layout.slots, performed)
@@ -43,8 +43,8 @@ pub type Findings {
 
   // A mistake is only named if its replay gives the dump, and no correct program's does.
   claim every suspect in @suspects {
-    @operations is some(performed)
-      and final_slots(suspect.program, performed, @layout.slots.size) == @layout.slots
+    @exercise is some(performed)
+      and final_slots(suspect.program, performed) == @layout.slots
       and not is_correct(@layout.slots, performed)
   }
 
@@ -63,9 +63,9 @@ pub table Caveat | sentence: Str {
   no_empty_slot  | "No slot is empty, so even a misplaced key is found. Give the operations with --ops to check the slots."
 }
 
-pub fn Findings.new(take layout: Layout, take operations: List<Operation>?) -> Findings {
-  proved require if operations is some(performed) { hash_alike(performed, layout) }
-  claim result.layout == old layout and result.operations == old operations
+pub fn Findings.new(take layout: Layout, take exercise: Exercise?) -> Findings {
+  proved require if exercise is some(performed) { is_hashed_by(layout, performed.formula) }
+  claim result.layout == old layout and result.exercise == old exercise
 
   unreachable = reach.unreachable_keys(layout)
   duplicates = reach.duplicates(layout.slots)
@@ -80,13 +80,13 @@ pub fn Findings.new(take layout: Layout, take operations: List<Operation>?) -> F
   }
 
   var compared: Comparison? = none, suspects = List<Suspect>()
-  if operations is some(performed) {
+  if exercise is some(performed) {
     nearest = comparison.compare(layout.slots, performed)
     if not nearest.differences.is_empty() { suspects = diagnosis.suspects(layout.slots, performed) }
     compared = nearest
   }
 
-  Findings { layout, operations, unreachable, duplicates, arrival, comparison: compared, suspects }
+  Findings { layout, exercise, unreachable, duplicates, arrival, comparison: compared, suspects }
 }
 
 // With no key cut off, only a cycle can rule out every order.
@@ -100,7 +100,7 @@ fn arrival_of(layout: Layout) -> Arrival {
 // The worst fault comes first.
 pub fn Findings.verdict(self) -> Verdict {
   claim result.is_pass
-    == if @operations is some(performed) {
+    == if @exercise is some(performed) {
       is_correct(@layout.slots, performed)
     } else {
       is_sound(@layout)
@@ -110,16 +110,16 @@ pub fn Findings.verdict(self) -> Verdict {
     is_sound(@layout) and @unreachable.is_empty() and @suspects.is_empty()
   }
 
-  claim if result.is_pass and @operations is some(performed) {
-    has_the_right_keys(@layout.slots, performed)
+  claim if result.is_pass and @exercise is some(performed) {
+    has_just(@layout.slots, performed.kept_keys())
   }
 
   // A correct table has neither of the first two faults.
-  prove if @operations is some(performed) and is_correct(@layout.slots, performed) {
-    is_sound(@layout) and has_the_right_keys(@layout.slots, performed)
+  prove if @exercise is some(performed) and is_correct(@layout.slots, performed) {
+    is_sound(@layout) and has_just(@layout.slots, performed.kept_keys())
   } by {
     // This is where the proofs about the correct styles come in.
-    comparison.correct_is_sound(@layout, @operations else [])
+    if @exercise is some(given) { comparison.correct_is_sound(@layout, given) }
   }
 
   if not @unreachable.is_empty() { return :unreachable }
@@ -135,13 +135,13 @@ pub fn Findings.verdict(self) -> Verdict {
 
 pub fn Findings.caveat(self) -> Caveat? {
   claim (result == :may_be_sound)
-    == (@operations is some(performed)
+    == (@exercise is some(performed)
       and not is_correct(@layout.slots, performed)
       and is_sound(@layout)
-      and has_the_right_keys(@layout.slots, performed))
+      and has_just(@layout.slots, performed.kept_keys()))
 
   claim (result == :no_empty_slot)
-    == (@operations is none and is_sound(@layout) and not @layout.slots.has(:empty))
+    == (@exercise is none and is_sound(@layout) and not @layout.slots.has(:empty))
 
   compared = @comparison else {
     return if @verdict().is_pass and not @layout.slots.has(:empty) { :no_empty_slot } else { none }

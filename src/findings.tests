@@ -1,9 +1,9 @@
-import ./helpers { SmallSize, Step, each_layout, layout_of, operations_from, operations_of }
+import ./helpers { SmallSize, Step, each_layout, exercise_from, exercise_of, layout_of }
 import ./program { Program, Style }
 import ./replay { final_slots }
 
-fn passes(layout: Layout, operations: List<Operation>?) -> Bool {
-  Findings.new(layout, operations).verdict().is_pass
+fn passes(layout: Layout, exercise: Exercise?) -> Bool {
+  Findings.new(layout, exercise).verdict().is_pass
 }
 
 test "a correct table passes, with its operations or without them" (
@@ -11,14 +11,14 @@ test "a correct table passes, with its operations or without them" (
   steps: List<Step>,
   size: SmallSize,
 ) {
-  operations = operations_from(steps, size)
-  layout = layout_of(final_slots(Program { style }, operations, size))
-  expect passes(layout, operations) and passes(layout, none)
+  exercise = exercise_from(steps, size)
+  layout = layout_of(final_slots(Program { style }, exercise))
+  expect passes(layout, exercise) and passes(layout, none)
 }
 
 // Fills the table with stand-ins, and then deletes each one and inserts the key that takes its
 // slot.
-fn history_of(layout: Layout) -> List<Operation> {
+fn history_of(layout: Layout) -> Exercise {
   stand_ins = List.filled_by(layout.size(), at => at - layout.size())
   var lines = stand_ins.map(key => "insert {key}")
   for at, slot in layout.slots {
@@ -26,14 +26,14 @@ fn history_of(layout: Layout) -> List<Operation> {
   }
 
   lines.append(stand_ins.map(key => "delete {key}"))
-  operations_of(lines.join(";"), layout.size())
+  exercise_of(lines.join(";"), layout.size())
 }
 
 test "a correct program can leave any table that has no empty slot, so each one passes" {
   each_layout(each(1..=4), layout => {
     if layout.slots.has(:empty) { return }
     correct = Program { style: :reuses_tombstones }
-    expect final_slots(correct, history_of(layout), layout.size()) == layout.slots
+    expect final_slots(correct, history_of(layout)) == layout.slots
     expect passes(layout, none)
   })
 }

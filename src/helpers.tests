@@ -1,5 +1,6 @@
 // Shared by the tests of several modules.
 import ./dump { Markers }
+import ./exercise { Exercise }
 import ./formula
 import ./layout { Layout }
 import ./operations { Operation }
@@ -58,19 +59,24 @@ pub fn operations_of(text: Str, size: Size, hash: Str = "k mod m") -> List<Opera
   operations.parse(text.replace(";", "\n"), formula.parse(hash), size, Markers {})
 }
 
+pub fn exercise_of(text: Str, size: Size, hash: Str = "k mod m") -> Exercise {
+  // The reader refuses a file with no operations.
+  performed = if text.is_empty() { List<Operation>() } else { operations_of(text, size, hash) }
+  Exercise.new(performed, formula.parse(hash), size)
+}
+
 // Generated operations use few keys and small tables, so that they collide and fill the table.
 pub type SmallKey = Int where -3 <= it <= 12
 pub type SmallSize = Int where 1 <= it <= 7
 pub type Step = insert(SmallKey) | delete(SmallKey)
 
-pub fn operations_from(steps: [Step], size: Size, hash: Str = "k mod m") -> List<Operation> {
-  if steps.is_empty() { return [] }  // The reader refuses a file with no operations.
+pub fn exercise_from(steps: [Step], size: Size, hash: Str = "k mod m") -> Exercise {
   lines = steps.map(step => match step {
     :insert(key) => "insert {key}"
     :delete(key) => "delete {key}"
   })
 
-  operations_of(lines.join(";"), size, hash)
+  exercise_of(lines.join(";"), size, hash)
 }
 
 pub fn keys_of(slots: [Slot]) -> List<Int> {

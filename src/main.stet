@@ -5,6 +5,7 @@ import cli
 import io
 import system
 import ./dump { Markers, is_same_word }
+import ./exercise { Exercise }
 import ./findings { Findings }
 import ./formula { Formula }
 import ./input { BadInput }
@@ -75,9 +76,14 @@ fn examine(options: Options) -> Findings {
 
   claim if succeeds {
     if options.ops is none {
-      result.operations is none
+      result.exercise is none
     } else {
-      last operations.parse(_, _, _, _) returned performed and result.operations == performed
+      last operations.parse(_, _, _, _) returned performed
+        and result.exercise is some(given)
+        and given.operations == performed
+        and given.dump_size == result.layout.slots.size
+        and last formula.parse(_) returned hash
+        and given.formula == hash
     }
   }
 
@@ -94,7 +100,8 @@ fn examine(options: Options) -> Findings {
   if options.size is some(assigned) and assigned != size { fail size_refusal(size, assigned) }
   layout = Layout.new(slots, hash) catch homeless { fail homeless_refusal(homeless, size) }
   file = options.ops else return Findings.new(layout, none)
-  Findings.new(layout, read_operations(file.path(), hash, size, markers))
+  performed = read_operations(file.path(), hash, size, markers)
+  Findings.new(layout, Exercise.new(performed, hash, size))
 }
 
 fn read_operations(path: Path, hash: Formula, size: Size, markers: Markers) -> List<Operation> {

@@ -2,8 +2,7 @@
 import ./dump { Markers }
 import ./formula { Formula }
 import ./input { BadInput, content_lines, quoted }
-import ./layout { Layout, home_of }
-import ./slots { Slot }
+import ./layout { home_of }
 
 const separators = ascii_set(" \t,")
 
@@ -20,42 +19,6 @@ pub data Operation {
 pub spec fn are_hashed_by(operations: [Operation], formula: Formula, size: Size) -> Bool {
   every operation in operations {
     formula.home(operation.key, size) returns home and home == operation.home and home < size
-  }
-}
-
-// Whether each key has one home, which is a slot of the table.
-pub spec fn have_fixed_homes(operations: [Operation], size: Int) -> Bool {
-  every a in operations {
-    a.home < size and every b in operations {
-      if a.key == b.key { a.home == b.home }
-    }
-  }
-}
-
-// Whether the operations and the dump give their keys the same homes, as one formula does.
-pub spec fn hash_alike(operations: [Operation], layout: Layout) -> Bool {
-  have_fixed_homes(operations, layout.slots.size) and every operation in operations {
-    every at in 0..layout.slots.size {
-      if layout.slots[at] == :key(operation.key) { layout.homes[at] == operation.home }
-    }
-  }
-}
-
-// The keys that should be left in a table of this size. This knows nothing of slots or probing.
-pub spec fn kept_keys(operations: [Operation], size: Int) -> SpecSet<Int> {
-  last = operations.last() else return SpecSet<Int>()
-  keys = kept_keys(operations[..operations.size - 1], size)
-  match last.action {
-    :insert => if keys.size() < size { keys.with_key(last.key) } else { keys }
-    :delete => keys.without(last.key)
-    :search => keys
-  }
-}
-
-// Whether the table has every key that it should have, and no other.
-pub spec fn has_the_right_keys(slots: [Slot], operations: [Operation]) -> Bool {
-  every key: Int {
-    slots.has(:key(key)) == kept_keys(operations, slots.size).has(key)
   }
 }
 

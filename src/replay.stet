@@ -1,8 +1,10 @@
 // Runs operations on a table, as a given program would.
 part proofs/replay
 
+import ./exercise { Exercise, has_just }
+import ./formula { Formula }
 import ./layout { is_on_the_way }
-import ./operations { Operation, has_the_right_keys, have_fixed_homes, kept_keys }
+import ./operations { Operation }
 import ./program { Hashing, Mistakes, Probing, Program }
 import ./reach { has_each_key_once }
 import ./slots { Slot, distance, forward }
@@ -24,42 +26,40 @@ type Replay {
 data Search { found: Size? = none, empty: Size? = none, first_tombstone: Size? = none }
 
 // A program whose hash has no slot for one of the keys would crash, and leave no table.
-pub fn can_run(program: Program, operations: [Operation], size: Size) -> Bool {
-  operations.all(operation => hashed(program.mistakes.hashing, operation, size) is not none)
+pub fn can_run(program: Program, exercise: Exercise) -> Bool {
+  exercise.operations.all(operation => {
+    hashed(program.mistakes.hashing, operation, exercise.dump_size) is not none
+  })
 }
 
-// Whether a search finds each key in the table, from the home that an operation gives it.
-pub spec fn finds_every_key(slots: [Slot], operations: [Operation]) -> Bool {
+// Whether a search finds each key in the table, from the home that the formula gives it.
+pub spec fn finds_every_key(slots: [Slot], formula: Formula) -> Bool {
   every at in 0..slots.size {
     if slots[at] is :key(key) {
-      any operation in operations {
-        operation.key == key and every slot in 0..slots.size {
-          if is_on_the_way(operation.home, slot, at) { slots[slot] is not :empty }
-        }
+      formula.home(key, slots.size) returns home and every slot in 0..slots.size {
+        if is_on_the_way(home, slot, at) { slots[slot] is not :empty }
       }
     }
   }
 }
 
 // Returns the slots that an empty table ends up with, if the program can run.
-pub fn final_slots(program: Program, operations: [Operation], size: Size) -> List<Slot> {
-  spec is_correct =
-    program.mistakes == Mistakes {} and size > 0 and have_fixed_homes(operations, size)
-  claim result.size == size
+pub fn final_slots(program: Program, exercise: Exercise) -> List<Slot> {
+  spec is_correct = program.mistakes == Mistakes {}
+  claim result.size == exercise.dump_size
   claim if is_correct {
-    has_each_key_once(result) and finds_every_key(result, operations)
+    has_each_key_once(result) and finds_every_key(result, exercise.formula)
   }
 
-  claim if is_correct { has_the_right_keys(result, operations) }
+  claim if is_correct { has_just(result, exercise.kept_keys()) }
 
-  var replay = Replay.new(program, size)
-  for done, operation in operations {
-    invariant if is_correct { has_the_right_keys(replay.slots, operations[..done]) }
+  var replay = Replay.new(program, exercise.dump_size)
+  for done, operation in exercise.operations {
+    invariant if is_correct { has_just(replay.slots, exercise.keys_after(done)) }
+    invariant if is_correct { key_count(replay.slots) == exercise.keys_after(done).size() }
     invariant if is_correct {
-      key_count(replay.slots) == kept_keys(operations[..done], size).size()
+      replay.is_healthy() and replay.has_homes_from(exercise.formula)
     }
-
-    invariant if is_correct { replay.is_healthy() and replay.has_homes_from(operations) }
 
     replay.apply(operation)
   }
@@ -70,8 +70,9 @@ pub fn final_slots(program: Program, operations: [Operation], size: Size) -> Lis
 // Whether the program ends with keys in just the slots where the dump has them. Even a mistaken
 // insertion fills at most one slot, and a deletion frees at most one. So this stops once too few of
 // either are left, which drops most wrong programs before their searches get long.
-pub fn fills_the_same_slots(program: Program, operations: [Operation], dump: [Slot]) -> Bool {
-  if not can_run(program, operations, dump.size) { return false }
+pub fn fills_the_same_slots(program: Program, exercise: Exercise, dump: [Slot]) -> Bool {
+  if not can_run(program, exercise) { return false }
+  operations = exercise.operations
   var replay = Replay.new(program, dump.size), is_filled = List.filled(dump.size, false)
   var insertions = operations.count(operation => operation.action is :insert)
   var deletions = operations.count(operation => operation.action is :delete)
@@ -93,9 +94,9 @@ pub fn fills_the_same_slots(program: Program, operations: [Operation], dump: [Sl
 }
 
 // Returns the index of the first operation after which the two programs' tables differ.
-pub fn first_difference(a: Program, b: Program, operations: [Operation], size: Size) -> Size? {
-  var left = Replay.new(a, size), right = Replay.new(b, size)
-  for index, operation in operations {
+pub fn first_difference(a: Program, b: Program, exercise: Exercise) -> Size? {
+  var left = Replay.new(a, exercise.dump_size), right = Replay.new(b, exercise.dump_size)
+  for index, operation in exercise.operations {
     left.apply(operation)
     right.apply(operation)
     if left.wrote_otherwise(right) or right.wrote_otherwise(left) { return index }

@@ -1,10 +1,10 @@
-import ./helpers { SmallSize, Step, keys_of, layout_of, operations_from, operations_of, slots_of }
+import ./helpers { SmallSize, Step, exercise_from, exercise_of, keys_of, layout_of, slots_of }
 import ./program { Mistakes, Style }
 import ./reach
 
 fn gives(program: Program, operations: Str, dump: Str) -> Bool {
   slots = slots_of(dump)
-  final_slots(program, operations_of(operations, slots.size), slots.size) == slots
+  final_slots(program, exercise_of(operations, slots.size)) == slots
 }
 
 test "each style deletes in its own way" {
@@ -84,9 +84,9 @@ test "each mistake in hashing leaves the table that was worked out by hand" {
     (Hashing.short_modulus, "- - 6 -2 -"),
     (Hashing.drops_sign, "- - 6 - -2"),
   )
-  operations = operations_of("insert 6 -2", 5, "(k^3 + 1) mod m")
+  exercise = exercise_of("insert 6 -2", 5, "(k^3 + 1) mod m")
   program = Program { style: :shifts_back, mistakes: Mistakes { hashing } }
-  expect final_slots(program, operations, 5) == slots_of(dump)
+  expect final_slots(program, exercise) == slots_of(dump)
 }
 
 // The keys that a table should have, in the order in which they arrived.
@@ -107,7 +107,7 @@ test "a correct program holds what a set would, and can find it all" (
   steps: List<Step>,
   size: SmallSize,
 ) {
-  slots = final_slots(Program { style }, operations_from(steps, size), size)
+  slots = final_slots(Program { style }, exercise_from(steps, size))
   expect keys_of(slots).sorted() == model_keys(steps, size).sorted()
   expect reach.unreachable_keys(layout_of(slots)).is_empty()
 }
@@ -116,7 +116,7 @@ test "shifting leaves the table as if the deleted keys had never come" (
   steps: List<Step>,
   size: SmallSize,
 ) {
-  expect final_slots(Program { style: :shifts_back }, operations_from(steps, size), size)
+  expect final_slots(Program { style: :shifts_back }, exercise_from(steps, size))
     == helpers.rebuild(List.filled(size, Slot.empty), model_keys(steps, size))
 }
 
@@ -126,11 +126,11 @@ test "two programs part at the shortest prefix that gives different tables" (
   steps: List<Step>,
   size: SmallSize,
 ) {
-  operations = operations_from(steps, size)
-  if not can_run(a, operations, size) or not can_run(b, operations, size) { return }
-  prefixes = List.filled_by(operations.size, last => copy operations[..last + 1])
-  expect first_difference(a, b, operations, size)
-    == prefixes.find_where(prefix => final_slots(a, prefix, size) != final_slots(b, prefix, size))
+  exercise = exercise_from(steps, size)
+  if not can_run(a, exercise) or not can_run(b, exercise) { return }
+  prefixes = List.filled_by(steps.size, last => exercise_from(steps[..last + 1], size))
+  expect first_difference(a, b, exercise)
+    == prefixes.find_where(prefix => final_slots(a, prefix) != final_slots(b, prefix))
 }
 
 fn filled(slots: [Slot]) -> List<Bool> { slots.map(slot => slot is :key(_)) }
@@ -141,11 +141,10 @@ test "stopping early gives the answer that a whole replay does" (
   steps: List<Step>,
   size: SmallSize,
 ) {
-  operations = operations_from(steps, size)
-  if not can_run(student, operations, size) { return }  // It leaves no dump.
-  dump = final_slots(student, operations, size)
-  expect fills_the_same_slots(student, operations, dump)
-  expect fills_the_same_slots(other, operations, dump)
-    == (can_run(other, operations, size)
-      and filled(final_slots(other, operations, size)) == filled(dump))
+  exercise = exercise_from(steps, size)
+  if not can_run(student, exercise) { return }  // It leaves no dump.
+  dump = final_slots(student, exercise)
+  expect fills_the_same_slots(student, exercise, dump)
+  expect fills_the_same_slots(other, exercise, dump)
+    == (can_run(other, exercise) and filled(final_slots(other, exercise)) == filled(dump))
 }

@@ -37,10 +37,10 @@ spec fn Replay.agrees(self, key: Int, home: Int) -> Bool {
   }
 }
 
-spec fn Replay.has_homes_from(self, operations: [Operation]) -> Bool {
+spec fn Replay.has_homes_from(self, formula: Formula) -> Bool {
   every at in 0..@slots.size {
     if @slots[at] is :key(key) {
-      any operation in operations { operation.key == key and operation.home == @homes[at] }
+      formula.home(key, @slots.size) returns home and home == @homes[at]
     }
   }
 }
