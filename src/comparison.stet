@@ -20,7 +20,9 @@ pub data Comparison {
 
 // Whether a program with no mistakes leaves exactly this table.
 pub spec fn is_correct(dump: [Slot], exercise: Exercise) -> Bool {
-  any style: Style { final_slots(Program { style }, exercise) == dump }
+  any style: Style {
+    final_slots(Program { style }, exercise) returns slots and slots == dump
+  }
 }
 
 // So a correct table passes whether or not its operations are given.
@@ -57,7 +59,8 @@ fn nearest_style(dump: [Slot], exercise: Exercise) -> (Style, List<Difference>) 
   claim result.1.is_empty() == is_correct(dump, exercise)
 
   candidates = parallel.map(Style.all, style => {
-    (style, differences(dump, final_slots(Program { style }, exercise)))
+    expected = final_slots(Program { style }, exercise) catch _ { panic("only a mistake crashes") }
+    (style, differences(dump, expected))
   })
 
   candidates.min_by(candidate => candidate.1.size) else panic("there are styles")

@@ -3,13 +3,14 @@ import parallel
 import ./exercise { Exercise }
 import ./operations { Operation }
 import ./program { Mistakes, Program, Style }
-import ./replay { can_run, fills_the_same_slots, final_slots, first_difference }
+import ./replay { fills_the_same_slots, final_slots, first_difference }
 import ./slots { Slot }
 
 pub data Suspect { program: Program, style_matters: Bool, first_wrong: Operation }
 
 pub fn reproduces(program: Program, dump: [Slot], exercise: Exercise) -> Bool {
-  can_run(program, exercise) and final_slots(program, exercise) == dump
+  slots = final_slots(program, exercise) catch _ { return false }
+  slots == dump
 }
 
 // Returns a suspect for each mistake that gives the dump, unless a correct program gives it too.
@@ -66,10 +67,11 @@ fn style_matters(mistakes: Mistakes, exercise: Exercise) -> Bool {
 fn first_wrong_step(suspect: Program, exercise: Exercise) -> Operation {
   var latest = 0
   for style in Style.all {
-    index = first_difference(suspect, Program { style }, exercise) else {
-      panic("no correct program ends with a suspect's table")
+    parting = first_difference(suspect, Program { style }, exercise) catch _ {
+      panic("both programs run to the end")
     }
 
+    index = parting else panic("no correct program ends with a suspect's table")
     latest = max(latest, index)
   }
 

@@ -1,4 +1,4 @@
-import ./helpers { SmallSize, Step, exercise_from, exercise_of, slots_of }
+import ./helpers { SmallSize, Step, can_run, exercise_from, exercise_of, slots_of }
 
 fn named(dump: Str, operations: Str) -> List<Mistakes> {
   slots = slots_of(dump)

@@ -44,7 +44,8 @@ pub type Findings {
   // A mistake is only named if its replay gives the dump, and no correct program's does.
   claim every suspect in @suspects {
     @exercise is some(performed)
-      and final_slots(suspect.program, performed) == @layout.slots
+      and final_slots(suspect.program, performed) returns slots
+      and slots == @layout.slots
       and not is_correct(@layout.slots, performed)
   }
 

@@ -4,6 +4,8 @@ import ./exercise { Exercise }
 import ./formula
 import ./layout { Layout }
 import ./operations { Operation }
+import ./program { Program }
+import ./replay { final_slots }
 import ./slots { Slot, Slots }
 
 pub fn slots_of(text: Str) -> Slots { dump.parse(text, Markers {}) }
@@ -77,6 +79,12 @@ pub fn exercise_from(steps: [Step], size: Size, hash: Str = "k mod m") -> Exerci
   })
 
   exercise_of(lines.join(";"), size, hash)
+}
+
+// A program that crashes leaves no dump.
+pub fn can_run(program: Program, exercise: Exercise) -> Bool {
+  _ = final_slots(program, exercise) catch _ { return false }
+  true
 }
 
 pub fn keys_of(slots: [Slot]) -> List<Int> {

@@ -21,16 +21,12 @@ type Replay {
     (@at_home[at] != 0) == (@slots[at] is :key(_) and @homes[at] == at)
   }
 
+// A program whose hash has no slot for a key would crash, and leave no table.
+pub data Crash {}
+
 // What a search saw. It ends at the key or at an empty slot, or when it has run out of slots. If it
 // finds the key, it offers no room.
 data Search { found: Size? = none, empty: Size? = none, first_tombstone: Size? = none }
-
-// A program whose hash has no slot for one of the keys would crash, and leave no table.
-pub fn can_run(program: Program, exercise: Exercise) -> Bool {
-  exercise.operations.all(operation => {
-    hashed(program.mistakes.hashing, operation, exercise.dump_size) is not none
-  })
-}
 
 // Whether a search finds each key in the table, from the home that the formula gives it.
 pub spec fn finds_every_key(slots: [Slot], formula: Formula) -> Bool {
@@ -43,15 +39,15 @@ pub spec fn finds_every_key(slots: [Slot], formula: Formula) -> Bool {
   }
 }
 
-// Returns the slots that an empty table ends up with, if the program can run.
+// Returns the slots that an empty table ends up with.
 pub fn final_slots(program: Program, exercise: Exercise) -> List<Slot> {
   spec is_correct = program.mistakes == Mistakes {}
-  claim result.size == exercise.dump_size
+  claim if succeeds { result.size == exercise.dump_size }
   claim if is_correct {
-    has_each_key_once(result) and finds_every_key(result, exercise.formula)
+    succeeds and has_each_key_once(result) and finds_every_key(result, exercise.formula)
   }
 
-  claim if is_correct { has_just(result, exercise.kept_keys()) }
+  claim if is_correct { succeeds and has_just(result, exercise.kept_keys()) }
 
   var replay = Replay.new(program, exercise.dump_size)
   for done, operation in exercise.operations {
@@ -71,7 +67,6 @@ pub fn final_slots(program: Program, exercise: Exercise) -> List<Slot> {
 // insertion fills at most one slot, and a deletion frees at most one. So this stops once too few of
 // either are left, which drops most wrong programs before their searches get long.
 pub fn fills_the_same_slots(program: Program, exercise: Exercise, dump: [Slot]) -> Bool {
-  if not can_run(program, exercise) { return false }
   operations = exercise.operations
   var replay = Replay.new(program, dump.size), is_filled = List.filled(dump.size, false)
   var insertions = operations.count(operation => operation.action is :insert)
@@ -79,7 +74,7 @@ pub fn fills_the_same_slots(program: Program, exercise: Exercise, dump: [Slot]) 
   var to_fill = dump.count(slot => slot is :key(_)), to_free = 0
   for operation in operations {
     if to_fill > insertions or to_free > deletions { return false }
-    replay.apply(operation)
+    replay.apply(operation) catch _ { return false }
     insertions -= Int(operation.action is :insert)
     deletions -= Int(operation.action is :delete)
     for at in replay.written {
@@ -121,10 +116,13 @@ fn Replay.new(program: Program, size: Size) -> Replay {
 fn Replay.apply(edit self, operation: Operation) {
   claim @slots.size == old @slots.size
   claim if (old self).is_healthy() and (old self).agrees(operation.key, operation.home) {
-    @is_healthy() and @keeps_homes(old self, operation) and is_done(operation, old @slots, @slots)
+    succeeds
+      and @is_healthy()
+      and @keeps_homes(old self, operation)
+      and is_done(operation, old @slots, @slots)
   }
 
-  home = hashed(@program.mistakes.hashing, operation, @slots.size) else panic("the program can run")
+  home = hashed(@program.mistakes.hashing, operation, @slots.size) else fail Crash {}
   @written.clear()
   match operation.action {
     :insert => @insert(operation.key, home)

@@ -1,4 +1,6 @@
-import ./helpers { SmallSize, Step, exercise_from, exercise_of, keys_of, layout_of, slots_of }
+import ./helpers {
+  SmallSize, Step, can_run, exercise_from, exercise_of, keys_of, layout_of, slots_of,
+}
 import ./program { Mistakes, Style }
 import ./reach
 
