@@ -1,23 +1,33 @@
 // What a student's program was given to do. It's all that a replay needs.
 import ./formula { Formula }
+import ./layout { home_of }
 import ./operations { Operation, are_hashed_by }
+import ./schedule { Schedule }
 import ./slots { Slot }
 
 pub type Exercise {
   pub readonly operations: List<Operation>,
   pub readonly formula: Formula,
+  pub readonly schedule: Schedule,
   pub readonly dump_size: Size,  // The size that the operations' homes are for.
 }
   claim @dump_size > 0 and are_hashed_by(@operations, @formula, @dump_size)
 
+// Fails if the formula gives one of the keys no slot at one of the sizes.
 pub fn Exercise.new(
   take operations: List<Operation>,
   take formula: Formula,
+  take schedule: Schedule,
   dump_size: Size,
 ) -> Exercise {
   proved require dump_size > 0 and are_hashed_by(operations, formula, dump_size)
 
-  Exercise { operations, formula, dump_size }
+  for size in schedule.sizes {
+    if size == dump_size { continue }
+    for operation in operations { _ = home_of(operation.key, formula, size) }
+  }
+
+  Exercise { operations, formula, schedule, dump_size }
 }
 
 pub fn Exercise.has_deletion(self) -> Bool {
@@ -30,13 +40,28 @@ pub spec fn Exercise.keys_after(self, done: Int) -> SpecSet<Int> {
   last = @operations[done - 1]
   keys = @keys_after(done - 1)
   match last.action {
-    :insert => if keys.size() < @dump_size { keys.with_key(last.key) } else { keys }
+    :insert => if keys.size() < @schedule.capacity() { keys.with_key(last.key) } else { keys }
     :delete => keys.without(last.key)
     :search => keys
   }
 }
 
 pub spec fn Exercise.kept_keys(self) -> SpecSet<Int> { @keys_after(@operations.size) }
+
+// How many times a correct table has grown after this many operations.
+pub spec fn Exercise.stage_after(self, done: Int) -> Int {
+  claim 0 <= result < @schedule.sizes.size
+
+  if not (0 < done <= @operations.size) { return 0 }
+  last = @operations[done - 1]
+  keys = @keys_after(done - 1)
+  stage = @stage_after(done - 1)
+  threshold = @schedule.thresholds.get(stage) else return stage
+  grows = last.action is :insert and not keys.has(last.key) and keys.size() + 1 > threshold.floor
+  if grows { stage + 1 } else { stage }
+}
+
+pub spec fn Exercise.right_size(self) -> Int { @schedule.sizes[@stage_after(@operations.size)] }
 
 // Whether the table has every one of these keys, and no other.
 pub spec fn has_just(slots: [Slot], keys: SpecSet<Int>) -> Bool {

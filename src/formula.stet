@@ -30,8 +30,8 @@ pub data SyntaxError { column: Int, reason: Text }
 pub type NoHome = division_by_zero | negative_power | overflow | outside(i128)
 
 // Returns the slot where a search for the key begins, in a table of the given size.
-pub fn Formula.home(self, key: Int, size: Size) -> Size {
-  claim if succeeds { result < size }
+pub fn Formula.home(self, key: Int, size: Int) -> Int {
+  claim if succeeds { 0 <= result < size }
 
   var stack = List<i128>()
   for term in @terms {
@@ -47,7 +47,7 @@ pub fn Formula.home(self, key: Int, size: Size) -> Size {
 
   home = pop(edit stack)
   if home < 0 or home >= size { fail NoHome.outside(home) }
-  Size(home)
+  Int(home)
 }
 
 fn pop(edit stack: List<i128>) -> i128 {

@@ -6,6 +6,7 @@ import ./layout { Layout }
 import ./operations { Operation }
 import ./program { Program }
 import ./replay { final_slots }
+import ./schedule { Schedule }
 import ./slots { Slot, Slots }
 
 pub fn slots_of(text: Str) -> Slots { dump.parse(text, Markers {}) }
@@ -62,9 +63,20 @@ pub fn operations_of(text: Str, size: Size, hash: Str = "k mod m") -> List<Opera
 }
 
 pub fn exercise_of(text: Str, size: Size, hash: Str = "k mod m") -> Exercise {
+  scheduled(text, Schedule.fixed(size), size, hash)
+}
+
+pub fn schedule_of(sizes: Str, load: Str) -> Schedule {
+  Schedule.new(
+    schedule.parse_sizes(sizes) else panic("bad sizes"),
+    schedule.parse_load(load) else panic("bad load"),
+  )
+}
+
+pub fn scheduled(text: Str, plan: Schedule, dump_size: Size, hash: Str = "k mod m") -> Exercise {
   // The reader refuses a file with no operations.
-  performed = if text.is_empty() { List<Operation>() } else { operations_of(text, size, hash) }
-  Exercise.new(performed, formula.parse(hash), size)
+  performed = if text.is_empty() { List<Operation>() } else { operations_of(text, dump_size, hash) }
+  Exercise.new(performed, formula.parse(hash), plan, dump_size)
 }
 
 // Generated operations use few keys and small tables, so that they collide and fill the table.
@@ -72,13 +84,32 @@ pub type SmallKey = Int where -3 <= it <= 12
 pub type SmallSize = Int where 1 <= it <= 7
 pub type Step = insert(SmallKey) | delete(SmallKey)
 
-pub fn exercise_from(steps: [Step], size: Size, hash: Str = "k mod m") -> Exercise {
+fn text_of(steps: [Step]) -> Text {
   lines = steps.map(step => match step {
     :insert(key) => "insert {key}"
     :delete(key) => "delete {key}"
   })
 
-  exercise_of(lines.join(";"), size, hash)
+  lines.join(";")
+}
+
+pub fn exercise_from(steps: [Step], size: Size, hash: Str = "k mod m") -> Exercise {
+  exercise_of(text_of(steps), size, hash)
+}
+
+pub type Rise = Int where 1 <= it <= 4
+pub type Eighths = Int where 1 <= it <= 7
+pub type Stage = Int where 0 <= it <= 2
+
+// A generated table of three sizes. Its dump may have any of them.
+pub data Sizing { first: Rise, second: Rise, third: Rise, load: Eighths, dumped: Stage }
+
+pub fn Sizing.sizes(self) -> List<Int> { [@first, @first + @second, @first + @second + @third] }
+
+pub fn Sizing.exercise(self, steps: [Step], hash: Str = "k mod m") -> Exercise {
+  sizes = @sizes()
+  plan = schedule_of("{sizes[0]},{sizes[1]},{sizes[2]}", "{@load}/8")
+  scheduled(text_of(steps), plan, sizes[@dumped], hash)
 }
 
 // A program that crashes leaves no dump.

@@ -8,7 +8,7 @@ pub type Layout { pub readonly slots: List<Slot>, pub readonly homes: List<Size>
   claim every at in 0..@slots.size { @homes[at] < @slots.size }
   claim every at in 0..@slots.size { @slots[at] is :key(_) or @homes[at] == at }
 
-pub data Homeless { key: Int, reason: NoHome }
+pub data Homeless { key: Int, size: Int, reason: NoHome }
 
 pub spec fn is_hashed_by(layout: Layout, formula: Formula) -> Bool {
   every at in 0..layout.slots.size {
@@ -30,8 +30,8 @@ pub fn Layout.new(take slots: Slots, formula: Formula) -> Layout {
   Layout { slots, homes }
 }
 
-pub fn home_of(key: Int, formula: Formula, size: Size) -> Size {
-  formula.home(key, size) catch reason { fail Homeless { key, reason } }
+pub fn home_of(key: Int, formula: Formula, size: Int) -> Int {
+  formula.home(key, size) catch reason { fail Homeless { key, size, reason } }
 }
 
 pub fn Layout.size(self) -> Size { @slots.size }

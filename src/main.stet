@@ -12,6 +12,7 @@ import ./input { BadInput }
 import ./layout { Homeless, Layout, is_hashed_by }
 import ./operations { Operation, are_hashed_by }
 import ./report
+import ./schedule { Schedule }
 
 // The dump would lose such a marker, and all that follows it on its line.
 type Marker = Text where not it.has('#'), "can't have a '#', since that starts a comment"
@@ -101,7 +102,11 @@ fn examine(options: Options) -> Findings {
   layout = Layout.new(slots, hash) catch homeless { fail homeless_refusal(homeless, size) }
   file = options.ops else return Findings.new(layout, none)
   performed = read_operations(file.path(), hash, size, markers)
-  Findings.new(layout, Exercise.new(performed, hash, size))
+  given = Exercise.new(performed, hash, Schedule.fixed(size), size) catch homeless {
+    fail homeless_refusal(homeless, size)
+  }
+
+  Findings.new(layout, given)
 }
 
 fn read_operations(path: Path, hash: Formula, size: Size, markers: Markers) -> List<Operation> {

@@ -8,17 +8,17 @@ const separators = ascii_set(" \t,")
 
 pub type Action = insert | delete | search
 
-pub data Operation {
-  line: Int,
-  action: Action,
-  key: Int,
-  home: Size,
-  unsigned_home: Size?,  // The home of the key's absolute value, if the formula gives it one.
+// The homes that the formula gives a key, at one size.
+pub data Homes {
+  assigned: Size,
+  unsigned: Size?,  // The home of the key's absolute value, if the formula gives it one.
 }
+
+pub data Operation { line: Int, action: Action, key: Int, homes: Homes }
 
 pub spec fn are_hashed_by(operations: [Operation], formula: Formula, size: Size) -> Bool {
   every operation in operations {
-    formula.home(operation.key, size) returns home and home == operation.home and home < size
+    formula.home(operation.key, size) returns home and home == operation.homes.assigned
   }
 }
 
@@ -42,9 +42,8 @@ pub fn parse(text: Str, formula: Formula, size: Size, markers: Markers) -> List<
         fail line.error("the dump can't show key {key}, since that marks a slot with no key")
       }
 
-      home = home_of(key, formula, size)
-      unsigned_home = if key >= 0 { home } else { home_of_negation(key, formula, size) }
-      operations.push(Operation { line: line.number, action, key, home, unsigned_home })
+      homes = homes_of(key, formula, size)
+      operations.push(Operation { line: line.number, action, key, homes })
     }
   }
 
@@ -53,6 +52,12 @@ pub fn parse(text: Str, formula: Formula, size: Size, markers: Markers) -> List<
   }
 
   operations
+}
+
+pub fn homes_of(key: Int, formula: Formula, size: Size) -> Homes {
+  assigned: Size = home_of(key, formula, size)
+  unsigned: Size? = if key >= 0 { assigned } else { home_of_negation(key, formula, size) }
+  Homes { assigned, unsigned }
 }
 
 // The formula only has to suit the real keys, so it's no error if it has no slot for this one.

@@ -4,10 +4,10 @@ import ./layout { Homeless }
 
 test "a line has an action and one or more keys" {
   expect operations_of("# week 3;Insert 8, -1;;remove\t8  # again;find 2", 7) == [
-    Operation { line: 2, action: :insert, key: 8, home: 1, unsigned_home: 1 },
-    Operation { line: 2, action: :insert, key: -1, home: 6, unsigned_home: 1 },
-    Operation { line: 4, action: :delete, key: 8, home: 1, unsigned_home: 1 },
-    Operation { line: 5, action: :search, key: 2, home: 2, unsigned_home: 2 },
+    Operation { line: 2, action: :insert, key: 8, homes: Homes { assigned: 1, unsigned: 1 } },
+    Operation { line: 2, action: :insert, key: -1, homes: Homes { assigned: 6, unsigned: 1 } },
+    Operation { line: 4, action: :delete, key: 8, homes: Homes { assigned: 1, unsigned: 1 } },
+    Operation { line: 5, action: :search, key: 2, homes: Homes { assigned: 2, unsigned: 2 } },
   ]
 }
 

@@ -29,6 +29,10 @@ pub table Style     | method: Method     | tidying: Tidying {
 
 pub fn Style.description(self) -> Text { @method.description + @tidying.suffix }
 
+// Whether the key that makes a table grow goes in before the growth or after it. Both are correct,
+// and the first wins a tie.
+pub type Timing = key_first | growth_first
+
 pub table Hashing | description: Str {
   starts_late     | "probing starts one slot after the home"
   ignores_formula | "the hash is k mod m, and not the assigned formula"
@@ -73,7 +77,7 @@ pub data Mistakes {
   deleting: Deleting? = none,
 }
 
-pub data Program { style: Style, mistakes: Mistakes = Mistakes {} }
+pub data Program { style: Style, timing: Timing = :key_first, mistakes: Mistakes = Mistakes {} }
 
 // The two methods with tombstones only differ in how they reuse them.
 pub fn Program.style_description(self) -> Text {

@@ -4,9 +4,10 @@ part proofs/replay
 import ./exercise { Exercise, has_just }
 import ./formula { Formula }
 import ./layout { is_on_the_way }
-import ./operations { Operation }
+import ./operations { Action, Homes, Operation, homes_of }
 import ./program { Hashing, Mistakes, Probing, Program }
 import ./reach { has_each_key_once }
+import ./schedule { Schedule }
 import ./slots { Slot, distance, forward }
 
 type Replay {
@@ -14,15 +15,22 @@ type Replay {
   slots: List<Slot>,
   homes: List<Size>,  // The home of the key in each slot, so that shifting needn't hash.
   at_home: List<u8>,  // 1 where a key is in its home, and otherwise 0. Bytes are quick to scan.
+  stage: Size = 0,    // How many times the table has grown.
+  keys: Int = 0,
   written: List<Size> = [],  // The slots that the latest operation wrote.
 }
   claim @homes.size == @slots.size and @at_home.size == @slots.size
+  claim @keys == key_count(@slots)
   claim every at in 0..@slots.size {
     (@at_home[at] != 0) == (@slots[at] is :key(_) and @homes[at] == at)
   }
 
 // A program whose hash has no slot for a key would crash, and leave no table.
 pub data Crash {}
+
+// What a program is about to do. It has the home that the program takes for the key, and the size
+// that the table grows to, if it does.
+data Move { action: Action, key: Int, home: Size, new_size: Int? }
 
 // What a search saw. It ends at the key or at an empty slot, or when it has run out of slots. If it
 // finds the key, it offers no room.
@@ -42,41 +50,49 @@ pub spec fn finds_every_key(slots: [Slot], formula: Formula) -> Bool {
 // Returns the slots that an empty table ends up with.
 pub fn final_slots(program: Program, exercise: Exercise) -> List<Slot> {
   spec is_correct = program.mistakes == Mistakes {}
-  claim if succeeds { result.size == exercise.dump_size }
+  claim if is_correct { succeeds and result.size == exercise.right_size() }
   claim if is_correct {
     succeeds and has_each_key_once(result) and finds_every_key(result, exercise.formula)
   }
 
   claim if is_correct { succeeds and has_just(result, exercise.kept_keys()) }
 
-  var replay = Replay.new(program, exercise.dump_size)
+  var replay = Replay.new(program, exercise.schedule.sizes[0])
   for done, operation in exercise.operations {
     invariant if is_correct { has_just(replay.slots, exercise.keys_after(done)) }
     invariant if is_correct { key_count(replay.slots) == exercise.keys_after(done).size() }
-    invariant if is_correct {
-      replay.is_healthy() and replay.has_homes_from(exercise.formula)
-    }
+    invariant if is_correct { replay.stage == exercise.stage_after(done) }
+    invariant if is_correct { replay.is_fit_for(exercise) }
 
-    replay.apply(operation)
+    replay.apply(replay.plan(operation, exercise), exercise.formula)
   }
 
   take replay.slots
 }
 
-// Whether the program ends with keys in just the slots where the dump has them. Even a mistaken
-// insertion fills at most one slot, and a deletion frees at most one. So this stops once too few of
-// either are left, which drops most wrong programs before their searches get long.
+// Whether the program ends with the dump's size, and keys in just the slots where the dump has
+// them. Once it has that size, even a mistaken insertion fills at most one slot, and a deletion
+// frees at most one. So this stops once too few of either are left, which drops most wrong programs
+// before their searches get long. It never makes a table that's larger than the dump.
 pub fn fills_the_same_slots(program: Program, exercise: Exercise, dump: [Slot]) -> Bool {
   operations = exercise.operations
-  var replay = Replay.new(program, dump.size), is_filled = List.filled(dump.size, false)
+  first_size = exercise.schedule.sizes[0]
+  if first_size > dump.size { return false }
+  var replay = Replay.new(program, first_size), is_filled = List.filled(dump.size, false)
   var insertions = operations.count(operation => operation.action is :insert)
   var deletions = operations.count(operation => operation.action is :delete)
   var to_fill = dump.count(slot => slot is :key(_)), to_free = 0
   for operation in operations {
-    if to_fill > insertions or to_free > deletions { return false }
-    replay.apply(operation) catch _ { return false }
+    if replay.slots.size == dump.size and (to_fill > insertions or to_free > deletions) {
+      return false
+    }
+
+    move = replay.plan(operation, exercise) catch _ { return false }
+    if move.new_size is some(size) and size > dump.size { return false }
+    replay.apply(move, exercise.formula) catch _ { return false }
     insertions -= Int(operation.action is :insert)
     deletions -= Int(operation.action is :delete)
+    if replay.slots.size < dump.size { continue }
     for at in replay.written {
       has_key = replay.slots[at] is :key(_)
       change = Int(has_key) - Int(is_filled[at])
@@ -85,15 +101,20 @@ pub fn fills_the_same_slots(program: Program, exercise: Exercise, dump: [Slot]) 
     }
   }
 
-  to_fill == 0 and to_free == 0
+  replay.slots.size == dump.size and to_fill == 0 and to_free == 0
 }
 
-// Returns the index of the first operation after which the two programs' tables differ.
+// Returns the index of the first operation after which the two programs' tables differ. It never
+// makes a table that only one of them grows to.
 pub fn first_difference(a: Program, b: Program, exercise: Exercise) -> Size? {
-  var left = Replay.new(a, exercise.dump_size), right = Replay.new(b, exercise.dump_size)
+  first_size = exercise.schedule.sizes[0]
+  var left = Replay.new(a, first_size), right = Replay.new(b, first_size)
   for index, operation in exercise.operations {
-    left.apply(operation)
-    right.apply(operation)
+    left_move = left.plan(operation, exercise)
+    right_move = right.plan(operation, exercise)
+    if left_move.new_size != right_move.new_size { return index }
+    left.apply(left_move, exercise.formula)
+    right.apply(right_move, exercise.formula)
     if left.wrote_otherwise(right) or right.wrote_otherwise(left) { return index }
   }
 
@@ -104,41 +125,82 @@ fn Replay.wrote_otherwise(self, other: Replay) -> Bool {
   @written.any(at => @slots[at] != other.slots[at])
 }
 
-fn Replay.new(program: Program, size: Size) -> Replay {
+fn Replay.new(program: Program, size: Size, stage: Size = 0) -> Replay {
   Replay {
     program,
     slots: List.filled(size, :empty),
     homes: List.filled(size, 0),
     at_home: List.filled(size, 0),
+    stage,
   }
 }
 
-fn Replay.apply(edit self, operation: Operation) {
-  claim @slots.size == old @slots.size
-  claim if (old self).is_healthy() and (old self).agrees(operation.key, operation.home) {
-    succeeds
-      and @is_healthy()
-      and @keeps_homes(old self, operation)
-      and is_done(operation, old @slots, @slots)
+fn Replay.plan(self, operation: Operation, exercise: Exercise) -> Move {
+  key = operation.key
+  home = if @slots.size == exercise.dump_size {
+    hashed(@program.mistakes.hashing, key, operation.homes, @slots.size)
+  } else {
+    @home_of(key, exercise.formula)
   }
 
-  home = hashed(@program.mistakes.hashing, operation, @slots.size) else fail Crash {}
+  grows = operation.action is :insert
+    and @is_overloaded(exercise.schedule)
+    and @search(key, home).found is none
+  new_size: Int? = if grows { exercise.schedule.sizes[@stage + 1] } else { none }
+  Move { action: operation.action, key, home, new_size }
+}
+
+// Whether a new key would make the table grow.
+fn Replay.is_overloaded(self, schedule: Schedule) -> Bool {
+  threshold = schedule.thresholds.get(@stage) else return false
+  @keys + 1 > threshold.floor
+}
+
+fn Replay.apply(edit self, move: Move, formula: Formula) {
   @written.clear()
-  match operation.action {
-    :insert => @insert(operation.key, home)
-    :delete => @delete(operation.key, home)
+  match move.action {
+    :insert if move.new_size is some(size) => @insert_and_grow(move.key, move.home, size, formula)
+    :insert => @insert(move.key, move.home)
+    :delete => @delete(move.key, move.home)
     :search => {}
   }
 }
 
+fn Replay.insert_and_grow(edit self, key: Int, home: Size, size: Size, formula: Formula) {
+  match @program.timing {
+    :key_first => {
+      @insert(key, home)
+      @grow(size, formula)
+    }
+    :growth_first => {
+      @grow(size, formula)
+      @insert(key, @home_of(key, formula))
+    }
+  }
+}
+
+// Moves the keys to a larger table, in the order of their slots.
+fn Replay.grow(edit self, size: Size, formula: Formula) {
+  smaller = replace(edit self, Replay.new(@program, size, @stage + 1))
+  for slot in smaller.slots {
+    if slot is :key(key) { @insert(key, @home_of(key, formula)) }
+  }
+}
+
+// Works out the program's home for one of the operations' keys, at the table's present size.
+fn Replay.home_of(self, key: Int, formula: Formula) -> Size {
+  homes = homes_of(key, formula, @slots.size) catch _ { panic("the key has a home at every size") }
+  hashed(@program.mistakes.hashing, key, homes, @slots.size)
+}
+
 // Returns the slot that the program takes for the key's home.
-fn hashed(mistake: Hashing?, operation: Operation, size: Size) -> Size? {
+fn hashed(mistake: Hashing?, key: Int, homes: Homes, size: Size) -> Size {
   match mistake {
-    none => operation.home
-    some(:starts_late) => forward(operation.home, 1, size)
-    some(:ignores_formula) => operation.key.floor_mod(size)
-    some(:short_modulus) => if size > 1 { operation.key.floor_mod(size - 1) } else { none }
-    some(:drops_sign) => operation.unsigned_home
+    none => homes.assigned
+    some(:starts_late) => forward(homes.assigned, 1, size)
+    some(:ignores_formula) => key.floor_mod(size)
+    some(:short_modulus) => if size > 1 { key.floor_mod(size - 1) } else { fail Crash {} }
+    some(:drops_sign) => homes.unsigned else fail Crash {}
   }
 }
 
@@ -323,6 +385,7 @@ fn Replay.shift_back(edit self, deleted: Size) {
 }
 
 fn Replay.write(edit self, at: Size, slot: Slot, home: Size) {
+  @keys += Int(slot is :key(_)) - Int(@slots[at] is :key(_))
   @slots[at] = slot
   @homes[at] = home
   @at_home[at] = if slot is :key(_) and home == at { 1 } else { 0 }

@@ -1,7 +1,8 @@
 import ./helpers {
-  SmallSize, Step, can_run, exercise_from, exercise_of, keys_of, layout_of, slots_of,
+  Sizing, SmallSize, Step, can_run, exercise_from, exercise_of, keys_of, layout_of, schedule_of,
+  scheduled, slots_of,
 }
-import ./program { Mistakes, Style }
+import ./program { Mistakes, Style, Timing }
 import ./reach
 
 fn gives(program: Program, operations: Str, dump: Str) -> Bool {
@@ -144,6 +145,103 @@ test "stopping early gives the answer that a whole replay does" (
   size: SmallSize,
 ) {
   exercise = exercise_from(steps, size)
+  if not can_run(student, exercise) { return }  // It leaves no dump.
+  dump = final_slots(student, exercise)
+  expect fills_the_same_slots(student, exercise, dump)
+  expect fills_the_same_slots(other, exercise, dump)
+    == (can_run(other, exercise) and filled(final_slots(other, exercise)) == filled(dump))
+}
+
+// The table has 3 slots and then 7, and grows for its third key.
+fn grows_to(program: Program, operations: Str, dump: Str) -> Bool {
+  slots = slots_of(dump)
+  final_slots(program, scheduled(operations, schedule_of("3,7", "2/3"), slots.size)) == slots
+}
+
+test "the new key goes in before growing or after, and the others in the order of their slots" {
+  style = each(Style.all)
+  expect grows_to(Program { style, timing: :key_first }, "insert 14 7 0", "0 7 14 - - - -")
+  expect grows_to(Program { style, timing: :growth_first }, "insert 14 7 0", "7 14 0 - - - -")
+}
+
+test "only a new key grows the table, which drops its tombstones and never shrinks" {
+  program = Program { style: :keeps_tombstones, timing: each(Timing.all) }
+  expect grows_to(program, "insert 3 4 3 4;search 5;delete 5", "3 4 -")
+  expect grows_to(program, "insert 3 4;delete 3;insert 5", "X 4 5")
+  expect grows_to(program, "insert 3 4;delete 3;insert 5 1", "- 1 - - 4 5 -")
+  expect grows_to(program, "insert 3 4 5;delete 3 4 5", "- - - X X X -")
+  expect grows_to(program, "insert 0 1 2 3 4 5 6 7", "0 1 2 3 4 5 6")
+}
+
+test "an insertion grows the table once, even if it's still above the load" {
+  exercise = scheduled("insert 1 0", schedule_of("1,2,3,4", "0.1"), 3)
+  expect final_slots(Program { style: :shifts_back, timing: each(Timing.all) }, exercise)
+    == slots_of("0 1 -")
+}
+
+test "mistakes in hashing, probing and inserting act on reinsertions, at the new size" {
+  (mistakes, dump) = each(
+    (Mistakes { hashing: :starts_late }, "- 14 0 7 - - -"),
+    (Mistakes { hashing: :short_modulus }, "0 7 14 - - - -"),
+    (Mistakes { probing: :goes_backward }, "0 - - - - 14 7"),
+    (Mistakes { inserting: :overwrites }, "14 - - - - - -"),
+    (Mistakes { inserting: :gives_up }, "0 - - - - - -"),
+  )
+  expect grows_to(Program { style: :shifts_back, mistakes }, "insert 14 7 0", dump)
+}
+
+test "a hash only crashes at a size where it's used" {
+  program = Program { style: :shifts_back, mistakes: Mistakes { hashing: :drops_sign } }
+  plan = schedule_of("3,7", "0.1")
+  expect can_run(program, scheduled("insert 0 -2", plan, 7, "k + 2"))
+  expect not can_run(program, scheduled("insert -2 0", plan, 7, "k + 2"))
+}
+
+// The size that a table should have. It has grown once for each new key that came above the load.
+fn model_size(steps: [Step], sizing: Sizing) -> Int {
+  sizes = sizing.sizes()
+  var stage = 0
+  for done, step in steps {
+    keys = model_keys(steps[..done], sizes[2])
+    is_new = step is :insert(key) and not keys.has(key)
+    if is_new and stage < 2 and (keys.size + 1) * 8 > sizing.load * sizes[stage] { stage += 1 }
+  }
+
+  sizes[stage]
+}
+
+test "growing correctly never loses, doubles or brings back a key" (
+  style: Style,
+  timing: Timing,
+  steps: List<Step>,
+  sizing: Sizing,
+) {
+  slots = final_slots(Program { style, timing }, sizing.exercise(steps))
+  expect slots.size == model_size(steps, sizing)
+  expect keys_of(slots).sorted() == model_keys(steps, sizing.sizes()[2]).sorted()
+  expect reach.unreachable_keys(layout_of(slots)).is_empty()
+}
+
+test "two programs that grow part at the shortest prefix that gives different tables" (
+  a: Program,
+  b: Program,
+  steps: List<Step>,
+  sizing: Sizing,
+) {
+  exercise = sizing.exercise(steps)
+  if not can_run(a, exercise) or not can_run(b, exercise) { return }
+  prefixes = List.filled_by(steps.size, last => sizing.exercise(steps[..last + 1]))
+  expect first_difference(a, b, exercise)
+    == prefixes.find_where(prefix => final_slots(a, prefix) != final_slots(b, prefix))
+}
+
+test "stopping early gives the answer that a whole replay does, when tables grow" (
+  student: Program,
+  other: Program,
+  steps: List<Step>,
+  sizing: Sizing,
+) {
+  exercise = sizing.exercise(steps)
   if not can_run(student, exercise) { return }  // It leaves no dump.
   dump = final_slots(student, exercise)
   expect fills_the_same_slots(student, exercise, dump)

@@ -45,15 +45,14 @@ spec fn Replay.has_homes_from(self, formula: Formula) -> Bool {
   }
 }
 
-// Whether each key has the home that it had before, or else the one that the operation gave it.
-spec fn Replay.keeps_homes(self, before: Replay, operation: Operation) -> Bool {
-  every at in 0..@slots.size {
-    if @slots[at] is :key(key) {
-      (key == operation.key and @homes[at] == operation.home) or any from in 0..before.slots.size {
-        before.slots[from] == @slots[at] and before.homes[from] == @homes[at]
-      }
-    }
-  }
+// A correct table is never full until it has its last size, so the key that makes it grow has room.
+spec fn Replay.is_fit_for(self, exercise: Exercise) -> Bool {
+  sizes = exercise.schedule.sizes
+  @is_healthy()
+    and @has_homes_from(exercise.formula)
+    and @stage < sizes.size
+    and @slots.size == sizes[@stage]
+    and (@stage == sizes.size - 1 or @keys < @slots.size)
 }
 
 // Whether a key with this home can go in this slot, and still be found.
@@ -93,14 +92,6 @@ spec fn Replay.has_the_keys_of(self, before: Replay) -> Bool {
         @slots[at] == before.slots[at] and @homes[at] == before.homes[at]
       }
     }
-}
-
-spec fn is_done(operation: Operation, before: [Slot], after: [Slot]) -> Bool {
-  match operation.action {
-    :insert => is_inserted(operation.key, before, after)
-    :delete => is_deleted(operation.key, before, after)
-    :search => after == before
-  }
 }
 
 spec fn is_inserted(key: Int, before: [Slot], after: [Slot]) -> Bool {
