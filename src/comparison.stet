@@ -3,25 +3,43 @@ import parallel
 import ./exercise { Exercise, has_just }
 import ./layout { Layout, is_hashed_by }
 import ./operations { Operation }
-import ./program { Program, Style }
+import ./program { Mistakes, Program, Style, Timing, programs_with }
 import ./reach { is_sound }
 import ./replay { final_slots }
 import ./slots { Slot }
 
 pub data Difference { slot: Size, dumped: Slot, expected: Slot }
 
+// The insertion that makes a correct table grow to this size.
+pub data Growth { cause: Operation, size: Int }
+
+pub type Nearest =
+  | table(style: Style?, differences: List<Difference>)  // It has a style if anything was deleted.
+  | other_size(Int)  // Every correct table has this size, and the dump doesn't.
+
 pub data Comparison {
-  style: Style?,  // The correct style that's nearest to the dump, if anything was deleted.
-  differences: List<Difference>,
+  nearest: Nearest,
   missing: List<Int>,
   extra: List<Int>,
+  growths: List<Growth>,
   refused: List<Operation>,  // Insertions that even a correct table has no room for.
+}
+
+// What every correct program does, whichever slots it picks.
+data Expected { keys: Set<Int>, size: Int, growths: List<Growth>, refused: List<Operation> }
+
+pub fn Comparison.is_exact(self) -> Bool {
+  @nearest is :table(_, differences) and differences.is_empty()
 }
 
 // Whether a program with no mistakes leaves exactly this table.
 pub spec fn is_correct(dump: [Slot], exercise: Exercise) -> Bool {
   any style: Style {
-    final_slots(Program { style }, exercise) returns slots and slots == dump
+    any timing: Timing {
+      (exercise.schedule.can_grow() or timing is :key_first)
+        and final_slots(Program { style, timing }, exercise) returns slots
+        and slots == dump
+    }
   }
 }
 
@@ -29,12 +47,18 @@ pub spec fn is_correct(dump: [Slot], exercise: Exercise) -> Bool {
 pub proof fn correct_is_sound(layout: Layout, exercise: Exercise) {
   require is_hashed_by(layout, exercise.formula), is_correct(layout.slots, exercise)
   claim is_sound(layout) and has_just(layout.slots, exercise.kept_keys())
+  claim layout.slots.size == exercise.right_size()
 }
 
-// Whether it has differences just when the table isn't correct, and lists the right keys.
+// Whether it's exact just when the table is correct, and has the right size and the right keys.
 pub spec fn Comparison.is_true_of(self, dump: [Slot], exercise: Exercise) -> Bool {
   kept = exercise.kept_keys()
-  @differences.is_empty() == is_correct(dump, exercise) and every key: Int {
+  is_sized_right = match @nearest {
+    :table(_, _) => dump.size == exercise.right_size()
+    :other_size(size) => size == exercise.right_size() and size != dump.size
+  }
+
+  @is_exact() == is_correct(dump, exercise) and is_sized_right and every key: Int {
     @missing.has(key) == (kept.has(key) and not dump.has(:key(key)))
       and @extra.has(key) == (dump.has(:key(key)) and not kept.has(key))
   }
@@ -43,27 +67,32 @@ pub spec fn Comparison.is_true_of(self, dump: [Slot], exercise: Exercise) -> Boo
 pub fn compare(dump: [Slot], exercise: Exercise) -> Comparison {
   claim result.is_true_of(dump, exercise)
 
-  (style, differences) = nearest_style(dump, exercise)
-  (expected, refused) = expected_keys(exercise)
+  expected = expected_outcome(exercise)
   dumped = Set.of(dump.filter_map(slot => if slot is :key(key) { some(key) } else { none }))
   Comparison {
-    style: if exercise.has_deletion() { style } else { none },
-    differences,
-    missing: expected.difference(dumped).keys().sorted(),
-    extra: dumped.difference(expected).keys().sorted(),
-    refused,
+    // A table of another size isn't replayed, since it could be far too large to make.
+    nearest: if expected.size == dump.size {
+      nearest_table(dump, exercise)
+    } else {
+      :other_size(expected.size)
+    },
+    missing: expected.keys.difference(dumped).keys().sorted(),
+    extra: dumped.difference(expected.keys).keys().sorted(),
+    growths: expected.growths,
+    refused: expected.refused,
   }
 }
 
-fn nearest_style(dump: [Slot], exercise: Exercise) -> (Style, List<Difference>) {
-  claim result.1.is_empty() == is_correct(dump, exercise)
+fn nearest_table(dump: [Slot], exercise: Exercise) -> Nearest {
+  claim result is :table(_, found) and found.is_empty() == is_correct(dump, exercise)
 
-  candidates = parallel.map(Style.all, style => {
-    expected = final_slots(Program { style }, exercise) catch _ { panic("only a mistake crashes") }
-    (style, differences(dump, expected))
+  candidates = parallel.map(programs_with(Mistakes {}, exercise.schedule.can_grow()), correct => {
+    expected = final_slots(correct, exercise) catch _ { panic("only a mistake crashes") }
+    (correct.style, differences(dump, expected))
   })
 
-  candidates.min_by(candidate => candidate.1.size) else panic("there are styles")
+  (style, fewest) = candidates.min_by(candidate => candidate.1.size) else panic("there are styles")
+  :table(if exercise.has_deletion() { style } else { none }, fewest)
 }
 
 fn differences(dump: [Slot], expected: [Slot]) -> List<Difference> {
@@ -80,24 +109,34 @@ fn differences(dump: [Slot], expected: [Slot]) -> List<Difference> {
   found
 }
 
-// Returns the keys that should be left, and the insertions that came when every slot had a key.
-fn expected_keys(exercise: Exercise) -> (Set<Int>, List<Operation>) {
-  claim every key: Int { result.0.has(key) == exercise.kept_keys().has(key) }
+fn expected_outcome(exercise: Exercise) -> Expected {
+  claim every key: Int { result.keys.has(key) == exercise.kept_keys().has(key) }
+  claim result.size == exercise.right_size()
 
-  size = exercise.dump_size
-  var keys = Set<Int>(), refused = List<Operation>()
+  schedule = exercise.schedule
+  var keys = Set<Int>(), growths = List<Growth>(), refused = List<Operation>()
   for done, operation in exercise.operations {
     invariant every key: Int { keys.has(key) == exercise.keys_after(done).has(key) }
-
-    invariant keys.size == exercise.keys_after(done).size() and keys.size <= size
+    invariant keys.size == exercise.keys_after(done).size() and keys.size <= schedule.capacity()
+    invariant growths.size == exercise.stage_after(done)
 
     match operation.action {
-      :insert if keys.size == size and not keys.has(operation.key) => refused.push(operation)
-      :insert => keys.add(operation.key)
+      :insert if keys.size == schedule.capacity() and not keys.has(operation.key) =>
+        refused.push(operation)
+      :insert => {
+        if schedule.thresholds.get(growths.size) is some(threshold)
+            and keys.size + 1 > threshold.floor
+            and not keys.has(operation.key) {
+          growths.push(Growth { cause: operation, size: schedule.sizes[growths.size + 1] })
+        }
+
+        keys.add(operation.key)
+      }
       :delete => keys.swap_remove(operation.key)
       :search => {}
     }
   }
 
-  (keys, refused)
+  size = schedule.sizes[growths.size]
+  Expected { keys, size, growths, refused }
 }

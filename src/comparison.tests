@@ -1,15 +1,18 @@
-import ./helpers { SmallSize, Step, exercise_from, exercise_of, slots_of }
+import ./helpers {
+  Sizing, SmallSize, Step, exercise_from, exercise_of, schedule_of, scheduled, slots_of,
+}
 
 test "the nearest style is the one with the fewest differences" {
   compared = compare(slots_of("X 5 10 - 9"), exercise_of("insert 0 5;delete 0;insert 10", 5))
-  expect compared.style == :keeps_tombstones
-  expect compared.differences == [Difference { slot: 4, dumped: :key(9), expected: :empty }]
+  expect compared.nearest
+    == :table(:keeps_tombstones, [Difference { slot: 4, dumped: :key(9), expected: :empty }])
   expect compared.extra == [9] and compared.missing.is_empty()
 }
 
 test "the right keys in the wrong order differ" {
   compared = compare(slots_of("3 0 -"), exercise_of("insert 0 3", 3))
-  expect compared.differences.size == 2
+  expect compared.nearest is :table(_, found)
+    and found.size == 2
     and compared.missing.is_empty()
     and compared.extra.is_empty()
 }
@@ -22,14 +25,50 @@ test "a correct table has no faults, and has one as soon as it loses a key" (
   exercise = exercise_from(steps, size)
   slots = final_slots(Program { style }, exercise)
   compared = compare(slots, exercise)
-  expect compared.differences.is_empty()
-    and compared.missing.is_empty()
-    and compared.extra.is_empty()
+  expect compared.is_exact() and compared.missing.is_empty() and compared.extra.is_empty()
   for at, slot in slots {
     :key(key) = slot else continue
     for left in [Slot.empty, Slot.tombstone] {
       damaged = compare(slots[..at] + [left] + slots[at + 1..], exercise)
-      expect damaged.missing == [key] and not damaged.differences.is_empty()
+      expect damaged.missing == [key] and not damaged.is_exact()
     }
+  }
+}
+
+test "a tie goes by style, and then to the key that goes in first" {
+  exercise = scheduled("insert 14 7 0;delete 5", schedule_of("3,7", "2/3"), 7)
+  expect compare(slots_of("7 14 0 - - - -"), exercise).nearest == :table(:reuses_tombstones, [])
+  expect compare(slots_of("X X X - - - -"), exercise).nearest is :table(_, found)
+    and found.map(difference => difference.expected) == slots_of("0 7 14")
+}
+
+test "a correct table of another size is never made" {
+  exercise = scheduled("insert 1 2", schedule_of("3,9223372036854775807", "0.5"), 3)
+  expect compare(slots_of("- 1 2"), exercise).nearest == :other_size(Int.max_value())
+}
+
+test "the growths are those of every correct program, and no other size is exact" (
+  style: Style,
+  timing: Timing,
+  steps: List<Step>,
+  sizing: Sizing,
+) {
+  correct = Program { style, timing }
+  exercise = sizing.exercise(steps)
+  slots = final_slots(correct, exercise)
+  compared = compare(slots, exercise)
+  expect compared.is_exact() and compared.missing.is_empty() and compared.extra.is_empty()
+
+  var size_before = sizing.sizes()[0], growths = List<Growth>()
+  for done, cause in exercise.operations {
+    size = final_slots(correct, sizing.exercise(steps[..done + 1])).size
+    if size != size_before { growths.push(Growth { cause, size }) }
+    size_before = size
+  }
+
+  expect compared.growths == growths
+  for size in sizing.sizes().filter(size => size != slots.size) {
+    resized = List.filled_by(size, at => slots.get(at) else Slot.empty)
+    expect compare(resized, exercise).nearest == :other_size(slots.size)
   }
 }

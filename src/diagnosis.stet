@@ -2,7 +2,7 @@
 import parallel
 import ./exercise { Exercise }
 import ./operations { Operation }
-import ./program { Mistakes, Program, Style }
+import ./program { Mistakes, Program, programs_with }
 import ./replay { fills_the_same_slots, final_slots, first_difference }
 import ./slots { Slot }
 
@@ -41,19 +41,18 @@ fn find_suspect(mistakes: Mistakes, dump: [Slot], exercise: Exercise) -> Suspect
   }
 }
 
-// The student's style isn't known, so this tries each one that could make a difference.
+// The student's style and timing aren't known, so this tries each that could make a difference.
 fn find_program(mistakes: Mistakes, dump: [Slot], exercise: Exercise) -> Program? {
   claim if result is some(found) {
     found.mistakes == mistakes and reproduces(found, dump, exercise)
   }
 
-  for style in Style.all {
-    candidate = Program { style, mistakes }
+  candidates = programs_with(mistakes, exercise.schedule.can_grow())
+  for candidate in candidates {
+    if candidate.style != candidates[0].style and not style_matters(mistakes, exercise) { break }
     if fills_the_same_slots(candidate, exercise, dump) and reproduces(candidate, dump, exercise) {
       return candidate
     }
-
-    if not style_matters(mistakes, exercise) { break }
   }
 
   none
@@ -66,8 +65,8 @@ fn style_matters(mistakes: Mistakes, exercise: Exercise) -> Bool {
 // Returns the operation at which a suspect parts from the correct program that it follows longest.
 fn first_wrong_step(suspect: Program, exercise: Exercise) -> Operation {
   var latest = 0
-  for style in Style.all {
-    parting = first_difference(suspect, Program { style }, exercise) catch _ {
+  for correct in programs_with(Mistakes {}, exercise.schedule.can_grow()) {
+    parting = first_difference(suspect, correct, exercise) catch _ {
       panic("both programs run to the end")
     }
 

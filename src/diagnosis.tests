@@ -1,4 +1,5 @@
-import ./helpers { SmallSize, Step, can_run, exercise_from, exercise_of, slots_of }
+import ./helpers { Sizing, SmallSize, Step, can_run, exercise_from, exercise_of, slots_of }
+import ./program { Style, Timing }
 
 fn named(dump: Str, operations: Str) -> List<Mistakes> {
   slots = slots_of(dump)
@@ -37,11 +38,21 @@ test "a careless deletion goes wrong when it first does harm" {
   expect first_wrong_step(careless, exercise).line == 3
 }
 
-// Tries every style with every combination, with no shortcuts.
+// Tries every style and timing with every combination, with no shortcuts.
 fn plain_named(dump: [Slot], exercise: Exercise, count: Int) -> List<Mistakes> {
   program.combinations(count).filter(mistakes => {
-    Style.all.any(style => reproduces(Program { style, mistakes }, dump, exercise))
+    Style.all.any(style => {
+      Timing.all.any(timing => reproduces(Program { style, timing, mistakes }, dump, exercise))
+    })
   })
+}
+
+fn expect_plain_diagnosis(student: Program, exercise: Exercise) {
+  if not can_run(student, exercise) { return }  // It leaves no dump.
+  dump = final_slots(student, exercise)
+  fewest = [0, 1, 2].first_where(count => not plain_named(dump, exercise, count).is_empty())
+  expect suspects(dump, exercise).map(suspect => suspect.program.mistakes)
+    == if fewest is some(count) and count > 0 { plain_named(dump, exercise, count) } else { [] }
 }
 
 test "whatever a student's program, the diagnosis is the plain one's" (
@@ -49,10 +60,9 @@ test "whatever a student's program, the diagnosis is the plain one's" (
   steps: List<Step>,
   size: SmallSize,
 ) {
-  exercise = exercise_from(steps, size, "(3k + 1) mod m")
-  if not can_run(student, exercise) { return }  // It leaves no dump.
-  dump = final_slots(student, exercise)
-  fewest = [0, 1, 2].first_where(count => not plain_named(dump, exercise, count).is_empty())
-  expect suspects(dump, exercise).map(suspect => suspect.program.mistakes)
-    == if fewest is some(count) and count > 0 { plain_named(dump, exercise, count) } else { [] }
+  expect_plain_diagnosis(student, exercise_from(steps, size, "(3k + 1) mod m"))
+}
+
+test "so it is when the table grows" (student: Program, steps: List<Step>, sizing: Sizing) {
+  expect_plain_diagnosis(student, sizing.exercise(steps, "(3k + 1) mod m"))
 }

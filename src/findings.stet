@@ -83,7 +83,7 @@ pub fn Findings.new(take layout: Layout, take exercise: Exercise?) -> Findings {
   var compared: Comparison? = none, suspects = List<Suspect>()
   if exercise is some(performed) {
     nearest = comparison.compare(layout.slots, performed)
-    if not nearest.differences.is_empty() { suspects = diagnosis.suspects(layout.slots, performed) }
+    if not nearest.is_exact() { suspects = diagnosis.suspects(layout.slots, performed) }
     compared = nearest
   }
 
@@ -112,7 +112,7 @@ pub fn Findings.verdict(self) -> Verdict {
   }
 
   claim if result.is_pass and @exercise is some(performed) {
-    has_just(@layout.slots, performed.kept_keys())
+    has_just(@layout.slots, performed.kept_keys()) and @layout.slots.size == performed.right_size()
   }
 
   // A correct table has neither of the first two faults.
@@ -126,7 +126,7 @@ pub fn Findings.verdict(self) -> Verdict {
   if not @unreachable.is_empty() { return :unreachable }
   if not @duplicates.is_empty() { return :duplicates }
   if @comparison is some(compared) {
-    return if compared.differences.is_empty() { :matches } else { :mismatch }
+    return if compared.is_exact() { :matches } else { :mismatch }
   }
 
   // A cycle is no fault. A correct program can put any key in any slot, if that slot has the only

@@ -79,6 +79,13 @@ pub data Mistakes {
 
 pub data Program { style: Style, timing: Timing = :key_first, mistakes: Mistakes = Mistakes {} }
 
+// Every program that makes just these mistakes, in the order that settles a tie. Timing only
+// matters to a table that can grow.
+pub fn programs_with(mistakes: Mistakes, can_grow: Bool) -> List<Program> {
+  timings = Timing.all.filter(timing => can_grow or timing is :key_first)
+  Style.all.flat_map(style => timings.map(timing => Program { style, timing, mistakes }))
+}
+
 // The two methods with tombstones only differ in how they reuse them.
 pub fn Program.style_description(self) -> Text {
   if @mistakes.inserting == :never_reuses and @style.method is not :shifts_back {

@@ -1,8 +1,9 @@
 // Words the findings for a lab assistant. The verdict comes first, and the evidence follows.
-import ./comparison { Comparison }
+import ./comparison { Comparison, Difference }
 import ./findings { Arrival, Findings }
 import ./layout { Layout }
 import ./precedence { Wait }
+import ./program { Style }
 import ./reach { Duplicate, Unreachable }
 import ./slots { Slot }
 
@@ -15,7 +16,8 @@ pub fn text(findings: Findings) -> Text {
   add_unreachable(edit out, findings.unreachable)
   add_duplicates(edit out, findings.duplicates)
   if findings.comparison is some(compared) { add_comparison(edit out, compared) }
-  add_arrival(edit out, findings.layout, findings.arrival)
+  has_grown = findings.exercise is some(given) and findings.layout.size() > given.schedule.sizes[0]
+  add_arrival(edit out, findings.layout, findings.arrival, has_grown)
   out
 }
 
@@ -63,20 +65,32 @@ fn add_duplicates(edit out: Text, duplicates: [Duplicate]) {
 
 fn add_comparison(edit out: Text, compared: Comparison) {
   out.add("\nOperations\n")
+  for growth in compared.growths {
+    out.add("  Line {growth.cause.line} grows the table to {growth.size} slots,")
+    out.add(" at 'insert {growth.cause.key}'.\n")
+  }
+
   for operation in compared.refused {
     out.add("  Line {operation.line} can't insert {operation.key}, since the table is full.\n")
   }
 
   if not compared.missing.is_empty() { out.add("  Should be there: {listed(compared.missing)}.\n") }
   if not compared.extra.is_empty() { out.add("  Shouldn't be there: {listed(compared.extra)}.\n") }
-  style = if compared.style is some(used) { ", with {used.description()}" } else { "" }
-  if compared.differences.is_empty() {
+  match compared.nearest {
+    :table(style, differences) => add_differences(edit out, style, differences)
+    :other_size(size) => out.add("  A correct table has {size.with_noun("slot", "slots")}.\n")
+  }
+}
+
+fn add_differences(edit out: Text, nearest: Style?, differences: [Difference]) {
+  style = if nearest is some(used) { ", with {used.description()}" } else { "" }
+  if differences.is_empty() {
     out.add("  This is exactly the correct table{style}.\n")
     return
   }
 
   out.add("  Against the nearest correct table{style}:\n")
-  for each in compared.differences {
+  for each in differences {
     out.add(
       "    slot {each.slot} has {content(each.dumped)} in place of {content(each.expected)}\n"
     )
@@ -91,12 +105,12 @@ fn content(slot: Slot) -> Text {
   }
 }
 
-fn add_arrival(edit out: Text, layout: Layout, arrival: Arrival) {
+fn add_arrival(edit out: Text, layout: Layout, arrival: Arrival, has_grown: Bool) {
   out.add("\nInsertion order\n")
   match arrival {
     :ordered(order, waits) => {
       add_order(edit out, layout, order)
-      add_waits(edit out, layout, waits)
+      add_waits(edit out, layout, waits, has_grown)
     }
     :cycle(ring) => {
       out.add("  There's none, since these keys would each have to arrive before the next:\n  ")
@@ -124,9 +138,10 @@ fn add_order(edit out: Text, layout: Layout, order: [Size]) {
   out.add("\n")
 }
 
-fn add_waits(edit out: Text, layout: Layout, waits: [Wait]) {
+fn add_waits(edit out: Text, layout: Layout, waits: [Wait], has_grown: Bool) {
   if waits.is_empty() { return }
-  out.add("\nWhat had to come first, unless a deleted key's slot was reused\n")
+  out.add("\nWhat had to come first, unless a deleted key's slot was reused")
+  out.add(if has_grown { " or the table grew\n" } else { "\n" })
   for wait in waits {
     earlier = wait.earlier.map(at => layout.key_at(at))
     out.add("  {listed(earlier)} before {layout.key_at(wait.slot)}\n")
