@@ -50,6 +50,8 @@ pub fn Formula.home(self, key: Int, size: Int) -> Int {
   Int(home)
 }
 
+pub fn Formula.names_the_size(self) -> Bool { @terms.has(:size) }
+
 fn pop(edit stack: List<i128>) -> i128 {
   stack.pop() else panic("the parser gives each operator its operands")
 }

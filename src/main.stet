@@ -1,4 +1,4 @@
-// hashcheck DUMP --hash FORMULA [--ops FILE] [--size N]
+// hashcheck DUMP --hash FORMULA [--ops FILE] [--size N] [--grow SIZES --load LOAD]
 //
 // Reads the files, and prints the report. No other module uses a port.
 import cli
@@ -25,14 +25,24 @@ data Options {
   hash: Text,  // the assigned formula, as in "(3k + 1) mod m", for key k and m slots
   ops: cli.File?,  // the operations performed, in lines such as "insert 22 13" and "delete 22"
   size: SlotCount?,  // the assigned number of slots, to refuse a dump that has more or fewer
+  grow: Text?,  // the sizes that the table grows through, as in 5,11,23
+  load: Text?,  // the share of its slots that keys may fill before it grows, as in 0.5 or 2/3
   empty: Marker?,  // the student's own word for an empty slot, such as -1
   tombstone: Marker?,  // the student's own word for a deleted key's slot
 }
   where not (empty is some(a) and tombstone is some(b) and is_same_word(a, b)),
-    "--empty and --tombstone have to differ"
+    "--empty and --tombstone have to differ",
+    grow is none or load is not none, "--grow needs --load",
+    load is none or grow is not none, "--load needs --grow",
+    grow is none or ops is not none, "--grow and --load need --ops"
 
 Options is cli.Cli {
-  dump as "DUMP", hash as "--hash FORMULA", empty as "--empty WORD", tombstone as "--tombstone WORD"
+  dump as "DUMP",
+  hash as "--hash FORMULA",
+  grow as "--grow SIZES",
+  load as "--load LOAD",
+  empty as "--empty WORD",
+  tombstone as "--tombstone WORD"
 }
 
 // Why the table couldn't be examined.
@@ -47,15 +57,38 @@ fn size_refusal(size: Size, assigned: SlotCount) -> Refusal {
   Refusal { message: "dump: the dump has {size.with_noun("slot")}, but --size is {assigned}" }
 }
 
-fn homeless_refusal(homeless: Homeless, size: Size) -> Refusal {
+fn unlisted_refusal(size: Size) -> Refusal {
+  Refusal { message: "dump: the dump has {size.with_noun("slot")}, which --grow doesn't list" }
+}
+
+fn homeless_refusal(homeless: Homeless, dump_size: Size) -> Refusal {
+  (whose, when) = if homeless.size == dump_size {
+    ("the dump's", "")
+  } else {
+    ("the table's", " when m is {homeless.size}")
+  }
+
   problem = match homeless.reason {
     :division_by_zero => "divides by zero"
     :negative_power => "has a negative exponent"
     :overflow => "needs more than 128 bits"
-    :outside(home) => "gives {home}, but the dump's slots are 0 to {size - 1}"
+    :outside(home) => "gives {home}, but {whose} slots are 0 to {homeless.size - 1}"
   }
 
-  Refusal { message: "for key {homeless.key}, the formula {problem}" }
+  Refusal { message: "for key {homeless.key}, the formula {problem}{when}" }
+}
+
+// Returns none without --grow.
+fn read_schedule(options: Options) -> Schedule? {
+  sizes = schedule.parse_sizes(try options.grow) else fail Refusal {
+    message: "--grow has to be two or more rising whole numbers of at least 1, as in 5,11,23",
+  }
+
+  load = schedule.parse_load(try options.load) else fail Refusal {
+    message: "--load has to be a decimal or a fraction above 0 and below 1, as in 0.5 or 2/3",
+  }
+
+  Schedule.new(sizes, load)
 }
 
 fn read_text(path: Path?) -> Text {
@@ -90,8 +123,22 @@ fn examine(options: Options) -> Findings {
 
   claim if succeeds and options.size is some(assigned) { result.layout.slots.size == assigned }
 
+  // The table has the sizes that --grow lists, or else just the dump's, which is one of them.
+  claim if succeeds and result.exercise is some(given) {
+    sizes = given.schedule.sizes
+    sizes.has(result.layout.slots.size) and match options.grow {
+      none => sizes.size == 1
+      some(listed) => schedule.parse_sizes(listed) == sizes
+    }
+  }
+
   hash = formula.parse(options.hash) catch bad {
     fail Refusal { message: "formula, column {bad.column}: {bad.reason}" }
+  }
+
+  growing = read_schedule(options)
+  if growing is not none and not hash.names_the_size() {
+    fail Refusal { message: "formula: with --grow, the formula has to use m" }
   }
 
   markers = Markers { empty: options.empty, tombstone: options.tombstone }
@@ -99,10 +146,12 @@ fn examine(options: Options) -> Findings {
   slots = dump.parse(dump_text, markers) catch bad { fail refusal("dump", bad) }
   size = slots.size
   if options.size is some(assigned) and assigned != size { fail size_refusal(size, assigned) }
+  plan = growing else Schedule.fixed(size)
+  if not plan.sizes.has(size) { fail unlisted_refusal(size) }
   layout = Layout.new(slots, hash) catch homeless { fail homeless_refusal(homeless, size) }
   file = options.ops else return Findings.new(layout, none)
   performed = read_operations(file.path(), hash, size, markers)
-  given = Exercise.new(performed, hash, Schedule.fixed(size), size) catch homeless {
+  given = Exercise.new(performed, hash, plan, size) catch homeless {
     fail homeless_refusal(homeless, size)
   }
 

@@ -18,6 +18,11 @@ fn check_against(dump: Str, operations: Str) -> CommandResult {
   run_command("- --hash 'k mod m' --ops ops", input: dump)
 }
 
+// Checks a dump against the operations that are in the file ops.
+fn check_with(options: Str, dump: Str) -> CommandResult {
+  run_command("- --ops ops {options}", input: dump)
+}
+
 fn printed(exit_code: u8, report: Str) -> CommandResult {
   CommandResult { exit_code, stdout: "{report}\n" }
 }
@@ -484,5 +489,138 @@ test "damaged input gets a report or a refusal, and never both" (
       else =>
         expect run.exit_code == 2 and run.stdout == "" and run.stderr.starts_with("hashcheck: ")
     }
+  })
+}
+
+test "a right table that grew passes" with scenarios {
+  with_files([("ops", "insert 8 3 13")], () => {
+    run = check_with("--hash 'k mod m' --grow 5,10 --load 0.5", "- - - 13 3 - - - 8 -")
+    expect run == printed(0, """
+      PASS: the table is what the operations should give.
+      The table has 10 slots, with 3 keys and 0 tombstones.
+
+      Operations
+        Line 1 grows the table to 10 slots, at 'insert 13'.
+        This is exactly the correct table.
+
+      Insertion order
+        insert 13 3 8
+
+      What had to come first, unless a deleted key's slot was reused or the table grew
+        13 before 3
+      """)
+  })
+}
+
+test "each growth has a line, and --size is the dump's size" with scenarios {
+  operations = "insert 4 7\ninsert 7\ninsert 2 8\ndelete 2\ninsert 20\ninsert 30\ndelete 7"
+  with_files([("ops", operations)], () => {
+    run = check_with(
+      "--hash 'k mod m' --grow 3,6,13 --load 2/3 --size 13",
+      "- - - - 4 30 - X 20 8 - - -",
+    )
+    expect run == printed(0, """
+      PASS: the table is what the operations should give.
+      The table has 13 slots, with 4 keys and 1 tombstone.
+
+      Operations
+        Line 3 grows the table to 6 slots, at 'insert 2'.
+        Line 6 grows the table to 13 slots, at 'insert 30'.
+        This is exactly the correct table, with tombstones that insertions reuse.
+
+      Insertion order
+        With slot 7 already taken, and deleted from afterward:
+        insert 4 30 20 8
+
+      What had to come first, unless a deleted key's slot was reused or the table grew
+        4 before 30
+        20 before 8
+      """)
+  })
+}
+
+test "a table of the wrong size fails, and isn't compared slot by slot" with scenarios {
+  with_files([("ops", "delete 1")], () => {
+    expect check_with("--hash 'k mod m' --grow 1,4 --load 0.5", "8 4 - -") == printed(1, """
+      FAIL: the table isn't what the operations should give.
+      The table has 4 slots, with 2 keys and 0 tombstones.
+
+      Mistakes that reproduce the dump
+        None of the common ones does.
+
+      Operations
+        Shouldn't be there: 4 and 8.
+        A correct table has 1 slot.
+
+      Insertion order
+        insert 8 4
+
+      What had to come first, unless a deleted key's slot was reused or the table grew
+        8 before 4
+      """)
+  })
+}
+
+test "a size that's too large to make does no harm" with scenarios {
+  with_files([("ops", "insert 0 -1")], () => {
+    run = check_with("--hash 'k mod m' --grow 3,9223372036854775807 --load 0.5", "0 - -1")
+    expect run.exit_code == 1
+    expect run.stdout.contains("""
+      Operations
+        Line 1 grows the table to 9,223,372,036,854,775,807 slots, at 'insert -1'.
+        A correct table has 9,223,372,036,854,775,807 slots.
+      """)
+  })
+}
+
+test "--grow and --load need each other, and --ops" with scenarios {
+  (options, problem) = each(
+    ("--grow 1,2 --ops ops", "--grow needs --load"),
+    ("--load 0.5 --ops ops", "--load needs --grow"),
+    ("--grow 1,2 --load 0.5", "--grow and --load need --ops"),
+  )
+  with_files([("ops", "search 1")], () => {
+    expect run_command("- --hash 'k mod m' {options}", input: "-")
+      == refused("{problem} (see --help)")
+  })
+}
+
+test "sizes or a load that can't be understood are refused" with scenarios {
+  with_files([("ops", "search 1")], () => {
+    for sizes in ["1", "2,1", "-1,1", "''"] {
+      expect check_with("--hash 'k mod m' --grow {sizes} --load 0.5", "-")
+        == refused("--grow has to be two or more rising whole numbers of at least 1, as in 5,11,23")
+    }
+
+    for load in ["1", "0.0", "-0.5", "1/0", "half"] {
+      expect check_with("--hash 'k mod m' --grow 1,2 --load {load}", "-")
+        == refused("--load has to be a decimal or a fraction above 0 and below 1, as in 0.5 or 2/3")
+    }
+  })
+}
+
+test "a dump of a size that --grow doesn't list, or --size doesn't give, is refused"
+    with scenarios {
+  options = "--hash 'k mod m' --grow 5,11,23 --load 0.5"
+  with_files([("ops", "insert 8 3 13")], () => {
+    expect check_with(options, "- - - 13 3 - - - 8 -")
+      == refused("dump: the dump has 10 slots, which --grow doesn't list")
+    expect check_with("{options} --size 11", "- - - 8 3")
+      == refused("dump: the dump has 5 slots, but --size is 11")
+  })
+}
+
+test "with --grow, the formula has to use the size, and to work at each one" with scenarios {
+  (hash, problem) = each(
+    ("k mod 3", "formula: with --grow, the formula has to use m"),
+    (
+      "k mod (2size - 3)",
+      "for key 5, the formula gives 5, but the table's slots are 0 to 4 when m is 5",
+    ),
+    ("k mod (m - 2)", "for key 0, the formula divides by zero when m is 2"),
+    ("k + m", "for key 0, the formula gives 3, but the dump's slots are 0 to 2"),
+  )
+  with_files([("ops", "insert 0\nsearch 5")], () => {
+    expect check_with("--hash '{hash}' --grow 2,3,5 --load 0.9", "- - -") == refused(problem)
   })
 }

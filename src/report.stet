@@ -66,8 +66,9 @@ fn add_duplicates(edit out: Text, duplicates: [Duplicate]) {
 fn add_comparison(edit out: Text, compared: Comparison) {
   out.add("\nOperations\n")
   for growth in compared.growths {
-    out.add("  Line {growth.cause.line} grows the table to {growth.size} slots,")
-    out.add(" at 'insert {growth.cause.key}'.\n")
+    slots = growth.size.with_noun("slot", "slots")
+    cause = growth.cause
+    out.add("  Line {cause.line} grows the table to {slots}, at 'insert {cause.key}'.\n")
   }
 
   for operation in compared.refused {
