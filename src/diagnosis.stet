@@ -19,8 +19,10 @@ pub fn suspects(dump: [Slot], exercise: Exercise) -> List<Suspect> {
   claim every suspect in result { reproduces(suspect.program, dump, exercise) }
 
   if find_program(Mistakes {}, dump, exercise) is not none { return [] }
-  single = find_suspects(program.combinations(1), dump, exercise)
-  if single.is_empty() { find_suspects(program.combinations(2), dump, exercise) } else { single }
+  can_grow = exercise.schedule.can_grow()
+  single = find_suspects(program.combinations(1, can_grow), dump, exercise)
+  if not single.is_empty() { return single }
+  find_suspects(program.combinations(2, can_grow), dump, exercise)
 }
 
 fn find_suspects(candidates: [Mistakes], dump: [Slot], exercise: Exercise) -> List<Suspect> {

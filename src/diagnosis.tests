@@ -40,7 +40,7 @@ test "a careless deletion goes wrong when it first does harm" {
 
 // Tries every style and timing with every combination, with no shortcuts.
 fn plain_named(dump: [Slot], exercise: Exercise, count: Int) -> List<Mistakes> {
-  program.combinations(count).filter(mistakes => {
+  program.combinations(count, exercise.schedule.can_grow()).filter(mistakes => {
     Style.all.any(style => {
       Timing.all.any(timing => reproduces(Program { style, timing, mistakes }, dump, exercise))
     })

@@ -69,12 +69,24 @@ pub table Deleting   | overrides_style: Bool | description: Str {
   stops_at_tombstone | false                 | "deletion gives up at a tombstone"
 }
 
+pub table Growing   | description: Str {
+  never_grows       | "the table never grows"
+  grows_at_load     | "the table grows at the load, and not only above it"
+  forgets_new_key   | "the load is checked without counting the new key"
+  counts_tombstones | "tombstones count toward the load"
+  copies_slots      | "growing copies each slot, and doesn't rehash"
+  uses_old_size     | "growing rehashes with the old size"
+  overwrites_homes  | "growing puts each key in its home, over any that's there"
+  revives_deleted   | "growing brings deleted keys back"
+}
+
 // Each part of a program has at most one mistake.
 pub data Mistakes {
   hashing: Hashing? = none,
   probing: Probing? = none,
   inserting: Inserting? = none,
   deleting: Deleting? = none,
+  growing: Growing? = none,
 }
 
 pub data Program { style: Style, timing: Timing = :key_first, mistakes: Mistakes = Mistakes {} }
@@ -101,17 +113,21 @@ pub fn Mistakes.descriptions(self) -> List<Str> {
     @probing?.description,
     @inserting?.description,
     @deleting?.description,
+    @growing?.description,
   ].filter_map(description => description)
 }
 
 // Every way to make this many mistakes.
-pub fn combinations(count: Int) -> List<Mistakes> {
+pub fn combinations(count: Int, can_grow: Bool) -> List<Mistakes> {
+  ways_to_grow = or_none(Growing.all).filter(growing => can_grow or growing is none)
   var all = List<Mistakes>()
   for hashing in or_none(Hashing.all) {
     for probing in or_none(Probing.all) {
       for inserting in or_none(Inserting.all) {
         for deleting in or_none(Deleting.all) {
-          all.push(Mistakes { hashing, probing, inserting, deleting })
+          for growing in ways_to_grow {
+            all.push(Mistakes { hashing, probing, inserting, deleting, growing })
+          }
         }
       }
     }

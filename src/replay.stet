@@ -17,7 +17,9 @@ type Replay {
   at_home: List<u8>,  // 1 where a key is in its home, and otherwise 0. Bytes are quick to scan.
   stage: Size = 0,    // How many times the table has grown.
   keys: Int = 0,
-  written: List<Size> = [],  // The slots that the latest operation wrote.
+  tombstones: Int = 0,
+  buried: Map<Size, Int> = Map(),  // The key that was deleted in a slot, if growing brings it back.
+  written: List<Size> = [],        // The slots that the latest operation wrote.
 }
   claim @homes.size == @slots.size and @at_home.size == @slots.size
   claim @keys == key_count(@slots)
@@ -77,7 +79,8 @@ pub fn final_slots(program: Program, exercise: Exercise) -> List<Slot> {
 pub fn fills_the_same_slots(program: Program, exercise: Exercise, dump: [Slot]) -> Bool {
   operations = exercise.operations
   first_size = exercise.schedule.sizes[0]
-  if first_size > dump.size { return false }
+  is_stuck = program.mistakes.growing == :never_grows
+  if first_size > dump.size or (is_stuck and first_size < dump.size) { return false }
   var replay = Replay.new(program, first_size), is_filled = List.filled(dump.size, false)
   var insertions = operations.count(operation => operation.action is :insert)
   var deletions = operations.count(operation => operation.action is :delete)
@@ -153,7 +156,13 @@ fn Replay.plan(self, operation: Operation, exercise: Exercise) -> Move {
 // Whether a new key would make the table grow.
 fn Replay.is_overloaded(self, schedule: Schedule) -> Bool {
   threshold = schedule.thresholds.get(@stage) else return false
-  @keys + 1 > threshold.floor
+  match @program.mistakes.growing {
+    some(:never_grows) => false
+    some(:grows_at_load) => @keys + 1 >= threshold.ceiling
+    some(:forgets_new_key) => @keys > threshold.floor
+    some(:counts_tombstones) => @keys + @tombstones + 1 > threshold.floor
+    else => @keys + 1 > threshold.floor
+  }
 }
 
 fn Replay.apply(edit self, move: Move, formula: Formula) {
@@ -182,8 +191,29 @@ fn Replay.insert_and_grow(edit self, key: Int, home: Size, size: Size, formula: 
 // Moves the keys to a larger table, in the order of their slots.
 fn Replay.grow(edit self, size: Size, formula: Formula) {
   smaller = replace(edit self, Replay.new(@program, size, @stage + 1))
-  for slot in smaller.slots {
-    if slot is :key(key) { @insert(key, @home_of(key, formula)) }
+  mistake = @program.mistakes.growing
+  for at, slot in smaller.slots {
+    match slot {
+      :key(key) => @reinsert(key, at, smaller.homes[at], @home_of(key, formula))
+      :tombstone if mistake == :copies_slots => @write(at, :tombstone, at)
+      :tombstone if mistake == :revives_deleted => {
+        key = smaller.buried.get(at) else panic("each tombstone's key was kept")
+        @insert(key, @home_of(key, formula))
+      }
+      :tombstone | :empty => {}
+    }
+  }
+}
+
+// Wherever the key ends up, it's given its new home, which is the one that shifting goes by.
+fn Replay.reinsert(edit self, key: Int, old_slot: Size, old_home: Size, home: Size) {
+  match @program.mistakes.growing {
+    some(:copies_slots) => @write(old_slot, :key(key), home)
+    some(:uses_old_size) => if @slot_to_fill(key, old_home) is some(at) {
+      @write(at, :key(key), home)
+    }
+    some(:overwrites_homes) => @write(home, :key(key), home)
+    else => @insert(key, home)
   }
 }
 
@@ -313,6 +343,10 @@ fn Replay.vacate(edit self, deleted: Size) {
   size = @slots.size
   tidying = @program.style.tidying
   if tidying is :leaves_all or @slots[forward(deleted, 1, size)] is not :empty {
+    if @program.mistakes.growing == :revives_deleted and @slots[deleted] is :key(key) {
+      @buried[deleted] = key
+    }
+
     @write(deleted, :tombstone, deleted)
     return
   }
@@ -386,6 +420,7 @@ fn Replay.shift_back(edit self, deleted: Size) {
 
 fn Replay.write(edit self, at: Size, slot: Slot, home: Size) {
   @keys += Int(slot is :key(_)) - Int(@slots[at] is :key(_))
+  @tombstones += Int(slot is :tombstone) - Int(@slots[at] is :tombstone)
   @slots[at] = slot
   @homes[at] = home
   @at_home[at] = if slot is :key(_) and home == at { 1 } else { 0 }

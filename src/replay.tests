@@ -2,7 +2,7 @@ import ./helpers {
   Sizing, SmallSize, Step, can_run, exercise_from, exercise_of, keys_of, layout_of, schedule_of,
   scheduled, slots_of,
 }
-import ./program { Mistakes, Style, Timing }
+import ./program { Growing, Mistakes, Style, Timing }
 import ./reach
 
 fn gives(program: Program, operations: Str, dump: Str) -> Bool {
@@ -188,6 +188,48 @@ test "mistakes in hashing, probing and inserting act on reinsertions, at the new
     (Mistakes { inserting: :gives_up }, "0 - - - - - -"),
   )
   expect grows_to(Program { style: :shifts_back, mistakes }, "insert 14 7 0", dump)
+}
+
+fn growing_wrongly(growing: Growing, timing: Timing = :key_first) -> Program {
+  Program { style: :reuses_tombstones, timing, mistakes: Mistakes { growing } }
+}
+
+test "each mistake in when to grow leaves the table that was worked out by hand" {
+  expect grows_to(growing_wrongly(:never_grows), "insert 3 4 5 6", "3 4 5")
+  expect grows_to(growing_wrongly(:grows_at_load), "insert 3 4", "- - - 3 4 - -")
+  expect grows_to(growing_wrongly(:forgets_new_key), "insert 3 4 5", "3 4 5")
+  expect grows_to(growing_wrongly(:forgets_new_key), "insert 3 4 5 6", "- - - 3 4 5 -")
+  expect grows_to(
+    growing_wrongly(:forgets_new_key, :growth_first),
+    "insert 3 4 5 6",
+    "- - - 3 4 5 6",
+  )
+  again = "insert 3 4;delete 3;insert 6"
+  expect grows_to(growing_wrongly(:counts_tombstones), again, "- - - - 4 - 6")
+}
+
+test "each mistake in how to grow leaves the table that was worked out by hand" {
+  (growing, key_first, growth_first) = each(
+    (Growing.copies_slots, "12 4 11 - - - -", "X 4 11 - - 12 -"),
+    (Growing.uses_old_size, "12 4 11 - - - -", "- 4 11 - - 12 -"),
+    (Growing.overwrites_homes, "- - - - 11 12 -", "- - - - 11 12 -"),
+    (Growing.revives_deleted, "- - - - 4 12 11", "- - - 3 4 11 12"),
+  )
+  operations = "insert 3 4;delete 3;insert 11 12"
+  expect grows_to(growing_wrongly(growing), operations, key_first)
+  expect grows_to(growing_wrongly(growing, :growth_first), operations, growth_first)
+}
+
+test "after a growth that doesn't rehash, shifting goes by the new size" {
+  growing = each(Growing.copies_slots, Growing.uses_old_size)
+  program = Program { style: :shifts_back, mistakes: Mistakes { growing } }
+  expect grows_to(program, "insert 0 7 2;delete 0", "7 - 2 - - - -")
+}
+
+test "the key that's brought back is the one that was in the slot" {
+  mistakes = Mistakes { deleting: :takes_home_slot, growing: :revives_deleted }
+  program = Program { style: :keeps_tombstones, timing: :growth_first, mistakes }
+  expect grows_to(program, "insert 3 4;delete 6;insert 5 1", "- 1 - 3 4 5 -")
 }
 
 test "a hash only crashes at a size where it's used" {
