@@ -37,6 +37,7 @@ PAIRS = [{a, b} for x, y in itertools.combinations(PARTS, 2) for a in x for b in
 MAY_BE_SOUND = "It has the right keys and finds them all, so the program may be sound but work another way."
 NO_EMPTY_SLOT = ("No slot is empty, so even a misplaced key is found. "
                  "Give the operations with --ops to check the slots.")
+passed_styles, replay_words = set(), set()
 
 
 def assigned(key, size):
@@ -279,28 +280,29 @@ def check(dump, operations):
     return named
 
 
-random.seed(1)
-named, passed_styles, replay_words = [], set(), set()
-for mistakes in [set()] * 40 + [{mistake} for mistake in MISTAKES] * 25 + PAIRS:
-    size = random.randint(2, 9)
-    keys = random.sample(range(-20, 60), size + 3)
-    operations = [(random.choice(["insert", "insert", "delete"]), random.choice(keys))
-                  for _ in range(4 * size)]
-    named += check(run(size, random.choice(STYLES), mistakes, operations), operations)
+if __name__ == "__main__":  # growing.py imports this file.
+    random.seed(1)
+    named = []
+    for mistakes in [set()] * 40 + [{mistake} for mistake in MISTAKES] * 25 + PAIRS:
+        size = random.randint(2, 9)
+        keys = random.sample(range(-20, 60), size + 3)
+        operations = [(random.choice(["insert", "insert", "delete"]), random.choice(keys))
+                      for _ in range(4 * size)]
+        named += check(run(size, random.choice(STYLES), mistakes, operations), operations)
 
-# Those tables are crowded. The styles differ more in one that keeps some of its slots empty.
-for mistakes in [set()] * 40 + [{"never reuses"}] * 10 + [{mistake} for mistake in MISTAKES]:
-    for style in STYLES:
-        table, operations = Table(random.randint(2, 9), style, mistakes), []
-        for _ in range(4 * table.size):
-            held = keys_of(table.slots)
-            deletes = held and random.random() < 0.4
-            action, key = ("delete", random.choice(held)) if deletes else ("insert", random.randint(-20, 60))
-            getattr(table, action)(key)
-            operations.append((action, key))
-        check(table.slots, operations)
+    # Those tables are crowded. The styles differ more in one that keeps some of its slots empty.
+    for mistakes in [set()] * 40 + [{"never reuses"}] * 10 + [{mistake} for mistake in MISTAKES]:
+        for style in STYLES:
+            table, operations = Table(random.randint(2, 9), style, mistakes), []
+            for _ in range(4 * table.size):
+                held = keys_of(table.slots)
+                deletes = held and random.random() < 0.4
+                action, key = ("delete", random.choice(held)) if deletes else ("insert", random.randint(-20, 60))
+                getattr(table, action)(key)
+                operations.append((action, key))
+            check(table.slots, operations)
 
-assert all({mistake} in named for mistake in MISTAKES), "a mistake was never named alone"
-assert passed_styles == set(STYLES), "a style was never the one that passed a table"
-assert replay_words >= {style_words(style, mistakes) for style in STYLES
-                        for mistakes in [(), {"never reuses"}]}, "a style was never replayed with"
+    assert all({mistake} in named for mistake in MISTAKES), "a mistake was never named alone"
+    assert passed_styles == set(STYLES), "a style was never the one that passed a table"
+    assert replay_words >= {style_words(style, mistakes) for style in STYLES
+                            for mistakes in [(), {"never reuses"}]}, "a style was never replayed with"
