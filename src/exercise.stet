@@ -7,6 +7,8 @@ import ./slots { Slot }
 
 pub type Exercise {
   pub readonly operations: List<Operation>,
+  pub readonly insertions: Int,
+  pub readonly deletions: Int,
   pub readonly formula: Formula,
   pub readonly schedule: Schedule,
   pub readonly dump_size: Size,  // The size that the operations' homes are for.
@@ -27,12 +29,12 @@ pub fn Exercise.new(
     for operation in operations { _ = home_of(operation.key, formula, size) }
   }
 
-  Exercise { operations, formula, schedule, dump_size }
+  insertions = operations.count(operation => operation.action is :insert)
+  deletions = operations.count(operation => operation.action is :delete)
+  Exercise { operations, insertions, deletions, formula, schedule, dump_size }
 }
 
-pub fn Exercise.has_deletion(self) -> Bool {
-  @operations.any(operation => operation.action is :delete)
-}
+pub fn Exercise.has_deletion(self) -> Bool { @deletions > 0 }
 
 // The keys that should be left after this many operations. This knows nothing of slots or probing.
 pub spec fn Exercise.keys_after(self, done: Int) -> SpecSet<Int> {

@@ -77,15 +77,13 @@ pub fn final_slots(program: Program, exercise: Exercise) -> List<Slot> {
 // frees at most one. So this stops once too few of either are left, which drops most wrong programs
 // before their searches get long. It never makes a table that's larger than the dump.
 pub fn fills_the_same_slots(program: Program, exercise: Exercise, dump: [Slot]) -> Bool {
-  operations = exercise.operations
   first_size = exercise.schedule.sizes[0]
   is_stuck = program.mistakes.growing == :never_grows
   if first_size > dump.size or (is_stuck and first_size < dump.size) { return false }
   var replay = Replay.new(program, first_size), is_filled = List.filled(dump.size, false)
-  var insertions = operations.count(operation => operation.action is :insert)
-  var deletions = operations.count(operation => operation.action is :delete)
+  var insertions = exercise.insertions, deletions = exercise.deletions
   var to_fill = dump.count(slot => slot is :key(_)), to_free = 0
-  for operation in operations {
+  for operation in exercise.operations {
     if replay.slots.size == dump.size and (to_fill > insertions or to_free > deletions) {
       return false
     }
@@ -138,7 +136,7 @@ fn Replay.new(program: Program, size: Size, stage: Size = 0) -> Replay {
   }
 }
 
-fn Replay.plan(self, operation: Operation, exercise: Exercise) -> Move {
+inline fn Replay.plan(self, operation: Operation, exercise: Exercise) -> Move {
   key = operation.key
   home = if @slots.size == exercise.dump_size {
     hashed(@program.mistakes.hashing, key, operation.homes, @slots.size)
@@ -165,7 +163,7 @@ fn Replay.is_overloaded(self, schedule: Schedule) -> Bool {
   }
 }
 
-fn Replay.apply(edit self, move: Move, formula: Formula) {
+inline fn Replay.apply(edit self, move: Move, formula: Formula) {
   @written.clear()
   match move.action {
     :insert if move.new_size is some(size) => @insert_and_grow(move.key, move.home, size, formula)
@@ -234,7 +232,7 @@ fn hashed(mistake: Hashing?, key: Int, homes: Homes, size: Size) -> Size {
   }
 }
 
-fn Replay.insert(edit self, key: Int, home: Size) {
+inline fn Replay.insert(edit self, key: Int, home: Size) {
   claim if (old self).is_healthy() and (old self).agrees(key, home) {
     @is_healthy() and is_inserted(key, old @slots, @slots)
   }
@@ -243,7 +241,7 @@ fn Replay.insert(edit self, key: Int, home: Size) {
 }
 
 // Returns none if the key is already there, or the program finds no room for it.
-fn Replay.slot_to_fill(self, key: Int, home: Size) -> Size? {
+inline fn Replay.slot_to_fill(self, key: Int, home: Size) -> Size? {
   match @program.mistakes.inserting {
     none => @free_slot(@search(key, home))
     some(:overwrites) => home
