@@ -3,7 +3,7 @@ import parallel
 import ./exercise { Exercise }
 import ./operations { Operation }
 import ./program { Mistakes, Program, programs_with }
-import ./replay { fills_the_same_slots, final_slots, first_difference }
+import ./replay { fills_the_same_slots, final_slots, first_difference, is_ruled_out_early }
 import ./slots { Slot }
 
 pub data Suspect { program: Program, style_matters: Bool, first_wrong: Operation }
@@ -52,6 +52,7 @@ fn find_program(mistakes: Mistakes, dump: [Slot], exercise: Exercise) -> Program
   candidates = programs_with(mistakes, exercise.schedule.can_grow())
   for candidate in candidates {
     if candidate.style != candidates[0].style and not style_matters(mistakes, exercise) { break }
+    if is_ruled_out_early(candidate, exercise, dump) { continue }
     if fills_the_same_slots(candidate, exercise, dump) and reproduces(candidate, dump, exercise) {
       return candidate
     }

@@ -98,6 +98,16 @@ pub fn programs_with(mistakes: Mistakes, can_grow: Bool) -> List<Program> {
   Style.all.flat_map(style => timings.map(timing => Program { style, timing, mistakes }))
 }
 
+// Whether its deletions shift keys back. Such a program leaves no tombstones.
+pub fn Program.shifts(self) -> Bool {
+  match @mistakes.deleting {
+    some(:clears_slot | :does_nothing) => false
+    some(:shifts_all | :stops_shifting | :shifts_unwrapped) => true
+    some(:takes_home_slot | :never_probes | :stops_at_tombstone) | none =>
+      @style.method is :shifts_back
+  }
+}
+
 // The two methods with tombstones only differ in how they reuse them.
 pub fn Program.style_description(self) -> Text {
   if @mistakes.inserting == :never_reuses and @style.method is not :shifts_back {

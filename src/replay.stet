@@ -105,6 +105,39 @@ pub fn fills_the_same_slots(program: Program, exercise: Exercise, dump: [Slot]) 
   replay.slots.size == dump.size and to_fill == 0 and to_free == 0
 }
 
+// A growth that copies slots crowds even random keys into one long run, so its replay is slow well
+// before it has the dump's size. This rules most such programs out sooner. Unless they shift, they
+// never move a key, so its last insertion has to leave it in the slot where the dump has it.
+pub fn is_ruled_out_early(program: Program, exercise: Exercise, dump: [Slot]) -> Bool {
+  first_size = exercise.schedule.sizes[0]
+  if program.mistakes.growing != :copies_slots or first_size >= dump.size { return false }
+  if program.shifts() { return dump.has(:tombstone) }
+  places = last_places(exercise.operations, dump)
+  var replay = Replay.new(program, first_size)
+  for index, operation in exercise.operations {
+    move = replay.plan(operation, exercise) catch _ { return true }
+    if move.new_size is some(size) and size >= dump.size { break }
+    replay.apply(move, exercise.formula) catch _ { return true }
+    if places[index] is some(at) and replay.slots.get(at) != dump[at] { return true }
+  }
+
+  false
+}
+
+// Gives each operation a slot where the dump has its key, if it's the last to insert that key.
+fn last_places(operations: [Operation], dump: [Slot]) -> List<Size?> {
+  var unclaimed = Map<Int, Size>(), places = List<Size?>.filled(operations.size, none)
+  for at, slot in dump {
+    if slot is :key(key) { unclaimed[key] = at }
+  }
+
+  for index, operation in reverse operations {
+    if operation.action is :insert { places[index] = unclaimed.swap_remove(operation.key) }
+  }
+
+  places
+}
+
 // Returns the index of the first operation after which the two programs' tables differ. It never
 // makes a table that only one of them grows to.
 pub fn first_difference(a: Program, b: Program, exercise: Exercise) -> Size? {

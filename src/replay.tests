@@ -290,3 +290,20 @@ test "stopping early gives the answer that a whole replay does, when tables grow
   expect fills_the_same_slots(other, exercise, dump)
     == (can_run(other, exercise) and filled(final_slots(other, exercise)) == filled(dump))
 }
+
+test "a program that copies slots is ruled out by a key that's elsewhere in the dump" {
+  exercise = scheduled("insert 4 1 2;delete 1", schedule_of("3,7", "2/3"), 7)
+  copier = growing_wrongly(:copies_slots)
+  expect is_ruled_out_early(copier, exercise, slots_of("- X 2 - 4 - -"))
+  expect not is_ruled_out_early(copier, exercise, slots_of("2 4 X - - - -"))
+}
+
+test "it's never ruled out by its own table" (student: Program, steps: List<Step>, sizing: Sizing) {
+  exercise = sizing.exercise(steps)
+  for style in Style.all {
+    mistakes = Mistakes { ..student.mistakes, growing: :copies_slots }
+    copier = Program { ..student, style, mistakes }
+    if not can_run(copier, exercise) { continue }  // It leaves no dump.
+    expect not is_ruled_out_early(copier, exercise, final_slots(copier, exercise))
+  }
+}
