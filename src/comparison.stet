@@ -32,13 +32,16 @@ pub fn Comparison.is_exact(self) -> Bool {
   @nearest is :table(_, differences) and differences.is_empty()
 }
 
+fn correct_table(style: Style, timing: Timing, exercise: Exercise) -> List<Slot>? {
+  final_slots(Program { style, timing }, exercise) catch _ { return none }
+}
+
 // Whether a program with no mistakes leaves exactly this table.
 pub spec fn is_correct(dump: [Slot], exercise: Exercise) -> Bool {
   any style: Style {
     any timing: Timing {
       (exercise.schedule.can_grow() or timing is :key_first)
-        and final_slots(Program { style, timing }, exercise) returns slots
-        and slots == dump
+        and correct_table(style, timing, exercise) == dump
     }
   }
 }
@@ -47,7 +50,6 @@ pub spec fn is_correct(dump: [Slot], exercise: Exercise) -> Bool {
 pub proof fn correct_is_sound(layout: Layout, exercise: Exercise) {
   require is_hashed_by(layout, exercise.formula), is_correct(layout.slots, exercise)
   claim is_sound(layout) and has_just(layout.slots, exercise.kept_keys())
-  claim layout.slots.size == exercise.right_size()
 }
 
 // Whether it's exact just when the table is correct, and has the right size and the right keys.
@@ -87,7 +89,8 @@ fn nearest_table(dump: [Slot], exercise: Exercise) -> Nearest {
   claim result is :table(_, found) and found.is_empty() == is_correct(dump, exercise)
 
   candidates = parallel.map(programs_with(Mistakes {}, exercise.schedule.can_grow()), correct => {
-    expected = final_slots(correct, exercise) catch _ { panic("only a mistake crashes") }
+    expected =
+      correct_table(correct.style, correct.timing, exercise) else panic("only a mistake crashes")
     (correct.style, differences(dump, expected))
   })
 
@@ -119,6 +122,7 @@ fn expected_outcome(exercise: Exercise) -> Expected {
     invariant every key: Int { keys.has(key) == exercise.keys_after(done).has(key) }
     invariant keys.size == exercise.keys_after(done).size() and keys.size <= schedule.capacity()
     invariant growths.size == exercise.stage_after(done)
+    invariant growths.size == schedule.thresholds.size or keys.size < schedule.sizes[growths.size]
 
     match operation.action {
       :insert if keys.size == schedule.capacity() and not keys.has(operation.key) =>

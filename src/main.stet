@@ -123,13 +123,18 @@ fn examine(options: Options) -> Findings {
 
   claim if succeeds and options.size is some(assigned) { result.layout.slots.size == assigned }
 
-  // The table has the sizes that --grow lists, or else just the dump's, which is one of them.
+  // The table grows as the options say, or else not at all. The dump has one of its sizes.
+  claim if succeeds and options.grow is some(listed) {
+    result.exercise is some(given)
+      and schedule.parse_sizes(listed) is some(sizes)
+      and options.load is some(share)
+      and schedule.parse_load(share) is some(load)
+      and given.schedule == Schedule.new(sizes, load)
+  }
+
   claim if succeeds and result.exercise is some(given) {
-    sizes = given.schedule.sizes
-    sizes.has(result.layout.slots.size) and match options.grow {
-      none => sizes.size == 1
-      some(listed) => schedule.parse_sizes(listed) == sizes
-    }
+    given.schedule.sizes.has(result.layout.slots.size)
+      and given.schedule.can_grow() == (options.grow is not none)
   }
 
   hash = formula.parse(options.hash) catch bad {

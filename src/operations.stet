@@ -18,7 +18,9 @@ pub data Operation { line: Int, action: Action, key: Int, homes: Homes }
 
 pub spec fn are_hashed_by(operations: [Operation], formula: Formula, size: Size) -> Bool {
   every operation in operations {
-    formula.home(operation.key, size) returns home and home == operation.homes.assigned
+    formula.home(operation.key, size) returns home
+      and home == operation.homes.assigned
+      and home < size
   }
 }
 

@@ -94,6 +94,11 @@ pub data Program { style: Style, timing: Timing = :key_first, mistakes: Mistakes
 // Every program that makes just these mistakes, in the order that settles a tie. Timing only
 // matters to a table that can grow.
 pub fn programs_with(mistakes: Mistakes, can_grow: Bool) -> List<Program> {
+  claim every program: Program {
+    result.has(program)
+      == (program.mistakes == mistakes and (can_grow or program.timing is :key_first))
+  }
+
   timings = Timing.all.filter(timing => can_grow or timing is :key_first)
   Style.all.flat_map(style => timings.map(timing => Program { style, timing, mistakes }))
 }

@@ -170,6 +170,27 @@ fn Replay.new(program: Program, size: Size, stage: Size = 0) -> Replay {
 }
 
 inline fn Replay.plan(self, operation: Operation, exercise: Exercise) -> Move {
+  spec is_correct = @is_fit_for(exercise) and exercise.operations.has(operation)
+  claim if is_correct {
+    succeeds and @is_ready(operation.key, result.home, exercise.formula)
+  }
+
+  claim if succeeds {
+    result.action == operation.action and result.key == operation.key
+  }
+
+  claim if is_correct {
+    succeeds
+      and if operation.action is :insert
+          and not @slots.has(:key(operation.key))
+          and exercise.schedule.thresholds.get(@stage) is some(threshold)
+          and key_count(@slots) + 1 > threshold.floor {
+            result.new_size == exercise.schedule.sizes[@stage + 1]
+          } else {
+            result.new_size is none
+          }
+  }
+
   key = operation.key
   home = if @slots.size == exercise.dump_size {
     hashed(@program.mistakes.hashing, key, operation.homes, @slots.size)
@@ -197,6 +218,19 @@ fn Replay.is_overloaded(self, schedule: Schedule) -> Bool {
 }
 
 inline fn Replay.apply(edit self, move: Move, formula: Formula) {
+  spec before = old self
+  spec is_correct = before.is_ready(move.key, move.home, formula)
+    and if move.new_size is some(size) {
+      move.action is :insert and has_room_to_grow(before.slots, move.key, size)
+    }
+
+  claim if is_correct {
+    succeeds and @is_hashed_by(formula) and is_done(move, before.slots, @slots)
+  }
+
+  claim if is_correct { @stage == before.stage + Int(move.new_size is not none) }
+
+  prove if is_correct { @agrees(move.key, move.home) }
   @written.clear()
   match move.action {
     :insert if move.new_size is some(size) => @insert_and_grow(move.key, move.home, size, formula)
@@ -207,9 +241,22 @@ inline fn Replay.apply(edit self, move: Move, formula: Formula) {
 }
 
 fn Replay.insert_and_grow(edit self, key: Int, home: Size, size: Size, formula: Formula) {
+  spec before = old self
+  spec is_correct =
+    before.is_ready(key, home, formula) and has_room_to_grow(before.slots, key, size)
+  claim if is_correct {
+    succeeds
+      and @is_hashed_by(formula)
+      and @slots.size == size
+      and @stage == before.stage + 1
+      and is_added(key, before.slots, @slots)
+  }
+
   match @program.timing {
     :key_first => {
+      prove if is_correct { @agrees(key, home) }
       @insert(key, home)
+      prove if is_correct { @is_healthy() and is_added(key, before.slots, @slots) }
       @grow(size, formula)
     }
     :growth_first => {
@@ -221,9 +268,20 @@ fn Replay.insert_and_grow(edit self, key: Int, home: Size, size: Size, formula: 
 
 // Moves the keys to a larger table, in the order of their slots.
 fn Replay.grow(edit self, size: Size, formula: Formula) {
+  spec before = old self
+  spec is_correct = before.is_healthy() and before.slots.size < size
+  claim @slots.size == size and @stage == before.stage + 1
+  claim if is_correct {
+    succeeds and @is_hashed_by(formula) and have_the_same_keys(@slots, before.slots)
+  }
+
   smaller = replace(edit self, Replay.new(@program, size, @stage + 1))
   mistake = @program.mistakes.growing
   for at, slot in smaller.slots {
+    invariant @slots.size == size and @stage == before.stage + 1
+    invariant if is_correct { @is_hashed_by(formula) }
+    invariant if is_correct { have_the_same_keys(@slots, smaller.slots[..at]) }
+
     match slot {
       :key(key) => @reinsert(key, at, smaller.homes[at], @home_of(key, formula))
       :tombstone if mistake == :copies_slots => @write(at, :tombstone, at)
@@ -250,6 +308,8 @@ fn Replay.reinsert(edit self, key: Int, old_slot: Size, old_home: Size, home: Si
 
 // Works out the program's home for one of the operations' keys, at the table's present size.
 fn Replay.home_of(self, key: Int, formula: Formula) -> Size {
+  claim if @is_hashed_by(formula) { succeeds and @is_ready(key, result, formula) }
+
   homes = homes_of(key, formula, @slots.size) catch _ { panic("the key has a home at every size") }
   hashed(@program.mistakes.hashing, key, homes, @slots.size)
 }
@@ -267,7 +327,7 @@ fn hashed(mistake: Hashing?, key: Int, homes: Homes, size: Size) -> Size {
 
 inline fn Replay.insert(edit self, key: Int, home: Size) {
   claim if (old self).is_healthy() and (old self).agrees(key, home) {
-    @is_healthy() and is_inserted(key, old @slots, @slots)
+    @is_healthy() and @keeps_homes(old self, key, home) and is_inserted(key, old @slots, @slots)
   }
 
   if @slot_to_fill(key, home) is some(at) { @write(at, :key(key), home) }
@@ -294,7 +354,7 @@ fn Replay.free_slot(self, search: Search) -> Size? {
 
 fn Replay.delete(edit self, key: Int, home: Size) {
   claim if (old self).is_healthy() and (old self).agrees(key, home) {
-    @is_healthy() and is_deleted(key, old @slots, @slots)
+    @is_healthy() and @keeps_homes(old self, key, home) and is_deleted(key, old @slots, @slots)
   }
 
   at = @slot_to_delete(key, home) else return

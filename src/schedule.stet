@@ -20,6 +20,11 @@ pub type Schedule { pub readonly sizes: Sizes, pub readonly thresholds: List<Thr
 pub fn Schedule.fixed(size: Size) -> Schedule { Schedule { sizes: [size], thresholds: [] } }
 
 pub fn Schedule.new(take sizes: Sizes, load: Load) -> Schedule {
+  claim result.sizes == old sizes
+  claim every stage, threshold in result.thresholds {
+    threshold == load.threshold(result.sizes[stage])
+  }
+
   thresholds = sizes[..sizes.size - 1].map(size => load.threshold(size))
   Schedule { sizes, thresholds }
 }
@@ -49,6 +54,8 @@ fn is_rising(sizes: [Int]) -> Bool {
 
 // Reads two or more sizes, as in "5,11,23".
 pub fn parse_sizes(text: Str) -> Sizes? {
+  claim if result is some(sizes) { sizes.size >= 2 }
+
   var sizes = List<Int>()
   for word in text.split(',') { sizes.push(try word.parse_digits(10)) }
   if sizes.size < 2 { none } else { Sizes.of(sizes) }

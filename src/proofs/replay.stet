@@ -37,22 +37,40 @@ spec fn Replay.agrees(self, key: Int, home: Int) -> Bool {
   }
 }
 
-spec fn Replay.has_homes_from(self, formula: Formula) -> Bool {
-  every at in 0..@slots.size {
+spec fn Replay.is_hashed_by(self, formula: Formula) -> Bool {
+  @is_healthy() and every at in 0..@slots.size {
     if @slots[at] is :key(key) {
       formula.home(key, @slots.size) returns home and home == @homes[at]
     }
   }
 }
 
+// Whether it's healthy, and the key's home is the one that the formula gives at its present size.
+spec fn Replay.is_ready(self, key: Int, home: Int, formula: Formula) -> Bool {
+  @is_hashed_by(formula)
+    and 0 <= home < @slots.size
+    and formula.home(key, @slots.size) returns assigned
+    and assigned == home
+}
+
 // A correct table is never full until it has its last size, so the key that makes it grow has room.
 spec fn Replay.is_fit_for(self, exercise: Exercise) -> Bool {
   sizes = exercise.schedule.sizes
-  @is_healthy()
-    and @has_homes_from(exercise.formula)
+  @is_hashed_by(exercise.formula)
     and @stage < sizes.size
     and @slots.size == sizes[@stage]
     and (@stage == sizes.size - 1 or @keys < @slots.size)
+}
+
+// Whether each key has the home that it had before, or else is this key, with this home.
+spec fn Replay.keeps_homes(self, before: Replay, key: Int, home: Int) -> Bool {
+  @slots.size == before.slots.size and every at in 0..@slots.size {
+    if @slots[at] is :key(held) {
+      (held == key and @homes[at] == home) or any from in 0..before.slots.size {
+        before.slots[from] == @slots[at] and before.homes[from] == @homes[at]
+      }
+    }
+  }
 }
 
 // Whether a key with this home can go in this slot, and still be found.
@@ -94,8 +112,31 @@ spec fn Replay.has_the_keys_of(self, before: Replay) -> Bool {
     }
 }
 
+spec fn is_done(move: Move, before: [Slot], after: [Slot]) -> Bool {
+  match move.action {
+    :insert if move.new_size is some(size) =>
+      after.size == size and is_added(move.key, before, after)
+    :insert => after.size == before.size and is_inserted(move.key, before, after)
+    :delete => after.size == before.size and is_deleted(move.key, before, after)
+    :search => after == before
+  }
+}
+
+// Whether a table can take the key, before it grows to this size or after.
+spec fn has_room_to_grow(slots: [Slot], key: Int, size: Int) -> Bool {
+  key_count(slots) < slots.size < size and not slots.has(:key(key))
+}
+
+spec fn have_the_same_keys(a: [Slot], b: [Slot]) -> Bool {
+  key_count(a) == key_count(b) and every key: Int { a.has(:key(key)) == b.has(:key(key)) }
+}
+
 spec fn is_inserted(key: Int, before: [Slot], after: [Slot]) -> Bool {
   if before.has(:key(key)) or key_count(before) == before.size { return after == before }
+  is_added(key, before, after)
+}
+
+spec fn is_added(key: Int, before: [Slot], after: [Slot]) -> Bool {
   key_count(after) == key_count(before) + 1 and every other: Int {
     after.has(:key(other)) == (other == key or before.has(:key(other)))
   }
