@@ -22,6 +22,7 @@
 - Mistakes in hashing, probing and inserting act on reinsertions, but a growth that copies slots, or puts keys over others, neither probes nor inserts. The "old home" is the one that the program's own hash gave at the old size.
 - A deleted key that's brought back is reinserted like any other, so it isn't doubled if the table has it already.
 - Mistakes in growing are only tried with `--grow`. They're listed before the others, and worded last in a pair.
+- A program whose mistaken hash has no slot for a key, at the size that its table then has, would crash. It's never named.
 - `--grow` and `--load` take no signs, spaces or exponents. A size has to fit in 64 bits, like a key. A load can have any number of digits, and `.5` is `0.5`.
 - Every table is judged by linear probing. Other ways to probe are only replayed as mistakes.
 - No mistake is named without the operations.

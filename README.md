@@ -6,7 +6,8 @@ that reproduce the dump.
 
 Build it with `stet build`, which writes tmp/main.
 
-    tmp/main DUMP --hash FORMULA [--ops FILE] [--size N] [--empty WORD] [--tombstone WORD]
+    tmp/main DUMP --hash FORMULA [--ops FILE] [--size N] [--grow SIZES --load LOAD]
+             [--empty WORD] [--tombstone WORD]
 
 It exits with 0 if the table passes, 1 if it fails, 2 for bad input and 3 if output was lost.
 
@@ -45,8 +46,9 @@ With the operations, it also replays mistakes:
     Insertion order
       There's none, since inserting never cuts a key off or stores it twice.
 
-src/program.stet lists the 23 mistakes, in hashing, probing, inserting and deleting. Several can
-give the same small table, so one that's named is a lead, and the student's code has the last word.
+src/program.stet lists the 31 mistakes, in hashing, probing, inserting, deleting and growing.
+Several can give the same small table, so one that's named is a lead, and the student's code has the
+last word.
 
 With the operations, a table has to match one of seven correct styles, slot for slot. Three are
 reusing tombstones, reusing them only when no slot is empty, and shifting keys back. The other four
@@ -58,7 +60,7 @@ pair either way of reusing tombstones with either of these ways to delete:
 Both wrap around. Ties go to the first three styles, then the first way, then the second, and within
 each to tombstones that insertions reuse.
 
-No list has every sound program, so one that works another way, such as by growing its table, can
+No list has every sound program, so one that works another way, such as by shrinking its table, can
 fail and even have a mistake named. When a table fails against its operations with no unreachable,
 duplicate, missing or extra key, the report's third line is:
 
@@ -68,6 +70,44 @@ Without the operations, any table with no empty slot and no duplicate passes, si
 can leave it. A tombstone isn't an empty slot. The report's third line is then:
 
     No slot is empty, so even a misplaced key is found. Give the operations with --ops to check the slots.
+
+## Tables that grow
+Give the sizes with `--grow` and the load with `--load`. Each needs the other, and `--ops`.
+
+    $ printf 'insert 4 9\ninsert 12 5\n' > tmp/ops
+    $ echo '9 - 12 - 4 5 - - - - -' | tmp/main - --hash 'k mod m' --ops tmp/ops --grow 5,11,23 --load 0.5
+    FAIL: some keys can't be found.
+    The table has 11 slots, with 4 keys and 0 tombstones.
+
+    Mistakes that reproduce the dump
+      - growing copies each slot, and doesn't rehash
+        It first goes wrong at 'insert 12', on line 2.
+
+    Unreachable keys
+      9 is in slot 0, but a search from slot 9 stops at empty slot 9.
+      12 is in slot 2, but a search from slot 1 stops at empty slot 1.
+
+    Operations
+      Line 2 grows the table to 11 slots, at 'insert 12'.
+      Against the nearest correct table:
+        slot 0 has 9 in place of nothing
+        slot 1 has nothing in place of 12
+        slot 2 has 12 in place of nothing
+        slot 9 has nothing in place of 9
+
+    Insertion order
+      There's none, since inserting never cuts a key off or stores it twice.
+
+The table starts at the first size. Inserting a key that the program's search doesn't find grows it
+once, to the next size, if its keys plus one exceed the load times its slots. It never shrinks, and
+at the last size it fills up. Growing drops the tombstones and reinserts the keys in slot order.
+
+The new key can go in before growing or after, so the seven styles make fourteen correct programs.
+Ties go by style, and then to the key going in first. A report names only the style. **A sound
+program that grows by another rule can fail,** and even have a mistake named.
+
+A dump of a listed but wrong size fails, and `A correct table has 11 slots.` takes the place of the
+nearest table. Unreachable keys, duplicates and the insertion order go by the dump's own size.
 
 ## Input
 Keys are 64-bit whole numbers. In both files, `#` starts a comment, and case doesn't matter. The
@@ -90,11 +130,16 @@ before the formula is applied to its keys. It has to be a whole number of at lea
 - **The operations** are lines such as `insert 22 13`, `delete 22` and `search 13`. `add`, `remove`,
   `find` and `lookup` work too. A file with nothing but blanks and comments is refused, but searches
   alone are accepted.
+- **The sizes** are two or more rising whole numbers of at least 1, as in `5,11,23`. The dump has to
+  have one of them, and `--size` still means the dump's. The formula has to use `m` or `size`, and to
+  give every operation's key a slot at each of the sizes.
+- **The load** is a decimal or a fraction, as in `0.75` or `2/3`, above 0 and below 1. It isn't rounded.
 
 ## What's proved
-These hold for every table, given the slots and operations that were read, and the home that the
-formula gives each key. They're about the findings that the report is worded from, and about runs
-that finish: that nothing crashes is only tested.
+These hold for every table, given the slots, operations, sizes and load that were read, and the home
+that the formula gives each key. They're about the findings that the report is worded from, and
+about runs that finish: that nothing crashes is only tested. The correct programs are the seven
+styles, or with `--grow` the fourteen.
 
 - **The order.** Putting each key of an offered order into the first empty slot from its home
   rebuilds the dump slot for slot, starting from a table that has only the dump's tombstones. One is
@@ -104,46 +149,54 @@ that finish: that nothing crashes is only tested.
 - **Lost keys.** The keys that are found to be unreachable are exactly those that a search misses,
   and each comes with the first empty slot on its way. Duplicates are reported just when some key is
   stored twice.
-- **The correct styles.** After any operations, each of the seven leaves every key where a search
-  finds it, stores none twice, and has just the keys that a set with room for that many would have.
-  The keys that are said to be missing or extra are the dump's differences from that set.
+- **The correct programs.** After any operations, each leaves every key where a search finds it,
+  stores none twice, and has just the keys that a set with room for the last size would have. So
+  growing never loses, doubles or brings back a key. The keys that are said to be missing or extra
+  are the dump's differences from that set.
+- **The size.** Every correct program ends with the size that the rule for growing gives, with the
+  load compared exactly. A dump is said to have the wrong size just when it has another.
 - **The verdict.** Without operations, a table passes just when a search finds every key and none is
-  stored twice. With them, it passes just when one of the seven styles gives it. So a table that one
-  of them gives passes either way, and has no mistake named. A table with an unreachable key never
-  passes, and nor does one that lacks a key which the given operations should leave.
-- **The third line.** A program is said to be possibly sound just when none of the seven styles
-  gives its table, yet that has just the right keys, once each, where a search finds them. The
-  other warning is chosen just when a table with no empty slot passes without operations.
+  stored twice. With them, it passes just when a correct program gives it. So a table that one of
+  them gives passes either way, and has no mistake named. A table with an unreachable key never
+  passes, and nor does one of the wrong size, or one that lacks a key which the given operations
+  should leave.
+- **The third line.** A program is said to be possibly sound just when no correct program gives its
+  table, yet that has just the right keys, once each, where a search finds them. The other warning
+  is chosen just when a table with no empty slot passes without operations.
 - **The command.** It prints the report on those findings, and exits with 0 for a pass and 1 for a
   failure, or with 3 if the output couldn't be written. If it refuses a file or the formula, it
   exits with 2 and prints no report. With `--size`, it does so whenever it has read another number
-  of slots. No table is judged against an empty list of operations.
+  of slots. No table is judged against an empty list of operations, or at a size that `--grow`
+  doesn't list.
 
 ## What's checked on every run
-A mistake is named only after its replay has been compared with the whole dump, and it's proved that
-nothing skips that comparison.
+A mistake is named only after its replay has been compared with the whole dump, size included,
+and it's proved that nothing skips that comparison.
 
 ## What's only tested
-- Reading the files and evaluating the formula, including which input is refused. Formulas are
-  compared with a plain model.
+- Reading the files, the sizes and the load, and evaluating the formula, including which input is
+  refused. Formulas are compared with a plain model.
 - That a matching `--size` changes nothing.
 - The wording of the report from the findings, its PASS or FAIL included, and which keys and slots
   are listed as duplicates.
 - That the "before" lines leave nothing out, and that none is spare. They're compared with all the
   orders of every layout of up to 4 slots. On larger tables, random orders that respect them have to
   rebuild the dump.
-- That each style and each mistake picks the slots that its description says, that every mistake
-  that fits is named, and where it first goes wrong.
-- Which correct table is nearest, which style wins a tie, the slots that differ, and the insertions
-  that a full table refuses.
+- That each correct program and each mistake picks the slots that its description says, that every
+  mistake that fits is named, and where it first goes wrong.
+- Which correct table is nearest, which program wins a tie, the slots that differ, the insertions
+  that a full table refuses, and those that are listed as growing it.
 
-test/students.py compares the printed reports with separately written student tables.
+test/students.py and test/growing.py compare the printed reports with separately written student
+tables.
 
 ## Speed
 Without operations, the time is linear, and a million slots take 0.2 s. With them, it depends on how
-many replays are needed. On four cores, a million slots and 750,000 operations took 0.9 s for a
-correct table, 5 s for one mistake, and about 25 s to rule out every pair.
+many replays are needed. On four cores, a million slots and 750,000 operations took 0.5 s for a
+correct table, 3 s for one mistake, and 16 s to rule out every pair. When the table doubled its way
+to that size, they took 1.5 s, 14 s and 110 s. No table larger than the dump is ever made.
 
 Replays can take quadratic time when the keys make a long run, whether or not they collide. Ruling
 out every pair took 4 s for 5,000 keys that all collide. It took from 1 to 10 s for 100,000
-consecutive keys, of which half were deleted.
+consecutive keys, of which half were deleted. A growth that copies slots makes such a run from any
+keys, which slows the replays of that mistake when there are deletions but the dump has no tombstone.
