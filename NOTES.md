@@ -1,7 +1,7 @@
 # Notes
 
 ## Open questions about the spec
-- A table grows for "a key that the program's search doesn't find". Is that the insertion's own search? It's taken to be the program's lookup, which has its mistakes in hashing and probing, but none in inserting. So a program that "never checks whether the key is already there" stores a second copy without growing.
+- What should the `insert` line say when the operations' order doesn't rebuild the dump? In 7 slots by `k mod m`, `insert 0 7`, `delete 0`, `insert 14` rightly leaves 14 in slot 0 and 7 in slot 1. The ticket's order is `insert 7 14`, which swaps them, and contradicts the report's own "14 before 7". Rule 1 is taken to outrank the ticket, so just those tables keep the order by slot, and the report doesn't say why.
 
 ## Rules that must always hold
 1. Any insertion order that's offered rebuilds the dump slot for slot, and one is offered whenever one exists.
@@ -13,10 +13,13 @@
 7. Each correct program keeps exactly the right keys, once each, where a search finds them, so a table that lost a key never passes. Growing correctly never loses, doubles or brings back a key.
 8. With `--size`, a dump of another size never gets a verdict.
 9. With `--grow`, a table passes just when one of the fourteen gives it, so one of the wrong size never does.
+10. The `insert` line has each of the dump's keys once, and no other.
+11. Preferring the operations' order changes nothing in a report but the order of the keys on that line.
 
 ## Other rules
-- Without `--grow`, a table's size is the same for all the operations.
+- Without `--grow`, a table's size is the same for all the operations, even in a mistaken replay.
 - With `--grow`, it starts at the first size. Inserting a key that the program's search doesn't find grows it once, if its keys plus one exceed the load times its slots. Growing drops tombstones, and reinserts the keys in slot order.
+- The program's search is its lookup, with its mistakes in hashing and probing, but none in inserting. So a program that "never checks whether the key is already there" stores a second copy without growing.
 - Whether to grow is settled before the new key goes in. The table's keys are the slots that hold one, so a second copy counts and an overwritten key doesn't.
 - A key that goes in before growing, and that a mistake leaves no room for, is dropped. The table still grows.
 - Mistakes in hashing, probing and inserting act on reinsertions, but a growth that copies slots, or puts keys over others, neither probes nor inserts. The "old home" is the one that the program's own hash gave at the old size.
@@ -27,6 +30,8 @@
 - Every table is judged by linear probing. Other ways to probe are only replayed as mistakes.
 - No mistake is named without the operations.
 - Neither a table's size nor a replay's time is limited.
+- A table that passes against its operations, and is still at its first size, is offered their order if that rebuilds the dump. Each key goes by the insertion that last added it, earliest first. Inserting a key that's already there adds nothing, and nor does an insertion that a full table refuses.
+- Any other order goes by slot, once around the table from just after the last slot that no key went past.
 - A tombstone's key is unknown, so an order takes its slot as filled from the start, whatever the formula.
 - A "before" line that follows from the others is left out.
 - A key that's stored twice fails the table. It's only unreachable if a search misses every copy.
