@@ -154,7 +154,8 @@ styles, or with `--grow` the fourteen.
   growing never loses, doubles or brings back a key. The keys that are said to be missing or extra
   are the dump's differences from that set.
 - **The size.** Every correct program ends with the size that the rule for growing gives, with the
-  load compared exactly. A dump is said to have the wrong size just when it has another.
+  load compared exactly. A dump is said to have the wrong size just when it has another. Without
+  `--grow`, every replay ends at the size it began with, even a mistaken one.
 - **The verdict.** Without operations, a table passes just when a search finds every key and none is
   stored twice. With them, it passes just when a correct program gives it. So a table that one of
   them gives passes either way, and has no mistake named. A table with an unreachable key never

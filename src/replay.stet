@@ -59,6 +59,11 @@ pub fn final_slots(program: Program, exercise: Exercise) -> List<Slot> {
 
   claim if is_correct { succeeds and has_just(result, exercise.kept_keys()) }
 
+  // No mistake changes the size of a table that can't grow.
+  claim if succeeds and not exercise.schedule.can_grow() {
+    result.size == exercise.schedule.sizes[0]
+  }
+
   var replay = Replay.new(program, exercise.schedule.sizes[0])
   for done, operation in exercise.operations {
     invariant if is_correct { has_just(replay.slots, exercise.keys_after(done)) }
@@ -181,6 +186,8 @@ inline fn Replay.plan(self, operation: Operation, exercise: Exercise) -> Move {
     result.action == operation.action and result.key == operation.key
   }
 
+  claim if succeeds and not exercise.schedule.can_grow() { result.new_size is none }
+
   claim if is_correct {
     succeeds
       and if operation.action is :insert
@@ -231,6 +238,7 @@ inline fn Replay.apply(edit self, move: Move, formula: Formula) {
   }
 
   claim if is_correct { @stage == before.stage + Int(move.new_size is not none) }
+  claim if move.new_size is none { @slots.size == before.slots.size }
 
   prove if is_correct { @agrees(move.key, move.home) }
   @written.clear()
