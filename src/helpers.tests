@@ -39,7 +39,7 @@ pub fn all_orders(dump: [Slot]) -> List<List<Int>> {
   permutations(keys).filter(order => rebuild(dump, order) == dump)
 }
 
-fn permutations(keys: [Int]) -> List<List<Int>> {
+pub fn permutations(keys: [Int]) -> List<List<Int>> {
   if keys.is_empty() { return [[]] }
   keys.flat_map(last => permutations(keys.filter(key => key != last)).map(rest => rest + [last]))
 }

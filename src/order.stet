@@ -113,6 +113,20 @@ pub fn insertion_order(layout: Layout) -> List<Size>? {
   order
 }
 
+// Whether each key lands in its own slot, when they arrive in this order. It has to list them all.
+pub fn rebuilds(layout: Layout, order: [Size]) -> Bool {
+  // A key's path can be as long as the table, and bytes are quick to scan.
+  var taken: List<u8> = layout.slots.map(slot => u8(slot is :tombstone))
+  for at in order {
+    home = layout.homes[at]
+    gap = if taken[home..].find(0) is some(steps) { some(home + steps) } else { taken.find(0) }
+    if gap != at { return false }
+    taken[at] = 1
+  }
+
+  true
+}
+
 // If the slots after `last` are filled in up to `at`, and `at` is still empty, its key lands there.
 proof fn lands_in_its_slot(layout: Layout, slots: [Slot], last: Int, at: Int) {
   require slots.size == layout.slots.size, 0 <= last < slots.size, 0 <= at < slots.size

@@ -1,4 +1,4 @@
-import ./helpers { all_orders, each_layout, layout_of, rebuild, slots_of }
+import ./helpers { all_orders, each_layout, keys_of, layout_of, permutations, rebuild, slots_of }
 
 fn keys_in_order(layout: Layout) -> List<Int>? {
   insertion_order(layout).map(order => order.map(at => layout.key_at(at)))
@@ -33,4 +33,13 @@ test "a table that insertions built gets an order that rebuilds it" (keys: Set<u
   blank = List.filled(max(keys.size + Int(spare) % 3, 1), Slot.empty)
   slots = rebuild(blank, keys.map(key => Int(key)))
   expect keys_in_order(layout_of(slots)) is some(order) and rebuild(blank, order) == slots
+}
+
+test "an order is said to rebuild a small layout just when inserting its keys does" {
+  each_layout(each(1..=4), layout => {
+    for keys in permutations(keys_of(layout.slots)) {
+      order: List<Size> = keys.filter_map(key => layout.slots.find(:key(key)))
+      expect rebuilds(layout, order) == (rebuild(layout.slots, keys) == layout.slots)
+    }
+  })
 }
