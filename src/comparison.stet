@@ -23,10 +23,16 @@ pub data Comparison {
   extra: List<Int>,
   growths: List<Growth>,
   refused: List<Operation>,  // Insertions that even a correct table has no room for.
+  added_by: Map<Int, Size>,  // Each key that should be left, and the operation that last added it.
 }
 
 // What every correct program does, whichever slots it picks.
-data Expected { keys: Set<Int>, size: Int, growths: List<Growth>, refused: List<Operation> }
+data Expected {
+  added_by: Map<Int, Size>,
+  size: Int,
+  growths: List<Growth>,
+  refused: List<Operation>,
+}
 
 pub fn Comparison.is_exact(self) -> Bool {
   @nearest is :table(_, differences) and differences.is_empty()
@@ -78,10 +84,11 @@ pub fn compare(dump: [Slot], exercise: Exercise) -> Comparison {
     } else {
       :other_size(expected.size)
     },
-    missing: expected.keys.difference(dumped).keys().sorted(),
-    extra: dumped.difference(expected.keys).keys().sorted(),
+    missing: expected.added_by.keys().filter(key => not dumped.has(key)).sorted(),
+    extra: dumped.keys().filter(key => not expected.added_by.has(key)).sorted(),
     growths: expected.growths,
     refused: expected.refused,
+    added_by: expected.added_by,
   }
 }
 
@@ -113,11 +120,11 @@ fn differences(dump: [Slot], expected: [Slot]) -> List<Difference> {
 }
 
 fn expected_outcome(exercise: Exercise) -> Expected {
-  claim every key: Int { result.keys.has(key) == exercise.kept_keys().has(key) }
+  claim every key: Int { result.added_by.has(key) == exercise.kept_keys().has(key) }
   claim result.size == exercise.right_size()
 
   schedule = exercise.schedule
-  var keys = Set<Int>(), growths = List<Growth>(), refused = List<Operation>()
+  var keys = Map<Int, Size>(), growths = List<Growth>(), refused = List<Operation>()
   for done, operation in exercise.operations {
     invariant every key: Int { keys.has(key) == exercise.keys_after(done).has(key) }
     invariant keys.size == exercise.keys_after(done).size() and keys.size <= schedule.capacity()
@@ -125,16 +132,15 @@ fn expected_outcome(exercise: Exercise) -> Expected {
     invariant growths.size == schedule.thresholds.size or keys.size < schedule.sizes[growths.size]
 
     match operation.action {
-      :insert if keys.size == schedule.capacity() and not keys.has(operation.key) =>
-        refused.push(operation)
+      :insert if keys.has(operation.key) => {}
+      :insert if keys.size == schedule.capacity() => refused.push(operation)
       :insert => {
         if schedule.thresholds.get(growths.size) is some(threshold)
-            and keys.size + 1 > threshold.floor
-            and not keys.has(operation.key) {
+            and keys.size + 1 > threshold.floor {
           growths.push(Growth { cause: operation, size: schedule.sizes[growths.size + 1] })
         }
 
-        keys.add(operation.key)
+        keys[operation.key] = done
       }
       :delete => keys.swap_remove(operation.key)
       :search => {}
@@ -142,5 +148,5 @@ fn expected_outcome(exercise: Exercise) -> Expected {
   }
 
   size = schedule.sizes[growths.size]
-  Expected { keys, size, growths, refused }
+  Expected { added_by: keys, size, growths, refused }
 }

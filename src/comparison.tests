@@ -72,3 +72,14 @@ test "the growths are those of every correct program, and no other size is exact
     expect compare(resized, exercise).nearest == :other_size(slots.size)
   }
 }
+
+test "a key that's left goes by the insertion that last added it" {
+  (operations, added_by) = each(
+    ("insert 1 0", Map<Int, Size>.of_pairs([(1, 0), (0, 1)])),
+    ("insert 1 0 1;search 1", Map<Int, Size>.of_pairs([(1, 0), (0, 1)])),
+    ("insert 1 0;delete 1", Map<Int, Size>.of_pairs([(0, 1)])),
+    ("insert 1 0;delete 1;insert 1", Map<Int, Size>.of_pairs([(1, 3), (0, 1)])),
+    ("insert 1 0 3;delete 1;insert 3 1", Map<Int, Size>.of_pairs([(3, 4), (0, 1)])),
+  )
+  expect compare(slots_of("- -"), exercise_of(operations, 2)).added_by == added_by
+}
