@@ -71,6 +71,21 @@ can leave it. A tombstone isn't an empty slot. The report's third line is then:
 
     No slot is empty, so even a misplaced key is found. Give the operations with --ops to check the slots.
 
+## Which order is offered
+Many orders explain most tables. One that passes against its operations is offered theirs, so the
+first example's table reads `insert 1 6 13 7` if that's what was run. The keys go earliest first,
+each by the insertion that last added it. Inserting a key that's already there adds nothing, and nor
+does an insertion that a full table refuses. Keys that ended up deleted aren't listed.
+
+A table that fails, has grown or is checked without `--ops` gets an order by slot. It goes once
+around the table, from just after the last slot that no key went past. With `--grow`, a table that's
+still at its first size hasn't grown.
+
+**An order is only offered if it rebuilds the dump.** The operations' order doesn't when a key took
+a deleted key's slot that an earlier key had gone past. In 7 slots, `insert 0 7`, `delete 0` and
+`insert 14` leave 14 in slot 0 and 7 in slot 1, but `insert 7 14` would swap them. Such a table gets
+the order by slot too, which here is `insert 14 7`.
+
 ## Tables that grow
 Give the sizes with `--grow` and the load with `--load`. Each needs the other, and `--ops`.
 

@@ -36,6 +36,9 @@ pub fn Exercise.new(
 
 pub fn Exercise.has_deletion(self) -> Bool { @deletions > 0 }
 
+// Whether a table of this size is past its first.
+pub fn Exercise.has_grown_to(self, size: Size) -> Bool { size > @schedule.sizes[0] }
+
 // The keys that should be left after this many operations. This knows nothing of slots or probing.
 pub spec fn Exercise.keys_after(self, done: Int) -> SpecSet<Int> {
   if not (0 < done <= @operations.size) { return SpecSet<Int>() }

@@ -74,7 +74,7 @@ pub fn Findings.new(take layout: Layout, take exercise: Exercise?) -> Findings {
     order.ordered_is_sound(layout)
   }
 
-  arrival = if unreachable.is_empty() and duplicates.is_empty() {
+  var arrival: Arrival = if unreachable.is_empty() and duplicates.is_empty() {
     arrival_of(layout)
   } else {
     :broken
@@ -84,6 +84,10 @@ pub fn Findings.new(take layout: Layout, take exercise: Exercise?) -> Findings {
   if exercise is some(performed) {
     nearest = comparison.compare(layout.slots, performed)
     if not nearest.is_exact() { suspects = diagnosis.suspects(layout.slots, performed) }
+    if nearest.is_exact() and not performed.has_grown_to(layout.size()) {
+      prefer_as_added(edit arrival, layout, nearest.added_by)
+    }
+
     compared = nearest
   }
 
@@ -96,6 +100,15 @@ fn arrival_of(layout: Layout) -> Arrival {
 
   slots = order.insertion_order(layout) else return :cycle(precedence.cycle(layout))
   :ordered(slots, precedence.waits(layout, slots))
+}
+
+// The operations' order is the one that the student knows. But it doesn't rebuild the dump if a key
+// took a deleted key's slot on an earlier key's way, and then the order by slot stays.
+fn prefer_as_added(edit arrival: Arrival, layout: Layout, added_by: Map<Int, Size>) {
+  if edit arrival is :ordered(offered, _) {
+    known = order.as_added(layout, offered, added_by)
+    if order.rebuilds(layout, known) { offered = known }
+  }
 }
 
 // The worst fault comes first.

@@ -757,3 +757,95 @@ test "a table that never grew lacks the keys that it had no room for" with scena
       """)
   })
 }
+
+test "a table that passes is offered the order of its operations" with scenarios {
+  with_files([], () => {
+    expect check_against("13 1 7 - - - 6", "insert 1 6 13 7") == printed(0, """
+      PASS: the table is what the operations should give.
+      The table has 7 slots, with 4 keys and 0 tombstones.
+
+      Operations
+        This is exactly the correct table.
+
+      Insertion order
+        insert 1 6 13 7
+
+      What had to come first, unless a deleted key's slot was reused
+        6 before 13
+        13 and 1 before 7
+      """)
+  })
+}
+
+// The lines of a report from the order on.
+fn order_in(run: CommandResult) -> Text {
+  run.stdout.cut_text("\nInsertion order\n").1 else panic("every report has that heading")
+}
+
+test "each key that's left is offered once, by the insertion that last added it" with scenarios {
+  (dump, operations, order) = each(
+    (
+      "- - 2 9 - 5 -",
+      "insert 5 2\nsearch 9\ninsert 9 5",
+      "  insert 5 2 9\n\nWhat had to come first, unless a deleted key's slot was reused\n  2 before 9\n",
+    ),
+    ("- 1 - - 4 5 -", "insert 1 5 4\ndelete 1\ninsert 1", "  insert 5 4 1\n"),
+    (
+      "- 1 - X 10 5 -",
+      "insert 5 3 10 1\ndelete 3",
+      "  With slot 3 already taken, and deleted from afterward:\n  insert 5 10 1\n",
+    ),
+    ("3 4 2", "insert 2 1 0 4\ndelete 1 0\ninsert 3 4", "  insert 2 3 4\n"),
+    ("- X -", "insert 1\ndelete 1", "  There are no keys to insert.\n"),
+  )
+  with_files([], () => {
+    run = check_against(dump, operations)
+    expect run.exit_code == 0 and order_in(run) == order
+  })
+}
+
+test "with --grow, the operations' order is only offered until the table grows" with scenarios {
+  (dump, operations, order) = each(
+    ("- - 2 - 4", "insert 4 2", "  insert 4 2\n"),
+    ("- 1 - - 4 - - - - 9 -", "insert 9 4 1", "  insert 1 4 9\n"),
+  )
+  with_files([], () => {
+    write_file("ops", operations)
+    run = check_with("--hash 'k mod m' --grow 5,11 --load 0.5", dump)
+    expect run.exit_code == 0 and order_in(run) == order
+  })
+}
+
+test "a table that fails keeps the order by slot, even if it has the right keys" with scenarios {
+  with_files([], () => {
+    run = check_against("- - 2 - - 5 -", "insert 5 2 9")
+    expect run.exit_code == 1 and order_in(run) == "  insert 2 5\n"
+    stray_tombstone = check_against("X - 2 - - 5 -", "insert 5 2")
+    expect stray_tombstone.exit_code == 1 and order_in(stray_tombstone).ends_with("insert 2 5\n")
+  })
+}
+
+test "the operations' order isn't offered if it wouldn't rebuild the dump" with scenarios {
+  with_files([], () => {
+    expect check_against("14 7 - - - 5 -", "insert 5 0 7\ndelete 0\ninsert 14") == printed(0, """
+      PASS: the table is what the operations should give.
+      The table has 7 slots, with 3 keys and 0 tombstones.
+
+      Operations
+        This is exactly the correct table, with tombstones that insertions reuse.
+
+      Insertion order
+        insert 14 7 5
+
+      What had to come first, unless a deleted key's slot was reused
+        14 before 7
+      """)
+  })
+}
+
+test "reusing a slot that no earlier key went past keeps the operations' order" with scenarios {
+  with_files([], () => {
+    run = check_against("14 - - - - 5 -", "insert 5 0\ndelete 0\ninsert 14")
+    expect run.exit_code == 0 and order_in(run) == "  insert 5 14\n"
+  })
+}

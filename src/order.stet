@@ -113,6 +113,13 @@ pub fn insertion_order(layout: Layout) -> List<Size>? {
   order
 }
 
+// Puts the keys' slots in the order of the operations that added them.
+pub fn as_added(layout: Layout, slots: [Size], added_by: Map<Int, Size>) -> List<Size> {
+  var timed = slots.map(at => (added_by.get(layout.key_at(at)) else panic("the key was added"), at))
+  timed.sort_by_int(pair => pair.0)
+  timed.map(pair => pair.1)
+}
+
 // Whether each key lands in its own slot, when they arrive in this order. It has to list them all.
 pub fn rebuilds(layout: Layout, order: [Size]) -> Bool {
   // A key's path can be as long as the table, and bytes are quick to scan.

@@ -16,7 +16,7 @@ pub fn text(findings: Findings) -> Text {
   add_unreachable(edit out, findings.unreachable)
   add_duplicates(edit out, findings.duplicates)
   if findings.comparison is some(compared) { add_comparison(edit out, compared) }
-  has_grown = findings.exercise is some(given) and findings.layout.size() > given.schedule.sizes[0]
+  has_grown = findings.exercise is some(given) and given.has_grown_to(findings.layout.size())
   add_arrival(edit out, findings.layout, findings.arrival, has_grown)
   out
 }
