@@ -154,6 +154,8 @@ def check(exercise, dump):
     assert report.splitlines()[2] == (students.MAY_BE_SOUND if may_be_sound else ""), report
     for ending in re.findall("What had to come first, .* was reused(.*)", report):
         assert ending == (" or the table grew" if len(dump) > exercise.sizes[0] else ""), report
+    prefers_theirs = is_correct and len(dump) == exercise.sizes[0]
+    students.check_order(dump, exercise.operations, prefers_theirs, report, students.hashcheck(dump).stdout)
     return check_mistakes(exercise, dump, report)
 
 
@@ -176,6 +178,7 @@ for mistakes in [set()] * 150 + singles + [pair for pair in PAIRS if pair & set(
     exercise = random_exercise()
     named += check(exercise, exercise.history(random.choice(PROGRAMS), mistakes)[-1])
 
+assert True in students.order_outcomes, "no table at its first size was offered the operations' order"
 for mistake in GROWING:
     assert {mistake} in named, f"'{mistake}' was never named alone"
     assert any(mistake in pair and len(pair) == 2 for pair in named), f"'{mistake}' was never in a pair"

@@ -34,6 +34,17 @@ check careless --ops ops
 grep -q 'deletion empties the slot' out
 grep -q '1000008 is in slot 9, but a search from slot 8 stops at empty slot 8' out
 
+# The same pairs, from the last to the first and with none deleted, get their order back.
+awk -v m=$size 'BEGIN {
+  printf "  insert"
+  for (i = m - 4; i >= 0; i -= 4) printf " %d %d", i, i + m
+  print ""
+}' > ops
+awk -v m=$size 'BEGIN { for (i = 0; i < m; i += 4) printf "%d %d - - ", i, i + m }' > right
+check right --ops ops
+[ $code = 0 ]
+grep '^  insert' out | cmp - ops
+
 # Consecutive keys never collide, but they make one long run. The last has been lost.
 seq 0 99999 | sed 's/^/insert /' > ops
 seq 0 2 99999 | sed 's/^/delete /' >> ops

@@ -37,7 +37,7 @@ PAIRS = [{a, b} for x, y in itertools.combinations(PARTS, 2) for a in x for b in
 MAY_BE_SOUND = "It has the right keys and finds them all, so the program may be sound but work another way."
 NO_EMPTY_SLOT = ("No slot is empty, so even a misplaced key is found. "
                  "Give the operations with --ops to check the slots.")
-passed_styles, replay_words = set(), set()
+passed_styles, replay_words, order_outcomes = set(), set(), set()
 
 
 def assigned(key, size):
@@ -175,11 +175,30 @@ def check_arrival(table, report):
     for earlier, later in re.findall(r"^  (.*) before (\S+)$", report, re.M):
         assert all(went_past(int(later), key) for key in numbers(earlier)), report
 
-    rebuilt = Table(len(dump), PLAIN, set())
-    rebuilt.slots = [held if held == "X" else None for held in dump]
-    for key in numbers("".join(re.findall(r"^  insert (.*)", report, re.M))):
-        rebuilt.insert(key)
-    assert rebuilt.slots == dump, report
+    offered = numbers("".join(re.findall(r"^  insert (.*)", report, re.M)))
+    assert rebuilds(dump, offered) and sorted(offered) == sorted(keys_of(dump)), report
+
+
+def rebuilds(dump, keys):
+    table = Table(len(dump), PLAIN, set())
+    table.slots = [held if held == "X" else None for held in dump]
+    for key in keys: table.insert(key)
+    return table.slots == dump
+
+
+def check_order(dump, operations, prefers_theirs, report, report_alone):
+    """The operations may change the order of the keys, but nothing else from that heading on."""
+    heading = "\nInsertion order\n"
+    expected = report_alone.split(heading)[1]
+    if prefers_theirs:
+        known = []
+        for action, key in operations:
+            if action == "insert" and key not in known and len(known) < len(dump): known.append(key)
+            if action == "delete" and key in known: known.remove(key)
+        theirs = re.sub(r"(?m)^  insert .*", "  insert " + " ".join(map(str, known)), expected)
+        if theirs != expected: order_outcomes.add(rebuilds(dump, known))
+        if rebuilds(dump, known): expected = theirs
+    assert report.split(heading)[1].replace(" or the table grew", "") == expected, (expected, report)
 
 
 def check_keys(dump, operations, report):
@@ -275,6 +294,7 @@ def check(dump, operations):
 
     alone = hashcheck(dump)
     check_layout(dump, alone.stdout)
+    check_order(dump, operations, is_correct, done.stdout, alone.stdout)
     assert alone.returncode == (0 if is_sound else 1) and (is_sound or not is_correct), alone
     assert alone.stdout.splitlines()[2] == (NO_EMPTY_SLOT if is_sound and None not in dump else ""), alone
     return named
@@ -303,6 +323,7 @@ if __name__ == "__main__":  # growing.py imports this file.
             check(table.slots, operations)
 
     assert all({mistake} in named for mistake in MISTAKES), "a mistake was never named alone"
+    assert order_outcomes == {True, False}, "the operations' order was never offered, or always was"
     assert passed_styles == set(STYLES), "a style was never the one that passed a table"
     assert replay_words >= {style_words(style, mistakes) for style in STYLES
                             for mistakes in [(), {"never reuses"}]}, "a style was never replayed with"
