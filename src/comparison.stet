@@ -76,20 +76,26 @@ pub fn compare(dump: [Slot], exercise: Exercise) -> Comparison {
   claim result.is_true_of(dump, exercise)
 
   expected = expected_outcome(exercise)
-  dumped = Set.of(dump.filter_map(slot => if slot is :key(key) { some(key) } else { none }))
-  Comparison {
+  var compared = Comparison {
     // A table of another size isn't replayed, since it could be far too large to make.
     nearest: if expected.size == dump.size {
       nearest_table(dump, exercise)
     } else {
       :other_size(expected.size)
     },
-    missing: expected.added_by.keys().filter(key => not dumped.has(key)).sorted(),
-    extra: dumped.keys().filter(key => not expected.added_by.has(key)).sorted(),
+    missing: [],
+    extra: [],
     growths: expected.growths,
     refused: expected.refused,
     added_by: expected.added_by,
   }
+
+  // A correct table has just the right keys, so there's no need to look each one up.
+  if compared.is_exact() { return compared }
+  dumped = Set.of(dump.filter_map(slot => if slot is :key(key) { some(key) } else { none }))
+  compared.missing = compared.added_by.keys().filter(key => not dumped.has(key)).sorted()
+  compared.extra = dumped.keys().filter(key => not compared.added_by.has(key)).sorted()
+  compared
 }
 
 fn nearest_table(dump: [Slot], exercise: Exercise) -> Nearest {
