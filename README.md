@@ -157,8 +157,9 @@ about runs that finish: that nothing crashes is only tested. The correct program
 styles, or with `--grow` the fourteen.
 
 - **The order.** Putting each key of an offered order into the first empty slot from its home
-  rebuilds the dump slot for slot, starting from a table that has only the dump's tombstones. One is
-  offered whenever such an order exists, and no key is stored twice.
+  rebuilds the dump slot for slot, starting from a table that has only the dump's tombstones. It has
+  each of the dump's keys once, and no other. One is offered whenever such an order exists, and no
+  key is stored twice.
 - **What came first.** If a key is said to come before another, it does so in every such order. In a
   cycle that's shown, each key went past the slot of the one before it.
 - **Lost keys.** The keys that are found to be unreachable are exactly those that a search misses,

@@ -3,7 +3,7 @@ import ./comparison { Comparison, is_correct }
 import ./diagnosis { Suspect }
 import ./exercise { Exercise, has_just }
 import ./layout { Layout, is_hashed_by }
-import ./order { has_an_order, rebuilt }
+import ./order { has_an_order, lists_each_key, rebuilt }
 import ./precedence { Wait, are_forced, is_cycle }
 import ./reach { Duplicate, Unreachable, has_each_key_once, is_sound, lists_the_unreachable }
 import ./replay { final_slots }
@@ -30,6 +30,7 @@ pub type Findings {
     rebuilt(@layout, slots) == @layout.slots and are_forced(@layout, waits)
   }
 
+  claim if @arrival is :ordered(slots, _) { lists_each_key(@layout, slots) }
   claim if @arrival is :cycle(ring) { is_cycle(@layout, ring) }
   claim (@arrival is :broken) == not is_sound(@layout)
 
@@ -105,6 +106,10 @@ fn arrival_of(layout: Layout) -> Arrival {
 // The operations' order is the one that the student knows. But it doesn't rebuild the dump if a key
 // took a deleted key's slot on an earlier key's way, and then the order by slot stays.
 fn prefer_as_added(edit arrival: Arrival, layout: Layout, added_by: Map<Int, Size>) {
+  proved require if arrival is :ordered(slots, _) {
+    has_each_key_once(layout.slots) and lists_each_key(layout, slots)
+  }
+
   if edit arrival is :ordered(offered, _) {
     known = order.as_added(layout, offered, added_by)
     if order.rebuilds(layout, known) { offered = known }

@@ -45,6 +45,15 @@ pub spec fn rebuilt(layout: Layout, order: [Size]) -> [Slot] {
   before[..at] + [layout.slots[last]] + before[at + 1..]
 }
 
+// Whether the order has the slot of each of the dump's keys once, and no other.
+pub spec fn lists_each_key(layout: Layout, order: [Size]) -> Bool {
+  order.all_distinct(at => at)
+    and (every at in order { at < layout.slots.size and layout.slots[at] is :key(_) })
+    and every at in 0..layout.slots.size {
+      if layout.slots[at] is :key(_) { order.has(at) }
+    }
+}
+
 pub spec fn has_an_order(layout: Layout) -> Bool {
   any order: List<Size> { rebuilt(layout, order) == layout.slots }
 }
@@ -64,9 +73,7 @@ pub spec fn must_come_before(layout: Layout, first: Size, second: Size) -> Bool 
 // Returns the slots of the keys, in an order in which the keys could have arrived.
 pub fn insertion_order(layout: Layout) -> List<Size>? {
   claim if result is some(order) { rebuilt(layout, order) == layout.slots }
-  claim if result is some(order) {
-    every at in order { at < layout.slots.size and layout.slots[at] is :key(_) }
-  }
+  claim if result is some(order) { lists_each_key(layout, order) }
 
   // It only gives up if a key went past an empty slot, or no slot can have been filled last.
   claim if result is none {
@@ -102,6 +109,12 @@ pub fn insertion_order(layout: Layout) -> List<Size>? {
         }
     }
 
+    invariant order.all_distinct(at => at)
+    invariant every at in order { at < size and layout.slots[at] is :key(_) }
+    invariant every at in 0..size {
+      order.has(at) == (layout.slots[at] is :key(_) and distance(first, at, size) < step)
+    }
+
     at = forward(first, step, size)
     if layout.slots[at] is :key(_) {
       // Every slot that this key went past is already filled in.
@@ -115,18 +128,36 @@ pub fn insertion_order(layout: Layout) -> List<Size>? {
 
 // Puts the keys' slots in the order of the operations that added them.
 pub fn as_added(layout: Layout, slots: [Size], added_by: Map<Int, Size>) -> List<Size> {
+  proved require lists_each_key(layout, slots)
+  claim lists_each_key(layout, result)
+
   var timed = slots.map(at => (added_by.get(layout.key_at(at)) else panic("the key was added"), at))
   timed.sort_by_int(pair => pair.0)
   timed.map(pair => pair.1)
 }
 
-// Whether each key lands in its own slot, when they arrive in this order. It has to list them all.
+// Whether each key lands in its own slot, when they arrive in this order.
 pub fn rebuilds(layout: Layout, order: [Size]) -> Bool {
+  proved require has_each_key_once(layout.slots), lists_each_key(layout, order)
+  claim result == (rebuilt(layout, order) == layout.slots)
+
   // A key's path can be as long as the table, and bytes are quick to scan.
   var taken: List<u8> = layout.slots.map(slot => u8(slot is :tombstone))
-  for at in order {
+  for done, at in order {
+    invariant taken.size == layout.slots.size
+    invariant every slot in 0..taken.size {
+      (taken[slot] != 0) == (layout.slots[slot] is :tombstone or order[..done].has(slot))
+    }
+
+    invariant every slot in 0..taken.size {
+      rebuilt(layout, order[..done])[slot]
+        == if taken[slot] != 0 { layout.slots[slot] } else { :empty }
+    }
+
     home = layout.homes[at]
     gap = if taken[home..].find(0) is some(steps) { some(home + steps) } else { taken.find(0) }
+    prove (gap == at) == is_first_gap(rebuilt(layout, order[..done]), home, at)
+    proof next_key_lands(layout, order, done)
     if gap != at { return false }
     taken[at] = 1
   }

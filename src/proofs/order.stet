@@ -107,3 +107,37 @@ proof fn probing_stops(slots: [Slot], home: Int, tries: Int) {
     probing_stops(slots, if home + 1 == slots.size { 0 } else { home + 1 }, tries - 1)
   }
 }
+
+// A key whose slot is the first gap on its way lands there. Otherwise it takes some other slot, and
+// the table can no longer become the dump.
+proof fn next_key_lands(layout: Layout, order: [Size], done: Int) {
+  require has_each_key_once(layout.slots), lists_each_key(layout, order), 0 <= done < order.size
+  require rebuilt(layout, order[..done])[order[done]] is :empty
+
+  spec at = order[done]
+  spec before = rebuilt(layout, order[..done])
+  claim if is_first_gap(before, layout.homes[at], at) {
+    rebuilt(layout, order[..done + 1]) == before.with_item_at(at, layout.slots[at])
+  } else {
+    rebuilt(layout, order) != layout.slots
+  }
+
+  prove order[..done + 1][..done] == order[..done]
+  if is_first_gap(before, layout.homes[at], at) {
+    probing_finds(before, layout.homes[at], at, before.size)
+  } else if rebuilt(layout, order) == layout.slots {
+    every_step_is_a_start(layout, order, done + 1)
+    last_insertion(layout, order[..done + 1])
+  }
+}
+
+proof fn every_step_is_a_start(layout: Layout, order: [Size], done: Int) {
+  require has_each_key_once(layout.slots), is_start_of(rebuilt(layout, order), layout.slots)
+  require 0 <= done <= order.size
+  claim is_start_of(rebuilt(layout, order[..done]), layout.slots)
+
+  if done < order.size {
+    last_insertion(layout, order)
+    every_step_is_a_start(layout, order[..order.size - 1], done)
+  }
+}
