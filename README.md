@@ -160,6 +160,9 @@ styles, or with `--grow` the fourteen.
   rebuilds the dump slot for slot, starting from a table that has only the dump's tombstones. It has
   each of the dump's keys once, and no other. One is offered whenever such an order exists, and no
   key is stored twice.
+- **Which order.** A table that passes against its operations, and is at its first size, is offered
+  their order whenever that rebuilds it. Any other gets just the order that it would without them.
+  The "before" lines are the same either way.
 - **What came first.** If a key is said to come before another, it does so in every such order. In a
   cycle that's shown, each key went past the slot of the one before it.
 - **Lost keys.** The keys that are found to be unreachable are exactly those that a search misses,
@@ -196,6 +199,7 @@ and it's proved that nothing skips that comparison.
 - That a matching `--size` changes nothing.
 - The wording of the report from the findings, its PASS or FAIL included, and which keys and slots
   are listed as duplicates.
+- Which of a table's orders is the one by slot.
 - That the "before" lines leave nothing out, and that none is spare. They're compared with all the
   orders of every layout of up to 4 slots. On larger tables, random orders that respect them have to
   rebuild the dump.

@@ -74,6 +74,7 @@ pub spec fn Comparison.is_true_of(self, dump: [Slot], exercise: Exercise) -> Boo
 
 pub fn compare(dump: [Slot], exercise: Exercise) -> Comparison {
   claim result.is_true_of(dump, exercise)
+  claim exercise.agrees_with(result.added_by)
 
   expected = expected_outcome(exercise)
   var compared = Comparison {
@@ -126,13 +127,19 @@ fn differences(dump: [Slot], expected: [Slot]) -> List<Difference> {
 }
 
 fn expected_outcome(exercise: Exercise) -> Expected {
-  claim every key: Int { result.added_by.has(key) == exercise.kept_keys().has(key) }
+  claim exercise.agrees_with(result.added_by)
   claim result.size == exercise.right_size()
 
   schedule = exercise.schedule
   var keys = Map<Int, Size>(), growths = List<Growth>(), refused = List<Operation>()
   for done, operation in exercise.operations {
     invariant every key: Int { keys.has(key) == exercise.keys_after(done).has(key) }
+    invariant every key: Int {
+      if keys.get(key) is some(index) {
+        exercise.last_to_add(key, done) is some(latest) and latest == index
+      }
+    }
+
     invariant keys.size == exercise.keys_after(done).size() and keys.size <= schedule.capacity()
     invariant growths.size == exercise.stage_after(done)
     invariant growths.size == schedule.thresholds.size or keys.size < schedule.sizes[growths.size]

@@ -53,6 +53,27 @@ pub spec fn Exercise.keys_after(self, done: Int) -> SpecSet<Int> {
 
 pub spec fn Exercise.kept_keys(self) -> SpecSet<Int> { @keys_after(@operations.size) }
 
+// The index of the last of this many operations that added the key, if any did.
+pub spec fn Exercise.last_to_add(self, key: Int, done: Int) -> Int? {
+  claim if result is some(index) {
+    0 <= index < @operations.size and @operations[index].key == key
+  }
+
+  if not (0 < done <= @operations.size) { return none }
+  adds = @keys_after(done).has(key) and not @keys_after(done - 1).has(key)
+  if adds { done - 1 } else { @last_to_add(key, done - 1) }
+}
+
+// Whether it gives each key that should be left the operation that last added it.
+pub spec fn Exercise.agrees_with(self, added_by: Map<Int, Size>) -> Bool {
+  every key: Int {
+    added_by.has(key) == @kept_keys().has(key)
+      and if added_by.get(key) is some(index) {
+        @last_to_add(key, @operations.size) is some(latest) and latest == index
+      }
+  }
+}
+
 // How many times a correct table has grown after this many operations.
 pub spec fn Exercise.stage_after(self, done: Int) -> Int {
   claim 0 <= result < @schedule.sizes.size

@@ -3,7 +3,7 @@ import ./comparison { Comparison, is_correct }
 import ./diagnosis { Suspect }
 import ./exercise { Exercise, has_just }
 import ./layout { Layout, is_hashed_by }
-import ./order { has_an_order, lists_each_key, rebuilt }
+import ./order { has_an_order, is_operations_order, lists_each_key, rebuilt }
 import ./precedence { Wait, are_forced, is_cycle }
 import ./reach { Duplicate, Unreachable, has_each_key_once, is_sound, lists_the_unreachable }
 import ./replay { final_slots }
@@ -65,9 +65,42 @@ pub table Caveat | sentence: Str {
   no_empty_slot  | "No slot is empty, so even a misplaced key is found. Give the operations with --ops to check the slots."
 }
 
+spec fn operations_order_rebuilds(layout: Layout, exercise: Exercise) -> Bool {
+  any known: List<Size> {
+    is_operations_order(layout, exercise, known) and rebuilt(layout, known) == layout.slots
+  }
+}
+
+// Whether `offered` has the operations' order, and is otherwise the same as `by_slot`.
+spec fn is_reordered(
+  offered: Arrival,
+  by_slot: Arrival,
+  layout: Layout,
+  exercise: Exercise,
+) -> Bool {
+  offered is :ordered(slots, waits)
+    and by_slot is :ordered(_, usual_waits)
+    and is_operations_order(layout, exercise, slots)
+    and waits == usual_waits
+}
+
 pub fn Findings.new(take layout: Layout, take exercise: Exercise?) -> Findings {
   proved require if exercise is some(performed) { is_hashed_by(layout, performed.formula) }
   claim result.layout == old layout and result.exercise == old exercise
+
+  // A table that passes and hasn't grown gets the operations' order, if that rebuilds it. Any other
+  // gets just what it would without the operations.
+  claim if is_sound(result.layout) {
+    by_slot = arrival_of(result.layout)
+    if result.exercise is some(performed)
+        and is_correct(result.layout.slots, performed)
+        and result.layout.slots.size == performed.schedule.sizes[0]
+        and operations_order_rebuilds(result.layout, performed) {
+      is_reordered(result.arrival, by_slot, result.layout, performed)
+    } else {
+      result.arrival == by_slot
+    }
+  }
 
   unreachable = reach.unreachable_keys(layout)
   duplicates = reach.duplicates(layout.slots)
@@ -110,8 +143,26 @@ fn prefer_as_added(edit arrival: Arrival, layout: Layout, added_by: Map<Int, Siz
     has_each_key_once(layout.slots) and lists_each_key(layout, slots)
   }
 
+  claim every exercise: Exercise {
+    if exercise.agrees_with(added_by) {
+      if (old arrival) is :ordered(_, _) and operations_order_rebuilds(layout, exercise) {
+        is_reordered(arrival, old arrival, layout, exercise)
+      } else {
+        arrival == old arrival
+      }
+    }
+  }
+
   if edit arrival is :ordered(offered, _) {
     known = order.as_added(layout, offered, added_by)
+    prove every exercise: Exercise {
+      if exercise.agrees_with(added_by) {
+        operations_order_rebuilds(layout, exercise) == (rebuilt(layout, known) == layout.slots)
+      }
+    } by {
+      order.operations_order_is_unique(layout, exercise, known)
+    }
+
     if order.rebuilds(layout, known) { offered = known }
   }
 }

@@ -7,6 +7,7 @@
 // Nothing is known of the key that a tombstone stands for, so its slot counts as taken all along.
 part proofs/order
 
+import ./exercise { Exercise }
 import ./layout { Layout, is_on_the_way }
 import ./reach { has_each_key_once, is_first_gap, is_sound }
 import ./slots { Slot, distance, forward }
@@ -52,6 +53,20 @@ pub spec fn lists_each_key(layout: Layout, order: [Size]) -> Bool {
     and every at in 0..layout.slots.size {
       if layout.slots[at] is :key(_) { order.has(at) }
     }
+}
+
+// When the operations last added the key in this slot, or -1 if they never did.
+spec fn time_added(layout: Layout, exercise: Exercise, at: Int) -> Int {
+  some(:key(key)) = layout.slots.get(at) else return -1
+  exercise.last_to_add(key, exercise.operations.size) else -1
+}
+
+// Whether it has each of the dump's keys, by the insertion that last added it, earliest first.
+pub spec fn is_operations_order(layout: Layout, exercise: Exercise, order: [Size]) -> Bool {
+  lists_each_key(layout, order)
+    and order.strictly_sorted(
+      (a, b) => time_added(layout, exercise, a) < time_added(layout, exercise, b)
+    )
 }
 
 pub spec fn has_an_order(layout: Layout) -> Bool {
@@ -130,6 +145,11 @@ pub fn insertion_order(layout: Layout) -> List<Size>? {
 pub fn as_added(layout: Layout, slots: [Size], added_by: Map<Int, Size>) -> List<Size> {
   proved require lists_each_key(layout, slots)
   claim lists_each_key(layout, result)
+  claim every exercise: Exercise {
+    if exercise.agrees_with(added_by) and has_each_key_once(layout.slots) {
+      is_operations_order(layout, exercise, result)
+    }
+  }
 
   var timed = slots.map(at => (added_by.get(layout.key_at(at)) else panic("the key was added"), at))
   timed.sort_by_int(pair => pair.0)

@@ -141,3 +141,21 @@ proof fn every_step_is_a_start(layout: Layout, order: [Size], done: Int) {
     every_step_is_a_start(layout, order[..order.size - 1], done)
   }
 }
+
+// The operations have only one order.
+pub proof fn operations_order_is_unique(layout: Layout, exercise: Exercise, order: [Size]) {
+  require is_operations_order(layout, exercise, order)
+  claim every other: List<Size> {
+    if is_operations_order(layout, exercise, other) { other == order }
+  }
+
+  prove every other: List<Size> {
+    if is_operations_order(layout, exercise, other) { other == order }
+  } by {
+    same_members_sorted(
+      other,
+      order,
+      (a, b) => time_added(layout, exercise, a) < time_added(layout, exercise, b),
+    )
+  }
+}
