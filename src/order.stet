@@ -124,8 +124,6 @@ pub fn insertion_order(layout: Layout) -> List<Size>? {
         }
     }
 
-    invariant order.all_distinct(at => at)
-    invariant every at in order { at < size and layout.slots[at] is :key(_) }
     invariant every at in 0..size {
       order.has(at) == (layout.slots[at] is :key(_) and distance(first, at, size) < step)
     }
@@ -164,7 +162,6 @@ pub fn rebuilds(layout: Layout, order: [Size]) -> Bool {
   // A key's path can be as long as the table, and bytes are quick to scan.
   var taken: List<u8> = layout.slots.map(slot => u8(slot is :tombstone))
   for done, at in order {
-    invariant taken.size == layout.slots.size
     invariant every slot in 0..taken.size {
       (taken[slot] != 0) == (layout.slots[slot] is :tombstone or order[..done].has(slot))
     }

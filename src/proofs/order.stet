@@ -122,21 +122,20 @@ proof fn next_key_lands(layout: Layout, order: [Size], done: Int) {
     rebuilt(layout, order) != layout.slots
   }
 
-  prove order[..done + 1][..done] == order[..done]
-  if is_first_gap(before, layout.homes[at], at) {
-    probing_finds(before, layout.homes[at], at, before.size)
-  } else if rebuilt(layout, order) == layout.slots {
+  if rebuilt(layout, order) == layout.slots {
     every_step_is_a_start(layout, order, done + 1)
     last_insertion(layout, order[..done + 1])
   }
 }
 
+// If an order leads toward the dump, so does each of its prefixes.
 proof fn every_step_is_a_start(layout: Layout, order: [Size], done: Int) {
   require has_each_key_once(layout.slots), is_start_of(rebuilt(layout, order), layout.slots)
   require 0 <= done <= order.size
   claim is_start_of(rebuilt(layout, order[..done]), layout.slots)
 
   if done < order.size {
+    // Undoing the last insertion leaves a table that could still become the dump.
     last_insertion(layout, order)
     every_step_is_a_start(layout, order[..order.size - 1], done)
   }
