@@ -151,43 +151,44 @@ before the formula is applied to its keys. It has to be a whole number of at lea
 - **The load** is a decimal or a fraction, as in `0.75` or `2/3`, above 0 and below 1. It isn't rounded.
 
 ## What's proved
-These hold for every table, given the slots, operations, sizes and load that were read, and the home
-that the formula gives each key. They're about the findings that the report is worded from, and
-about runs that finish: that nothing crashes is only tested. The correct programs are the seven
-styles, or with `--grow` the fourteen.
+These hold for every table, on any run that finishes. They start from the input as it was read, and
+from each key's home, which is the slot that the formula gives it. They end at the findings that the
+report is worded from. Reading, evaluating the formula, wording and not crashing are only tested.
 
-- **The order.** Putting each key of an offered order into the first empty slot from its home
-  rebuilds the dump slot for slot, starting from a table that has only the dump's tombstones. It has
-  each of the dump's keys once, and no other. One is offered whenever such an order exists, and no
-  key is stored twice.
-- **Which order.** A table that passes against its operations, and is at its first size, is offered
-  their order whenever that rebuilds it. Any other gets just the order that it would without them.
-  The "before" lines are the same either way.
-- **What came first.** If a key is said to come before another, it does so in every such order. In a
-  cycle that's shown, each key went past the slot of the one before it.
-- **Lost keys.** The keys that are found to be unreachable are exactly those that a search misses,
-  and each comes with the first empty slot on its way. Duplicates are reported just when some key is
-  stored twice.
-- **The correct programs.** After any operations, each leaves every key where a search finds it,
-  stores none twice, and has just the keys that a set with room for the last size would have. So
-  growing never loses, doubles or brings back a key. The keys that are said to be missing or extra
-  are the dump's differences from that set.
+The "correct programs" are the checker's own replays of the seven styles, or with `--grow` the
+fourteen. That each picks the slots that its description says is only tested.
+
+- **The order.** An offered order rebuilds the dump slot for slot: start with only the dump's
+  tombstones, and put each key into the first empty slot from its home. The order has each of the
+  dump's keys once, and no other. If some order rebuilds a dump that has no duplicate, one is offered.
+- **Which order.** A table that passes against its operations, and hasn't grown, is offered their
+  order if that rebuilds it. In every other case, `--ops` doesn't change the order. It never changes
+  which keys are said to come before which.
+- **What came first.** If a key is said to come before another, it does so in every order that
+  rebuilds the dump. The student's real order can differ, if a deleted key's slot was reused or the
+  table grew. In a cycle that's shown, each key went past the slot of the one before it.
+- **Unreachable keys.** A key in the dump is called unreachable just when a search misses it, and it
+  comes with the first empty slot on its way. Duplicates are reported just when some key is stored
+  twice.
+- **The right keys.** These are the keys that were inserted and not deleted since, apart from any
+  that a table full at its last size refused. Each correct program ends with just those, once each,
+  where a search finds them. So growing correctly never loses, doubles or brings back a key. The keys
+  that are said to be missing or extra are exactly the dump's differences from the right keys.
 - **The size.** Every correct program ends with the size that the rule for growing gives, with the
   load compared exactly. A dump is said to have the wrong size just when it has another. Without
   `--grow`, every replay ends at the size it began with, even a mistaken one.
-- **The verdict.** Without operations, a table passes just when a search finds every key and none is
-  stored twice. With them, it passes just when a correct program gives it. So a table that one of
-  them gives passes either way, and has no mistake named. A table with an unreachable key never
-  passes, and nor does one of the wrong size, or one that lacks a key which the given operations
-  should leave.
-- **The third line.** A program is said to be possibly sound just when no correct program gives its
-  table, yet that has just the right keys, once each, where a search finds them. The other warning
-  is chosen just when a table with no empty slot passes without operations.
-- **The command.** It prints the report on those findings, and exits with 0 for a pass and 1 for a
-  failure, or with 3 if the output couldn't be written. If it refuses a file or the formula, it
-  exits with 2 and prints no report. With `--size`, it does so whenever it has read another number
-  of slots. No table is judged against an empty list of operations, or at a size that `--grow`
-  doesn't list.
+- **The verdict without operations.** A table passes just when a search finds every key that's in
+  it, and none is stored twice. So it can pass although a key was dropped altogether.
+- **The verdict with operations.** A table passes just when a correct program gives it. It then has
+  no mistake named, and would pass without the operations too. A table never passes if it has an
+  unreachable key, has the wrong size or lacks one of the right keys.
+- **The warnings.** "The program may be sound" is chosen just when a table fails against its
+  operations, yet has just the right keys, once each, where a search finds them. "No slot is empty" is
+  chosen just when a table with no empty slot passes without operations.
+- **The command.** It prints the report, and exits with 0 for a pass and 1 for a failure, or with 3
+  if the output couldn't be written. If it refuses a file or the formula, it exits with 2 and prints
+  no report. It always refuses a dump whose size `--size` or `--grow` rules out, and an empty list of
+  operations.
 
 ## What's checked on every run
 A mistake is named only after its replay has been compared with the whole dump, size included,
