@@ -61,3 +61,108 @@ README.md or NOTES.md gives the rule behind each of these. All use `k mod m` unl
 6. **The student's order is sometimes withheld, with no reason given.** This is NOTES.md's open
    question. It came up in 69 of the 2,779 random tables that passed, hadn't grown and were offered
    an order. Keeping an order that rebuilds the dump looks right, since SPEC.md promises it.
+
+## 2027-01-07, second review, at 42b2215
+Three more bugs: two are slow, and one refuses a good dump. None gives a wrong verdict. The code
+hasn't changed, so the bugs and gaps above still stand.
+
+**Tried,** where the first review didn't. None of it panicked or broke a rule, except as below.
+- 4,000 random formulas against Python's arithmetic.
+- The order and the "before" lines against every order, on 2,500 tables of 5 to 8 slots with
+  tombstones and negative keys, written in both dump formats with each line ending.
+- 9,000 tables of up to 61 slots from textbook deletions written for this review, right and wrong.
+- 9,000 tables of up to 79 slots from test/growing.py's student. Each of the 1,975 that failed had
+  its planted mistake named.
+- Links, pipes, odd file names, markers that look like options or aren't ASCII, and a million slots
+  of patterned keys, of one key and of tombstones.
+
+### Bug 3. With `--grow`, one lost key among random keys takes minutes
+The table doubles from 16 slots at a load of 0.75. Half of the keys are then deleted, and the last
+is lost.
+
+    python3 - 200000 > tmp/dump <<'END'
+    import random, sys
+    random.seed(1)
+    keys = random.sample(range(10**9), int(sys.argv[1]))
+    print("insert", *keys, "\ndelete", *keys[::2], file=open("tmp/ops", "w"))
+    def put(slots, key):
+        at = key % len(slots)
+        while slots[at] != "-": at = (at + 1) % len(slots)
+        slots[at] = key
+    slots = ["-"] * 16
+    for count, key in enumerate(keys[:-1], 1):
+        put(slots, key)
+        if count > 0.75 * len(slots):
+            old, slots = slots, ["-"] * (2 * len(slots))
+            for held in old:
+                if held != "-": put(slots, held)
+    gone = set(keys[::2])
+    print(*("X" if held in gone else held for held in slots))
+    END
+    tmp/main tmp/dump --hash 'k mod m' --ops tmp/ops --load 0.75 \
+      --grow "$(python3 -c 'print(*(2**i for i in range(4, 21)), sep=",")')"
+
+**Right answer:** the report in well under a minute. README.md gives 110 s to rule out every pair for
+750,000 operations with doubling, and this has 300,000. Neither of its slow cases applies: the
+longest run is 25 slots, and the dump has tombstones. Unlike bug 1, no key is inserted after a deletion.
+
+**What it did:** printed the right report after 211 s on four cores. It took 20 s for 50,000 keys and
+59 s for 100,000, so twice the keys take three times as long or more.
+
+### Bug 4. One lost key takes minutes when the keys are multiples of 4,096
+Such keys, like page addresses, are the usual way to show why a table needs a better hash than
+`k mod m`. The assigned formula spreads them well, and the longest run is 26 slots.
+
+    python3 - 100000 262144 4096 > tmp/dump <<'END'
+    import random, sys
+    n, m, step = map(int, sys.argv[1:])
+    random.seed(1)
+    keys = [step * k for k in random.sample(range(10**9), n)]
+    print("insert", *keys, "\ndelete", *keys[::2], file=open("tmp/ops", "w"))
+    slots = ["-"] * m
+    for i, key in enumerate(keys[:-1]):
+        at = key % 1000000007 % m
+        while slots[at] != "-": at = (at + 1) % m
+        slots[at] = key if i % 2 else "X"
+    print(*slots)
+    END
+    tmp/main tmp/dump --hash 'k mod 1000000007 mod m' --ops tmp/ops
+
+**Right answer:** the report in seconds. With 4097 in place of 4096, it takes 1.2 s. README.md warns
+only of keys that make a long run, and by the assigned formula these make none.
+
+**What it did:** printed the right report after 99 s. With half the keys and slots it took 22 s, and
+with twice as many, 507 s.
+
+### Bug 5. Case matters in a marker's letters outside ASCII
+    echo 'BORRADO 3 VACÍO' | tmp/main - --hash 'k mod m' --tombstone borrado --empty vacío
+
+**Right answer:** a pass, as with `--empty VACÍO`. README.md says of the student's own markers that
+"Case and padding don't matter".
+
+**What it did:** matched `BORRADO`, but exited with 2, saying `'VACÍO' isn't a 64-bit whole number,
+an empty slot or a tombstone`. `GELÖSCHT` with `--tombstone gelöscht` is refused too.
+
+### More gaps for the owner to decide
+Each follows from a rule in README.md or NOTES.md. All use `k mod m` unless they say otherwise.
+
+7. **A grown table's order may not rebuild it in the student's program.** With `--grow 4,8 --load 0.5`,
+   `7 - - 75 - - - 15` passes against `insert 7 15 75`, and is offered `insert 15 7 75`. Run with that
+   order, the same command fails, and names a mistake. The order is for a table that starts at the
+   dump's size, and the report doesn't say so, though SPEC.md promises that it rebuilds the dump. It
+   happened in 377 of 1,395 random tables that grew, passed and had no deletions.
+8. **A formula copied from Java or C can blame a right student for negative keys.** There,
+   `abs(k % m)` puts -3 in slot 3 of 7. Here `-3 % 7` is 4, so `- - - -3 - - -` fails against
+   `insert -3`, with an unreachable key and two mistakes named.
+9. **Without `--size`, a table that's larger than the formula's modulus passes.** By `k mod 7`,
+   `- - - - - - 6 13 - -` is "exactly the correct table" for `insert 6 13`, though in 7 slots 13
+   belongs in slot 0. A student who added spare slots to avoid wrapping around gets no warning.
+10. **Only one way of forgetting the wraparound is replayed.** It moves a key if `home <= hole`. A
+    student who moves it unless `hole < home <= slot` leaves `- - 99 47` after `insert 47 58 99` and
+    `delete 58`, and "None of the common ones does". Of 219 such tables that failed, 81 had no mistake
+    named, and 13 had only other mistakes.
+11. **"It first goes wrong" can point at a step that the student's program got right.** It goes by
+    the first program that fits, and the report doesn't say whether that one grows before inserting.
+    With `--grow 7,17,37 --load 0.5` and `insert 8 7 16 35 24 90 28 83 30`, one that grows first and
+    overwrites homes leaves `- 35 - - - 90 - 24 8 - - 28 - 30 - 83 16`. It goes wrong at 24, but the
+    report says 35. The step differed from the student's in 8 of the 1,975 failing tables.
