@@ -1,7 +1,7 @@
 # Notes
 
 ## Open questions about the spec
-- What should the `insert` line say when the operations' order doesn't rebuild the dump? In 7 slots by `k mod m`, `insert 0 7`, `delete 0`, `insert 14` rightly leaves 14 in slot 0 and 7 in slot 1. The ticket's order is `insert 7 14`, which swaps them, and contradicts the report's own "14 before 7". Rule 1 is taken to outrank the ticket, so just those tables keep the order by slot, and the report doesn't say why.
+None.
 
 ## Rules that must always hold
 1. Any insertion order that's offered rebuilds the dump slot for slot, and one is offered whenever one exists.
@@ -31,6 +31,7 @@
 - No mistake is named without the operations.
 - Neither a table's size nor a replay's time is limited.
 - A table that passes against its operations, and is still at its first size, is offered their order if that rebuilds the dump. Each key goes by the insertion that last added it, earliest first. Inserting a key that's already there adds nothing, and nor does an insertion that a full table refuses.
+- An order has to rebuild the dump, so a table that the operations' order doesn't rebuild keeps the order by slot. The report doesn't say why.
 - Any other order goes by slot, once around the table from just after the last slot that no key went past.
 - A tombstone's key is unknown, so an order takes its slot as filled from the start, whatever the formula.
 - A "before" line that follows from the others is left out.
