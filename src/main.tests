@@ -338,6 +338,39 @@ test "a dump that's cut short is refused if the size is given" with scenarios {
   })
 }
 
+fn refused_for_hash(line: Int) -> CommandResult {
+  refused(
+    "dump, line {line}: '#' may be a slot or a comment, so write the slot another way or give the comment its own line"
+  )
+}
+
+test "a '#' that may be a slot is refused, whatever the size" with scenarios {
+  command = "--hash 'k mod m' {each("", "--size 1", "--size 5")}"
+  with_files([("ops", "insert 0 5\ndelete 0\n")], () => {
+    expect check_with(command, "0: #\n1: 5\n2: -\n3: -\n4: -\n") == refused_for_hash(1)
+    expect check_with(command, "0 # 10 - -") == refused_for_hash(1)
+  })
+}
+
+test "a comment can have its own line, or follow a numbered slot's value" with scenarios {
+  dump = "# week 5\n0: 5 # first\n1: 10\n\t# the rest are empty\n2:\n3:\t\t-\n4: - # last\n"
+  with_files([], () => {
+    expect check_against(dump, "insert 5 10 # both at home 0\n") == printed(0, """
+      PASS: the table is what the operations should give.
+      The table has 5 slots, with 2 keys and 0 tombstones.
+
+      Operations
+        This is exactly the correct table.
+
+      Insertion order
+        insert 5 10
+
+      What had to come first, unless a deleted key's slot was reused
+        5 before 10
+      """)
+  })
+}
+
 type Cells = List<SmallKey?> where 1 <= it.size <= 7
 
 test "the dump's own size changes nothing, and any other is refused" (
