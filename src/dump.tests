@@ -104,3 +104,51 @@ test "a table reads back with any markers, unless its form can't show them" (
     expect parse(text, markers) == slots
   }
 }
+
+// Writes the words in one of the forms. A list may be in brackets.
+fn Form.write(self, words: [Text], is_enclosed: Bool = false) -> Text {
+  if self is :lines {
+    return List.filled_by(words.size, at => "{at}: {words[at]}").join("\n")
+  }
+
+  list = words.join(@separator)
+  if is_enclosed { "[{list}]" } else { list }
+}
+
+fn Cell.word(self, empty: Str = "-", tombstone: Str = "X") -> Text {
+  match self {
+    :empty => empty
+    :tombstone => tombstone
+    :key(key) => "{key}"
+  }
+}
+
+fn Cell.slot(self) -> Slot {
+  match self {
+    :empty => :empty
+    :tombstone => :tombstone
+    :key(key) => :key(key)
+  }
+}
+
+type Cells = List<Cell> where 1 <= it.size <= 8
+
+test "a table that has a '#' for a slot is never read, in any form" (
+  cells: Cells,
+  is_enclosed: Bool,
+) {
+  mark = each("#", "##", "#N/A", "<#>")
+  text = each(Form.all).write(cells.map(cell => cell.word(tombstone: mark)), is_enclosed)
+  if cells.has(:tombstone) {
+    expect plain(text) fails BadInput { .. }
+  } else {
+    expect plain(text) == cells.map(cell => cell.slot())
+  }
+}
+
+test "comments on their own lines, or after numbered slots' values, change nothing" (cells: Cells) {
+  (form, comment) = (each(Form.all), each("#", " # 0: 1, 2", "\t\t#\t\t# [x]"))
+  ending = if form is :lines { comment } else { "" }
+  lines = form.write(cells.map(cell => cell.word() + ending)).replace("\n", "\n{comment}\n")
+  expect plain("{comment}\n{lines}\n{comment}") == cells.map(cell => cell.slot())
+}
