@@ -15,6 +15,7 @@ None.
 9. With `--grow`, a table passes just when one of the fourteen gives it, so one of the wrong size never does.
 10. The `insert` line has each of the dump's keys once, and no other.
 11. Preferring the operations' order changes nothing in a report but the order of the keys on that line.
+12. A dump in which a `#` may be a slot never gets a verdict.
 
 ## Other rules
 - Without `--grow`, a table's size is the same for all the operations, even in a mistaken replay.

@@ -125,15 +125,17 @@ A dump of a listed but wrong size fails, and `A correct table has 11 slots.` tak
 nearest table. Unreachable keys, duplicates and the insertion order go by the dump's own size.
 
 ## Input
-Keys are 64-bit whole numbers. In both files, `#` starts a comment, and case doesn't matter. The
-table's size is the number of slots that were read, so a dump that's cut short looks like a smaller
-table. Give the assigned number of slots, as in `--size 7`, to have a dump of any other size refused
-before the formula is applied to its keys. It has to be a whole number of at least 1.
+Keys are 64-bit whole numbers. In both files, case doesn't matter. The table's size is the number of
+slots that were read, so a dump that's cut short looks like a smaller table. Give the assigned number
+of slots, as in `--size 7`, to have a dump of any other size refused before the formula is applied to
+its keys. It has to be a whole number of at least 1.
 
 - **The dump** is a file, or `-` for standard input. It's either one line with commas or spaces
   between the slots, or a line for each slot, as in `0: 22`, numbered from 0.
   - An empty slot is `-`, `_`, `.`, `empty`, `none`, `null`, `nil`, or nothing after the colon.
   - A tombstone, which marks a deleted key's slot, is `x`, `del`, `deleted` or `tombstone`.
+  - A comment starts with `#`. It has a line to itself, or follows a numbered slot's value, as in
+    `0: 5 # first`. Any other `#` may be a slot, so it's refused.
   - Give the student's own markers, as in `--empty -1 --tombstone -2`. Case and padding don't
     matter, so `0` matches `000`. One that has a `#` is refused. So is a one-line dump whose
     separators would split a marker or swallow a blank one.
@@ -143,8 +145,8 @@ before the formula is applied to its keys. It has to be a whole number of at lea
   does, so `1 + k mod 7` is `1 + (k mod 7)`. Division rounds down, and `-1 mod 7` is 6. A formula
   with two names for the key, such as `3 x k`, is refused.
 - **The operations** are lines such as `insert 22 13`, `delete 22` and `search 13`. `add`, `remove`,
-  `find` and `lookup` work too. A file with nothing but blanks and comments is refused, but searches
-  alone are accepted.
+  `find` and `lookup` work too. A `#` starts a comment anywhere. A file with nothing but blanks and
+  comments is refused, but searches alone are accepted.
 - **The sizes** are two or more rising whole numbers of at least 1, as in `5,11,23`. The dump has to
   have one of them, and `--size` still means the dump's. The formula has to use `m` or `size`, and to
   give every operation's key a slot at each of the sizes.

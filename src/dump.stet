@@ -6,6 +6,9 @@ import ./slots { Slot, Slots }
 const empty_words: List<Text> = ["-", "_", ".", "empty", "none", "null", "nil"]
 const tombstone_words: List<Text> = ["x", "del", "deleted", "tombstone"]
 
+const unclear_comment =
+  "'#' may be a slot or a comment, so write the slot another way or give the comment its own line"
+
 // The student's own words for slots that have no key, such as -1. They come before any other
 // meaning that the word has.
 pub data Markers { empty: Text? = none, tombstone: Text? = none }
@@ -40,6 +43,7 @@ pub fn parse(text: Str, markers: Markers) -> Slots {
 }
 
 fn parse_list(line: Line, markers: Markers) -> List<Slot> {
+  if line.has_comment() { fail line.error(unclear_comment) }
   items = line.text.strip_prefix("[")?.strip_suffix("]") else line.text
   has_commas = items.has(',')
   for given in [markers.empty, markers.tombstone] {
@@ -61,8 +65,10 @@ fn split(items: Str, at_commas: Bool) -> List<Str> {
 fn parse_numbered(lines: [Line], markers: Markers) -> List<Slot> {
   var slots = List<Slot>()
   for index, line in lines {
-    (label, some(rest)) = line.text.cut(':')
-      else fail line.error("expected '{index}: ...', or else all of the slots on one line")
+    (label, value) = line.text.cut(':')
+    if line.has_comment() and (value else "").is_empty() { fail line.error(unclear_comment) }
+    rest =
+      value else fail line.error("expected '{index}: ...', or else all of the slots on one line")
 
     if label.trim().to_int() != index {
       fail line.error("expected slot {index}, but found {quoted(label)}")

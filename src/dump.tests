@@ -4,7 +4,7 @@ test "each way to write a dump gives the same slots" {
   text = each(
     "22 - X -13",
     "[22, None, DELETED, -13]\n",
-    "# Ada's table\n\n22,null,del,-13  # after the deletion",
+    "# Ada's table\n\n22,null,del,-13\n  # after the deletion",
     "0: 22\n1: empty\n2: tombstone\n3: -13\n",
     "\u{feff}0:22\r\n1:\r\n\r\n 2 : x\r\n3: -13",
   )
@@ -26,6 +26,11 @@ test "a dump with no slots is refused" {
 test "a slot that's skipped, repeated or unnumbered is refused" {
   expect plain(each("0: 1\n2: 5", "0: 1\n0: 5", "0: 1\n5")) fails BadInput { line: 2, .. }
   expect plain(each("1: 4\n2: 5", "0 22\n1 13")) fails BadInput { line: 1, .. }
+}
+
+test "a '#' that follows anything but a numbered slot's value is refused" {
+  text = each("0: 1\n1: # none", "0: 1\n1 #: 5", "\n22,null,del,-13  # after it", "\n[1 2]#")
+  expect plain(text) fails BadInput { line: 2, reason: unclear_comment }
 }
 
 test "a slot that can't be understood is refused" {

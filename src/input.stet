@@ -1,7 +1,11 @@
 // What the readers of the input files share.
 
-// A line that has something on it, without its comment. Lines are numbered from 1.
-pub data Line { number: Int, text: Str }
+// A line that has something on it. Lines are numbered from 1.
+pub data Line {
+  number: Int,
+  text: Str,     // Without its comment or its padding.
+  written: Str,  // As it is in the file.
+}
 
 // Input that can't be understood. It has no line if the file as a whole is at fault.
 pub data BadInput { line: Int?, reason: Text }
@@ -11,11 +15,15 @@ pub fn content_lines(text: Str) -> List<Line> {
   var lines = List<Line>()
   for index, line in text.lines().flat_map(piece => piece.split('\r').list()) {
     content = line.cut('#').0.trim()
-    if not content.is_empty() { lines.push(Line { number: index + 1, text: content }) }
+    if not content.is_empty() {
+      lines.push(Line { number: index + 1, text: content, written: line })
+    }
   }
 
   lines
 }
+
+pub fn Line.has_comment(self) -> Bool { @written.has('#') }
 
 pub fn Line.error(self, reason: Str) -> BadInput { BadInput { line: @number, reason } }
 

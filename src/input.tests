@@ -8,6 +8,9 @@ table Content | written: Str       | kept: Str {
 test "every line is read, with its number, however the lines end" (contents: List<Content>) {
   ending = each("\n", "\r\n", "\r")
   text = contents.map(content => content.written).join(ending) + each("", ending)
-  numbered = List.filled_by(contents.size, at => Line { number: at + 1, text: contents[at].kept })
+  numbered = List.filled_by(contents.size, at => {
+    Line { number: at + 1, text: contents[at].kept, written: contents[at].written }
+  })
+
   expect content_lines(text) == numbered.filter(line => not line.text.is_empty())
 }

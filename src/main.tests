@@ -333,8 +333,10 @@ test "a bad dump is refused with the place and the reason" with scenarios {
 
 test "a dump that's cut short is refused if the size is given" with scenarios {
   with_files([], () => {
-    expect run_command("- --hash 'k mod 7' --size 7", input: "7 # - 14 - - -\n")
+    expect run_command("- --hash 'k mod 7' --size 7", input: "7\n")
       == refused("dump: the dump has 1 slot, but --size is 7")
+    expect run_command("- --hash 'k mod 7' --size 7", input: "7 # - 14 - - -\n")
+      == refused_for_hash(1)
   })
 }
 
