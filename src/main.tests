@@ -373,6 +373,35 @@ test "a comment can have its own line, or follow a numbered slot's value" with s
   })
 }
 
+fn refused_for_tab(line: Int) -> CommandResult {
+  refused(
+    "dump, line {line}: a tab may end a blank slot, so mark the empty slots or give each slot a line"
+  )
+}
+
+test "a tab that may end a blank slot is refused, whatever the size" with scenarios {
+  command = "--hash 'k mod m' {each("", "--size 3", "--size 5")}"
+  with_files([("ops", "insert 0 2 4\n")], () => {
+    expect check_with(command, "0\t\t2\t\t4\n") == refused_for_tab(1)
+    expect check("# week 5\n\t1\t2\n") == refused_for_tab(2)
+  })
+}
+
+test "a single tab can follow the last slot" with scenarios {
+  with_files([], () => {
+    expect check_against("0\t-\t2\t-\t4\t\n", "insert 0 2 4\n") == printed(0, """
+      PASS: the table is what the operations should give.
+      The table has 5 slots, with 3 keys and 0 tombstones.
+
+      Operations
+        This is exactly the correct table.
+
+      Insertion order
+        insert 0 2 4
+      """)
+  })
+}
+
 type Cells = List<SmallKey?> where 1 <= it.size <= 7
 
 test "the dump's own size changes nothing, and any other is refused" (
