@@ -157,3 +157,26 @@ test "comments on their own lines, or after numbered slots' values, change nothi
   lines = form.write(cells.map(cell => cell.word() + ending)).replace("\n", "\n{comment}\n")
   expect plain("{comment}\n{lines}\n{comment}") == cells.map(cell => cell.slot())
 }
+
+// A blank last cell looks like a tab after the last slot, so only --size can catch that.
+test "a row between tabs is read just when no cell before its last is blank" (
+  cells: Cells,
+  is_enclosed: Bool,
+  padding: Padding,
+) {
+  gap = " ".repeat(padding)
+  text = Form.tabs.write(cells.map(cell => gap + cell.word(empty: "") + gap), is_enclosed)
+  shown = if cells.last() == :empty { cells[..cells.size - 1] } else { cells[..] }
+  if shown.has(:empty) or shown.is_empty() {
+    expect plain(text) fails BadInput { .. }
+  } else {
+    expect plain(text) == shown.map(cell => cell.slot())
+  }
+}
+
+test "tabs are only padding beside commas, and in a numbered line" (cells: Cells) {
+  form = each(Form.commas, Form.lines)
+  text = form.write(cells.map(cell => "\t\t{cell.word()}\t\t"))
+  if form is :commas and cells.size == 1 { return }  // It has no comma.
+  expect plain("\t{text}") == cells.map(cell => cell.slot())
+}
