@@ -15,7 +15,7 @@ None.
 9. With `--grow`, a table passes just when one of the fourteen gives it, so one of the wrong size never does.
 10. The `insert` line has each of the dump's keys once, and no other.
 11. Preferring the operations' order changes nothing in a report but the order of the keys on that line.
-12. A dump in which a `#` may be a slot never gets a verdict.
+12. A dump in which a `#` may be a slot, or a tab may end a blank one, never gets a verdict.
 
 ## Other rules
 - Without `--grow`, a table's size is the same for all the operations, even in a mistaken replay.
@@ -45,5 +45,6 @@ None.
 - A deletion's "next slot" and its row of tombstones are the neighbors in the table, whatever the mistake in probing. In a table of one slot, the next slot is the key's own, so it gets a tombstone.
 - The formula is refused if, for a key in either file, it gives no slot of the table, divides by zero, has a negative exponent or needs more than 128 bits. Its result is never reduced to fit. With `--grow`, an operation's key is tried at every listed size, and a dump's key only at the dump's.
 - If an option is given twice, only the last counts.
+- The brackets around a list aren't slots, so a tab can't follow just a bracket. A line that has only tabs is blank, and is skipped.
 - A line in either file ends with LF, CR LF or CR.
 - Inserting a key that's also the `--empty` or `--tombstone` marker is refused.

@@ -136,6 +136,9 @@ its keys. It has to be a whole number of at least 1.
   - A tombstone, which marks a deleted key's slot, is `x`, `del`, `deleted` or `tombstone`.
   - A comment starts with `#`. It has a line to itself, or follows a numbered slot's value, as in
     `0: 5 # first`. Any other `#` may be a slot, so it's refused.
+  - Tabs work as spaces. But in a one-line dump without commas, a tab is refused if it has no slot
+    before it, since the previous tab or the start of the line. A single tab after the last slot is
+    fine. **A blank last cell, or blanks between spaces, can only be caught by `--size`.**
   - Give the student's own markers, as in `--empty -1 --tombstone -2`. Case and padding don't
     matter, so `0` matches `000`. One that has a `#` is refused. So is a one-line dump whose
     separators would split a marker or swallow a blank one.

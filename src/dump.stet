@@ -44,7 +44,7 @@ pub fn parse(text: Str, markers: Markers) -> Slots {
 
 fn parse_list(line: Line, markers: Markers) -> List<Slot> {
   if line.has_comment() { fail line.error(unclear_comment) }
-  items = line.text.strip_prefix("[")?.strip_suffix("]") else line.text
+  items = without_brackets(line)
   has_commas = items.has(',')
   for given in [markers.empty, markers.tombstone] {
     // Such a marker would fill several slots or none, and move every slot after it.
@@ -55,7 +55,23 @@ fn parse_list(line: Line, markers: Markers) -> List<Slot> {
     }
   }
 
+  if may_hide_a_blank(items) {
+    fail line.error("a tab may end a blank slot, so mark the empty slots or give each slot a line")
+  }
+
   split(items, has_commas).map(word => parse_slot(word.trim(), line, markers))
+}
+
+// Takes off any brackets around a list. Its padding stays, since a tab there may end a slot.
+fn without_brackets(line: Line) -> Text {
+  inside = line.text.strip_prefix("[")?.strip_suffix("]") else return line.written
+  "{line.written.cut('[').0}{inside}{line.written.cut_last(']').1 else ""}"
+}
+
+// Whether a tab has no slot before it, as in a spreadsheet's row that has a blank cell.
+fn may_hide_a_blank(items: Str) -> Bool {
+  (cells, some(_)) = items.cut_last('\t') else return false
+  not items.has(',') and cells.split('\t').any(cell => cell.trim().is_empty())
 }
 
 fn split(items: Str, at_commas: Bool) -> List<Str> {

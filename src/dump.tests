@@ -33,6 +33,11 @@ test "a '#' that follows anything but a numbered slot's value is refused" {
   expect plain(text) fails BadInput { line: 2, reason: unclear_comment }
 }
 
+test "a bracket isn't a slot that a tab can follow" {
+  expect plain(each("[\t1]", "\t[1]", "[1\t]\t", "[1]\t\t")) fails BadInput { line: 1, .. }
+  expect plain(each("[1\t]", "[1]\t", " [ 1 ] \t ")) == [:key(1)]
+}
+
 test "a slot that can't be understood is refused" {
   text = each("1 two", "1,,2", "1, 2 3", "[1 2", "1.5", "0: 1 2", "9223372036854775808")
   expect plain(text) fails BadInput { line: 1, .. }
