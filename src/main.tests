@@ -576,6 +576,45 @@ test "a right table that grew passes" with scenarios {
   })
 }
 
+test "a grown table's order says what table it's for" with scenarios {
+  with_files([("ops", "insert 7 15 75\n")], () => {
+    run = check_with("--hash 'k mod m' --grow 4,8 --load 0.5", "7 - - 75 - - - 15\n")
+    expect run == printed(0, """
+      PASS: the table is what the operations should give.
+      The table has 8 slots, with 3 keys and 0 tombstones.
+
+      Operations
+        Line 1 grows the table to 8 slots, at 'insert 75'.
+        This is exactly the correct table.
+
+      Insertion order
+        insert 15 7 75
+        That's for a table that starts with 8 slots and doesn't grow.
+
+      What had to come first, unless a deleted key's slot was reused or the table grew
+        15 before 7
+      """)
+  })
+}
+
+test "a grown table that has no insert line gets no word about one" with scenarios {
+  (dump, order) = each(
+    ("- - - X - - - -", "  There are no keys to insert.\n"),
+    (
+      "- 7 - - - - - -",
+      "  There's none, since inserting never cuts a key off or stores it twice.\n",
+    ),
+    (
+      "1 2 3 4 5 6 7 0",
+      "  There's none, since these keys would each have to arrive before the next:\n  2, 3, 4, 5, 6, 7, 0, 1, and then 2 again.\n",
+    ),
+  )
+  with_files([], () => {
+    write_file("ops", "insert 7 15 75")
+    expect order_in(check_with("--hash 'k mod m' --grow 4,8 --load 0.5", dump)) == order
+  })
+}
+
 test "each growth has a line, and --size is the dump's size" with scenarios {
   operations = "insert 4 7\ninsert 7\ninsert 2 8\ndelete 2\ninsert 20\ninsert 30\ndelete 7"
   with_files([("ops", operations)], () => {
