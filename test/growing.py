@@ -138,6 +138,19 @@ def operations_lines(exercise, dump):
     return lines + [f"Against the nearest correct table{style}:"] + differences(nearest)
 
 
+def check_rerun(exercise, dump, report):
+    """A right student who runs the offered order, on the table that the report says, gets the dump."""
+    order = re.search(r"^  insert (.*)\n(?:  That's for a table that starts with (\d+) slots)?", report, re.M)
+    if not order: return
+    sizes = [int(order[2])] if order[2] else exercise.sizes
+    table = Table(sizes, exercise.load, (students.PLAIN, exercise.first_fit(dump, set())[1]), set())
+    for at in students.numbers("".join(re.findall(r"With slots? (.*) already taken", report))):
+        assert at < table.size, report
+        table.slots[at] = "X"
+    for key in students.numbers(order[1]): table.insert(key)
+    assert table.slots == dump, (exercise.sizes, exercise.load, dump, table.slots, order[0])
+
+
 def check(exercise, dump):
     """Returns the sets of mistakes that the report names."""
     with open("ops", "w") as file:
@@ -154,6 +167,7 @@ def check(exercise, dump):
     assert report.splitlines()[2] == (students.MAY_BE_SOUND if may_be_sound else ""), report
     for ending in re.findall("What had to come first, .* was reused(.*)", report):
         assert ending == (" or the table grew" if len(dump) > exercise.sizes[0] else ""), report
+    if is_correct: check_rerun(exercise, dump, report)
     prefers_theirs = is_correct and len(dump) == exercise.sizes[0]
     students.check_order(dump, exercise.operations, prefers_theirs, report, students.hashcheck(dump).stdout)
     return check_mistakes(exercise, dump, report)
