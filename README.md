@@ -122,7 +122,11 @@ Ties go by style, and then to the key going in first. A report names only the st
 program that grows by another rule can fail,** and even have a mistake named.
 
 A dump of a listed but wrong size fails, and `A correct table has 11 slots.` takes the place of the
-nearest table. Unreachable keys, duplicates and the insertion order go by the dump's own size.
+nearest table. Unreachable keys, duplicates and the insertion order go by the dump's own size. So
+when a dump is larger than the first size, the student's own program may not rebuild it from the
+order, and the `insert` line is followed by one such as:
+
+    That's for a table that starts with 11 slots and doesn't grow.
 
 ## Input
 Keys are 64-bit whole numbers. In both files, case doesn't matter. The table's size is the number of

@@ -569,6 +569,7 @@ test "a right table that grew passes" with scenarios {
 
       Insertion order
         insert 13 3 8
+        That's for a table that starts with 10 slots and doesn't grow.
 
       What had to come first, unless a deleted key's slot was reused or the table grew
         13 before 3
@@ -634,6 +635,7 @@ test "each growth has a line, and --size is the dump's size" with scenarios {
       Insertion order
         With slot 7 already taken, and deleted from afterward:
         insert 4 30 20 8
+        That's for a table that starts with 13 slots and doesn't grow.
 
       What had to come first, unless a deleted key's slot was reused or the table grew
         4 before 30
@@ -657,6 +659,7 @@ test "a table of the wrong size fails, and isn't compared slot by slot" with sce
 
       Insertion order
         insert 8 4
+        That's for a table that starts with 4 slots and doesn't grow.
 
       What had to come first, unless a deleted key's slot was reused or the table grew
         8 before 4
@@ -778,6 +781,7 @@ test "a growth that brings a deleted key back is named" with scenarios {
       Insertion order
         With slot 4 already taken, and deleted from afterward:
         insert 4 5 2 3
+        That's for a table that starts with 11 slots and doesn't grow.
       """)
   })
 }
@@ -799,6 +803,7 @@ test "a table that grew too soon fails, though it may be sound" with scenarios {
 
       Insertion order
         insert 1 10 5
+        That's for a table that starts with 8 slots and doesn't grow.
       """)
   })
 }
@@ -910,7 +915,11 @@ test "each key that's left is offered once, by the insertion that last added it"
 test "with --grow, the operations' order is only offered until the table grows" with scenarios {
   (dump, operations, order) = each(
     ("- - 2 - 4", "insert 4 2", "  insert 4 2\n"),
-    ("- 1 - - 4 - - - - 9 -", "insert 9 4 1", "  insert 1 4 9\n"),
+    (
+      "- 1 - - 4 - - - - 9 -",
+      "insert 9 4 1",
+      "  insert 1 4 9\n  That's for a table that starts with 11 slots and doesn't grow.\n",
+    ),
   )
   with_files([], () => {
     write_file("ops", operations)

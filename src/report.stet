@@ -110,7 +110,7 @@ fn add_arrival(edit out: Text, layout: Layout, arrival: Arrival, has_grown: Bool
   out.add("\nInsertion order\n")
   match arrival {
     :ordered(order, waits) => {
-      add_order(edit out, layout, order)
+      add_order(edit out, layout, order, has_grown)
       add_waits(edit out, layout, waits, has_grown)
     }
     :cycle(ring) => {
@@ -122,7 +122,7 @@ fn add_arrival(edit out: Text, layout: Layout, arrival: Arrival, has_grown: Bool
   }
 }
 
-fn add_order(edit out: Text, layout: Layout, order: [Size]) {
+fn add_order(edit out: Text, layout: Layout, order: [Size], has_grown: Bool) {
   if order.is_empty() {
     out.add("  There are no keys to insert.\n")
     return
@@ -137,6 +137,10 @@ fn add_order(edit out: Text, layout: Layout, order: [Size]) {
   out.add("  insert")
   for at in order { out.add(" {layout.key_at(at)}") }
   out.add("\n")
+  if has_grown {
+    slots = layout.size().with_noun("slot", "slots")
+    out.add("  That's for a table that starts with {slots} and doesn't grow.\n")
+  }
 }
 
 fn add_waits(edit out: Text, layout: Layout, waits: [Wait], has_grown: Bool) {

@@ -168,8 +168,8 @@ def check(exercise, dump):
     for ending in re.findall("What had to come first, .* was reused(.*)", report):
         assert ending == (" or the table grew" if len(dump) > exercise.sizes[0] else ""), report
     if is_correct: check_rerun(exercise, dump, report)
-    prefers_theirs = is_correct and len(dump) == exercise.sizes[0]
-    students.check_order(dump, exercise.operations, prefers_theirs, report, students.hashcheck(dump).stdout)
+    has_grown, alone = len(dump) > exercise.sizes[0], students.hashcheck(dump).stdout
+    students.check_order(dump, exercise.operations, is_correct and not has_grown, report, alone, has_grown)
     return check_mistakes(exercise, dump, report)
 
 

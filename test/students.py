@@ -186,8 +186,8 @@ def rebuilds(dump, keys):
     return table.slots == dump
 
 
-def check_order(dump, operations, prefers_theirs, report, report_alone):
-    """The operations may change the order of the keys, but nothing else from that heading on."""
+def check_order(dump, operations, prefers_theirs, report, report_alone, has_grown=False):
+    """The operations may change the order of the keys, and growing adds its words. That's all."""
     heading = "\nInsertion order\n"
     expected = report_alone.split(heading)[1]
     if prefers_theirs:
@@ -198,7 +198,11 @@ def check_order(dump, operations, prefers_theirs, report, report_alone):
         theirs = re.sub(r"(?m)^  insert .*", "  insert " + " ".join(map(str, known)), expected)
         if theirs != expected: order_outcomes.add(rebuilds(dump, known))
         if rebuilds(dump, known): expected = theirs
-    assert report.split(heading)[1].replace(" or the table grew", "") == expected, (expected, report)
+    if has_grown:
+        note = f"  That's for a table that starts with {len(dump)} slots and doesn't grow.\n"
+        expected = re.sub(r"(?m)^  insert .*\n", lambda line: line[0] + note, expected)
+        expected = expected.replace(" was reused\n", " was reused or the table grew\n")
+    assert report.split(heading)[1] == expected, (expected, report)
 
 
 def check_keys(dump, operations, report):
