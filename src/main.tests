@@ -475,6 +475,25 @@ test "a marker counts whatever its case or padding" with scenarios {
   })
 }
 
+test "a marker's brackets and colons belong to it" with scenarios {
+  (options, dump, plain) = each(
+    ("--empty '[]'", "[] 1 2 []\n", "- 1 2 -"),
+    ("--empty '[]'", "[] 1 [] 3", "- 1 - 3"),
+    ("--empty '[EMPTY]'", "[EMPTY] 1 2 [EMPTY]", "- 1 2 -"),
+    ("--empty Slot::Empty", "Slot::Empty 1 2", "- 1 2"),
+    ("--empty Slot::Empty", "[Slot::Empty, 1, 2]", "- 1 2"),
+    (
+      "--empty Slot::Empty --tombstone Slot::Gone",
+      "[Slot::Empty, Slot::Gone, 5, Slot::Empty]\n",
+      "- X 5 -",
+    ),
+  )
+  with_files([], () => {
+    run = run_command("- --hash 'k mod m' {options}", input: dump)
+    expect run.exit_code == 0 and run == check(plain)
+  })
+}
+
 test "two spellings of one marker can't stand for different slots" with scenarios {
   options = each("--empty x --tombstone X", "--empty 0 --tombstone ' 00'")
   with_files([], () => {
