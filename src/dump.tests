@@ -185,3 +185,32 @@ test "tabs are only padding beside commas, and in a numbered line" (cells: Cells
   if form is :commas and cells.size == 1 { return }  // It has no comma.
   expect plain("\t{text}") == cells.map(cell => cell.slot())
 }
+
+// These have the characters that say what form a dump is in.
+const punctuated: List<Text> = [
+  "[]", "[FREE]", "[?", "?]", "Slot::Empty", "[Slot::Gone]", ":free", "free:", "0:?", "-1:-1",
+]
+
+test "a marker is understood in any slots, and in any form" (cells: Cells, is_enclosed: Bool) {
+  for empty in punctuated {
+    for tombstone in punctuated.filter(word => word != empty) {
+      words = cells.map(cell => cell.word(empty, tombstone))
+      for form in Form.all {
+        expect parse(form.write(words, is_enclosed), Markers { empty, tombstone })
+          == cells.map(cell => cell.slot())
+      }
+    }
+  }
+}
+
+test "a line that reads as one slot, with its punctuation as the form's, is read that way" {
+  (text, marker, slot) = each(
+    ("[EMPTY]", "[EMPTY]", Slot.empty),
+    ("[7]", "[7]", Slot.key(7)),
+    ("0:0", "0:0", Slot.key(0)),
+    ("0 :empty", ":empty", Slot.empty),
+    ("0: 5 # first", ":", Slot.key(5)),
+    ("0: Slot::Gone # first", "Slot::Gone", Slot.tombstone),
+  )
+  expect parse(text, Markers { tombstone: marker }) == [slot]
+}
