@@ -1,7 +1,7 @@
 # Notes
 
 ## Open questions about the spec
-None.
+- Should a line that can be read two ways be refused? With `--empty :empty`, `0 :empty` may be a key and an empty slot, or a numbered table of one empty slot. With `--tombstone '[EMPTY]'`, `[EMPTY]` may be a tombstone, or a list of one empty slot. The ticket wants a marker understood in any slot, but also says that a dump that's read keeps its reading. That's taken to win, so each is one empty slot. `--size 2` catches the first.
 
 ## Rules that must always hold
 1. Any insertion order that's offered rebuilds the dump slot for slot, and one is offered whenever one exists.
@@ -16,6 +16,7 @@ None.
 10. The `insert` line has each of the dump's keys once, and no other.
 11. Preferring the operations' order changes nothing in a report but the order of the keys on that line.
 12. A dump in which a `#` may be a slot, or a tab may end a blank one, never gets a verdict.
+13. Whether a marker is understood doesn't depend on which slots hold it, apart from the lines in the open question.
 
 ## Other rules
 - Without `--grow`, a table's size is the same for all the operations, even in a mistaken replay.

@@ -27,9 +27,18 @@ fn Markers.meaning(self, word: Str) -> Slot? {
 
 pub fn Markers.is_marker(self, key: Int) -> Bool { @meaning("{key}") is not none }
 
+// Returns none if the word can't be understood.
+fn Markers.slot(self, word: Str) -> Slot? {
+  if @meaning(word) is some(slot) { return slot }
+  if word.to_int() is some(key) { return :key(key) }
+  if empty_words.any(known => word.equals_no_case_ascii(known)) { return :empty }
+  if tombstone_words.any(known => word.equals_no_case_ascii(known)) { return :tombstone }
+  none
+}
+
 pub fn parse(text: Str, markers: Markers) -> Slots {
   lines = content_lines(text)
-  slots = if lines is [only] and not only.text.has(':') {
+  slots = if lines is [only] and is_list(only, markers) {
     parse_list(only, markers)
   } else {
     parse_numbered(lines, markers)
@@ -42,13 +51,26 @@ pub fn parse(text: Str, markers: Markers) -> Slots {
   slots
 }
 
+// Whether a dump's only line lists the slots, and isn't a numbered one. A colon may be a marker's.
+fn is_list(line: Line, markers: Markers) -> Bool {
+  (label, some(value)) = line.text.cut(':') else return true
+  number = label.trim().to_int()
+    else return [markers.empty, markers.tombstone].any(marker => marker?.has(':') == true)
+
+  with_colon = words_in(line.text).first_where(word => word.has(':')) else panic("it has a colon")
+  if markers.meaning(with_colon) is none { return false }
+
+  // A line such as "0 :empty" can be read both ways. It's slot 0, unless that might hide a slot.
+  is_slot_zero = number == 0 and (value.is_empty() or markers.slot(value.trim()) is not none)
+  not is_slot_zero or line.has_comment() or may_hide_a_blank(line.written)
+}
+
 fn parse_list(line: Line, markers: Markers) -> List<Slot> {
   if line.has_comment() { fail line.error(unclear_comment) }
-  items = without_brackets(line)
-  has_commas = items.has(',')
+  items = without_brackets(line, markers)
   for given in [markers.empty, markers.tombstone] {
     // Such a marker would fill several slots or none, and move every slot after it.
-    if given is some(marker) and split(marker, has_commas).size != 1 {
+    if given is some(marker) and split(marker, items.has(',')).size != 1 {
       fail line.error(
         "the marker {quoted(marker)} can't be told from the separators, so give each slot a line"
       )
@@ -59,12 +81,20 @@ fn parse_list(line: Line, markers: Markers) -> List<Slot> {
     fail line.error("a tab may end a blank slot, so mark the empty slots or give each slot a line")
   }
 
-  split(items, has_commas).map(word => parse_slot(word.trim(), line, markers))
+  words_in(items).map(word => parse_slot(word, line, markers))
 }
 
 // Takes off any brackets around a list. Its padding stays, since a tab there may end a slot.
-fn without_brackets(line: Line) -> Text {
+fn without_brackets(line: Line, markers: Markers) -> Text {
   inside = line.text.strip_prefix("[")?.strip_suffix("]") else return line.written
+
+  // A marker at either end keeps its brackets, unless the list can be read without them.
+  words = words_in(line.text)
+  if markers.meaning(words[0]) is not none or markers.meaning(words[words.size - 1]) is not none {
+    bare = words_in(inside)
+    if bare.is_empty() or bare.any(word => markers.slot(word) is none) { return line.written }
+  }
+
   "{line.written.cut('[').0}{inside}{line.written.cut_last(']').1 else ""}"
 }
 
@@ -73,6 +103,8 @@ fn may_hide_a_blank(items: Str) -> Bool {
   (cells, some(_)) = items.cut_last('\t') else return false
   not items.has(',') and cells.split('\t').any(cell => cell.trim().is_empty())
 }
+
+fn words_in(items: Str) -> List<Str> { split(items, items.has(',')).map(word => word.trim()) }
 
 fn split(items: Str, at_commas: Bool) -> List<Str> {
   if at_commas { items.split(',').list() } else { items.words().list() }
@@ -99,9 +131,6 @@ fn parse_numbered(lines: [Line], markers: Markers) -> List<Slot> {
 }
 
 fn parse_slot(word: Str, line: Line, markers: Markers) -> Slot {
-  if markers.meaning(word) is some(slot) { return slot }
-  if word.to_int() is some(key) { return :key(key) }
-  if empty_words.any(known => word.equals_no_case_ascii(known)) { return :empty }
-  if tombstone_words.any(known => word.equals_no_case_ascii(known)) { return :tombstone }
-  fail line.error("{quoted(word)} isn't a 64-bit whole number, an empty slot or a tombstone")
+  markers.slot(word)
+    else fail line.error("{quoted(word)} isn't a 64-bit whole number, an empty slot or a tombstone")
 }

@@ -214,3 +214,25 @@ test "a line that reads as one slot, with its punctuation as the form's, is read
   )
   expect parse(text, Markers { tombstone: marker }) == [slot]
 }
+
+test "a marker's punctuation doesn't hide what's wrong with a list" {
+  (text, marker, reason) = each(
+    ("[] two []", "[]", "'two' isn't"),
+    ("[[] two []]", "[]", "'two' isn't"),
+    ("[]\t\t2\t[]", "[]", "a tab may"),
+    ("[ ] 1 [ ]", "[ ]", "the marker"),
+    ("Slot::Gone 1 Slot::Empty", "Slot::Empty", "'Slot::Gone' isn't"),
+    ("Slot::Empty 1 # 3", "Slot::Empty", "'#' may"),
+    ("Slot: Empty 1", "Slot: Empty", "the marker"),
+    ("0 :empty # 2", ":empty", "'#' may"),
+    ("0\t\t:empty", ":empty", "a tab may"),
+    ("1: Slot::Empty", "Slot::Empty", "expected slot 0"),
+  )
+  found = reason_for(text, Markers { empty: marker })
+  expect found?.starts_with(reason) == true
+}
+
+fn reason_for(text: Str, markers: Markers) -> Text? {
+  _ = parse(text, markers) catch bad { return bad.reason }
+  none
+}
