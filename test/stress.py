@@ -8,6 +8,8 @@ import os
 import random
 import subprocess
 
+import students
+
 
 def come_and_go(keys, kept):
     """Inserts each key, after deleting the oldest if there are already as many as are kept."""
@@ -18,26 +20,31 @@ def come_and_go(keys, kept):
     return operations
 
 
-def table(size, operations):
-    """The slots of a right student who shifts keys back."""
-    slots, places = ["-"] * size, {}
+def table(size, operations, method="shift"):
+    """The slots of a right student, who shifts keys back, or reuses tombstones, or keeps them."""
+    slots, places, used = ["-"] * size, {}, bytearray(size)
     for action, key in operations:
         if action == "insert" and key not in places:
             at = key % size
-            while slots[at] != "-": at = (at + 1) % size
-            slots[at], places[key] = key, at
+            if method == "keep" and 0 in used: at = (used * 2).find(0, at) % size
+            while slots[at] not in ("-", "X"): at = (at + 1) % size
+            slots[at], places[key], used[at] = key, at, 1
         elif action == "delete" and key in places:
             hole = at = places.pop(key)
-            while (held := slots[at := (at + 1) % size]) != "-":
+            while method == "shift" and (held := slots[at := (at + 1) % size]) != "-":
                 if (at - held) % size >= (at - hole) % size:
                     slots[hole], places[held], hole = held, hole, at
-            slots[hole] = "-"
+            slots[hole] = "-" if method == "shift" else "X"
     return slots
 
 
-def report(dump, operations):
+def write(operations):
     with open("ops", "w") as file:
         file.writelines(f"{action} {key}\n" for action, key in operations)
+
+
+def report(dump, operations):
+    write(operations)
     command = [os.environ["PROGRAM"], "-", "--hash", "k mod m", "--ops", "ops"]
     text = " ".join(map(str, dump))
     return subprocess.run(command, input=text, capture_output=True, text=True, timeout=30).stdout
@@ -67,3 +74,30 @@ assert "None of the common ones does" in printed and f"Should be there: {operati
 
 operations = come_and_go(random.sample(range(10**9), 380_000), 10_000)
 assert "exactly the correct table, with deletions that shift" in report(table(100_003, operations), operations)
+
+# So it is with any keys, however many are kept, whatever the student's way to delete.
+PATTERNS = {
+    "random": lambda count: random.sample(range(-10**9, 10**9), count),
+    "consecutive": lambda count: list(range(count)),
+    "even": lambda count: random.sample(range(0, 10**9, 2), count),
+    "repeated": lambda count: random.choices(range(count // 2), k=count),
+    "in a cycle": lambda count: [index % 3_000 for index in range(count)],
+}
+for name, pattern in PATTERNS.items():
+    for method in ["shift", "reuse", "keep"]:
+        size, kept = random.choice([8_192, 10_007]), random.choice([1, 3, 100, 1_000, 2_500])
+        if name == "in a cycle": kept = min(kept, 100)  # More make a long run, which README.md warns of.
+        operations = come_and_go(pattern(40_000) + [10**9 + 1], kept)
+        case = (name, method, size, kept)
+        assert report(table(size, operations, method), operations).startswith("PASS: "), case
+        assert "Should be there: 1000000001.\n" in report(table(size, operations[:-1], method), operations), case
+
+# Each mistake is still named in a table that's been through as much.
+for mistake in students.MISTAKES:
+    for style in random.sample(students.STYLES, 3):
+        operations = come_and_go(random.choices(range(-500, 500), k=600), random.choice([1, 10, 40]))
+        dump = students.run(random.choice([96, 101]), style, {mistake}, operations)
+        write(operations)
+        printed = students.hashcheck(dump, "--ops", "ops").stdout
+        is_correct = any(students.run(len(dump), right, set(), operations) == dump for right in students.STYLES)
+        assert printed.startswith("PASS: ") if is_correct else mistake in printed, (mistake, style, printed)

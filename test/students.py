@@ -304,7 +304,7 @@ def check(dump, operations):
     return named
 
 
-if __name__ == "__main__":  # growing.py imports this file.
+if __name__ == "__main__":  # Other scripts import this file.
     random.seed(1)
     named = []
     for mistakes in [set()] * 40 + [{mistake} for mistake in MISTAKES] * 25 + PAIRS:
