@@ -1,5 +1,6 @@
 // Finds the mistakes that reproduce a dump, by replaying the operations with each of them.
 import parallel
+import ./clues { Clue, clues_from }
 import ./exercise { Exercise }
 import ./operations { Operation }
 import ./program { Mistakes, Program, programs_with }
@@ -18,24 +19,30 @@ pub fn reproduces(program: Program, dump: [Slot], exercise: Exercise) -> Bool {
 pub fn suspects(dump: [Slot], exercise: Exercise) -> List<Suspect> {
   claim every suspect in result { reproduces(suspect.program, dump, exercise) }
 
-  if find_program(Mistakes {}, dump, exercise) is not none { return [] }
+  clues = clues_from(dump, exercise.operations)
+  if find_program(Mistakes {}, dump, exercise, clues) is not none { return [] }
   can_grow = exercise.schedule.can_grow()
-  single = find_suspects(program.combinations(1, can_grow), dump, exercise)
+  single = find_suspects(program.combinations(1, can_grow), dump, exercise, clues)
   if not single.is_empty() { return single }
-  find_suspects(program.combinations(2, can_grow), dump, exercise)
+  find_suspects(program.combinations(2, can_grow), dump, exercise, clues)
 }
 
-fn find_suspects(candidates: [Mistakes], dump: [Slot], exercise: Exercise) -> List<Suspect> {
+fn find_suspects(
+  candidates: [Mistakes],
+  dump: [Slot],
+  exercise: Exercise,
+  clues: [Clue],
+) -> List<Suspect> {
   claim every suspect in result { reproduces(suspect.program, dump, exercise) }
 
-  found = parallel.map(candidates, mistakes => find_suspect(mistakes, dump, exercise))
+  found = parallel.map(candidates, mistakes => find_suspect(mistakes, dump, exercise, clues))
   found.filter_map(suspect => suspect)
 }
 
-fn find_suspect(mistakes: Mistakes, dump: [Slot], exercise: Exercise) -> Suspect? {
+fn find_suspect(mistakes: Mistakes, dump: [Slot], exercise: Exercise, clues: [Clue]) -> Suspect? {
   claim if result is some(suspect) { reproduces(suspect.program, dump, exercise) }
 
-  found = try find_program(mistakes, dump, exercise)
+  found = try find_program(mistakes, dump, exercise, clues)
   Suspect {
     program: found,
     style_matters: style_matters(mistakes, exercise),
@@ -44,7 +51,7 @@ fn find_suspect(mistakes: Mistakes, dump: [Slot], exercise: Exercise) -> Suspect
 }
 
 // The student's style and timing aren't known, so this tries each that could make a difference.
-fn find_program(mistakes: Mistakes, dump: [Slot], exercise: Exercise) -> Program? {
+fn find_program(mistakes: Mistakes, dump: [Slot], exercise: Exercise, clues: [Clue]) -> Program? {
   claim if result is some(found) {
     found.mistakes == mistakes and reproduces(found, dump, exercise)
   }
@@ -52,8 +59,9 @@ fn find_program(mistakes: Mistakes, dump: [Slot], exercise: Exercise) -> Program
   candidates = programs_with(mistakes, exercise.schedule.can_grow())
   for candidate in candidates {
     if candidate.style != candidates[0].style and not style_matters(mistakes, exercise) { break }
-    if is_ruled_out_early(candidate, exercise, dump) { continue }
-    if fills_the_same_slots(candidate, exercise, dump) and reproduces(candidate, dump, exercise) {
+    if is_ruled_out_early(candidate, exercise, dump, clues) { continue }
+    if fills_the_same_slots(candidate, exercise, dump, clues)
+        and reproduces(candidate, dump, exercise) {
       return candidate
     }
   }

@@ -113,6 +113,11 @@ pub fn Program.shifts(self) -> Bool {
   }
 }
 
+// Whether an operation on one key can remove another, even when the table doesn't grow.
+pub fn Program.removes_other_keys(self) -> Bool {
+  @mistakes.inserting == :overwrites or @mistakes.deleting == :takes_home_slot
+}
+
 // The two methods with tombstones only differ in how they reuse them.
 pub fn Program.style_description(self) -> Text {
   if @mistakes.inserting == :never_reuses and @style.method is not :shifts_back {

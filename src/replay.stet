@@ -1,14 +1,22 @@
 // Runs operations on a table, as a given program would.
 part proofs/replay
 
+import ./clues { Clue }
 import ./exercise { Exercise, has_just }
 import ./formula { Formula }
+import ./index { Index, Stop }
 import ./layout { is_on_the_way }
 import ./operations { Action, Homes, Operation, homes_of }
 import ./program { Hashing, Mistakes, Probing, Program }
 import ./reach { has_each_key_once }
 import ./schedule { Schedule }
 import ./slots { Slot, distance, forward }
+
+// A search of up to this many attempts is as quick without an index.
+const quick_search = 16
+
+// A shift that moves this many keys is slowed by an index more than its search was sped up.
+const long_shift = 64
 
 type Replay {
   program: Program,
@@ -19,7 +27,9 @@ type Replay {
   keys: Int = 0,
   tombstones: Int = 0,
   buried: Map<Size, Int> = Map(),  // The key that was deleted in a slot, if growing brings it back.
-  written: List<Size> = [],        // The slots that the latest operation wrote.
+  written: List<Size> = [],  // The slots that the latest operation wrote.
+  index: Index? = none,  // It's only made once searches are long, since it slows every write.
+  delay: Int = 0,  // How many more attempts the searches have made than quick ones would have.
 }
   claim @homes.size == @slots.size and @at_home.size == @slots.size
   claim @keys == key_count(@slots)
@@ -33,10 +43,6 @@ pub data Crash {}
 // What a program is about to do. It has the home that the program takes for the key, and the size
 // that the table grows to, if it does.
 data Move { action: Action, key: Int, home: Size, new_size: Int? }
-
-// What a search saw. It ends at the key or at an empty slot, or when it has run out of slots. If it
-// finds the key, it offers no room.
-data Search { found: Size? = none, empty: Size? = none, first_tombstone: Size? = none }
 
 // Whether a search finds each key in the table, from the home that the formula gives it.
 pub spec fn finds_every_key(slots: [Slot], formula: Formula) -> Bool {
@@ -71,7 +77,8 @@ pub fn final_slots(program: Program, exercise: Exercise) -> List<Slot> {
     invariant if is_correct { replay.stage == exercise.stage_after(done) }
     invariant if is_correct { replay.is_fit_for(exercise) }
 
-    replay.apply(replay.plan(operation, exercise), exercise.formula)
+    move = replay.plan(operation, exercise)
+    replay.apply(move, exercise.formula)
   }
 
   take replay.slots
@@ -81,7 +88,15 @@ pub fn final_slots(program: Program, exercise: Exercise) -> List<Slot> {
 // them. Once it has that size, even a mistaken insertion fills at most one slot, and a deletion
 // frees at most one. So this stops once too few of either are left, which drops most wrong programs
 // before their searches get long. It never makes a table that's larger than the dump.
-pub fn fills_the_same_slots(program: Program, exercise: Exercise, dump: [Slot]) -> Bool {
+//
+// It also returns false at the first of the clues that the table goes against. That drops a program
+// whose deletions leave keys behind, before they fill its table.
+pub fn fills_the_same_slots(
+  program: Program,
+  exercise: Exercise,
+  dump: [Slot],
+  clues: [Clue],
+) -> Bool {
   first_size = exercise.schedule.sizes[0]
 
   // A table that never grows would fill up, and every search would then go all the way around.
@@ -90,17 +105,26 @@ pub fn fills_the_same_slots(program: Program, exercise: Exercise, dump: [Slot]) 
   var replay = Replay.new(program, first_size), is_filled = List.filled(dump.size, false)
   var insertions = exercise.insertions, deletions = exercise.deletions
   var to_fill = dump.count(slot => slot is :key(_)), to_free = 0
-  for operation in exercise.operations {
+  (keeps_others, keeps_places) = (not program.removes_other_keys(), not program.shifts())
+  var added = List.filled(clues.size, 0)  // The copies that each key has gained at the dump's size.
+  for index, operation in exercise.operations {
     if replay.slots.size == dump.size and (to_fill > insertions or to_free > deletions) {
       return false
     }
 
     move = replay.plan(operation, exercise) catch _ { return false }
     if move.new_size is some(size) and size > dump.size { return false }
+    keys_before = replay.keys
     replay.apply(move, exercise.formula) catch _ { return false }
     insertions -= Int(operation.action is :insert)
     deletions -= Int(operation.action is :delete)
     if replay.slots.size < dump.size { continue }
+    if clues.get(index) is some(clue) and move.new_size is none {
+      added[clue.tally] += replay.keys - keys_before
+      if keeps_others and added[clue.tally] > clue.copies { return false }
+      if keeps_places and clue.place is some(at) and replay.slots[at] != dump[at] { return false }
+    }
+
     for at in replay.written {
       has_key = replay.slots[at] is :key(_)
       change = Int(has_key) - Int(is_filled[at])
@@ -112,37 +136,29 @@ pub fn fills_the_same_slots(program: Program, exercise: Exercise, dump: [Slot]) 
   replay.slots.size == dump.size and to_fill == 0 and to_free == 0
 }
 
+// A program that shifts leaves no tombstone, so a dump that has one rules it out.
+//
 // A growth that copies slots crowds even random keys into one long run, so its replay is slow well
-// before it has the dump's size. This rules most such programs out sooner. Unless they shift, they
-// never move a key, so its last insertion has to leave it in the slot where the dump has it.
-pub fn is_ruled_out_early(program: Program, exercise: Exercise, dump: [Slot]) -> Bool {
+// before it has the dump's size. This rules most such programs out sooner. They never move a key,
+// so its last insertion has to leave it in the slot where the dump has it.
+pub fn is_ruled_out_early(
+  program: Program,
+  exercise: Exercise,
+  dump: [Slot],
+  clues: [Clue],
+) -> Bool {
+  if program.shifts() { return dump.has(:tombstone) }
   first_size = exercise.schedule.sizes[0]
   if program.mistakes.growing != :copies_slots or first_size >= dump.size { return false }
-  if program.shifts() { return dump.has(:tombstone) }
-  places = last_places(exercise.operations, dump)
   var replay = Replay.new(program, first_size)
   for index, operation in exercise.operations {
     move = replay.plan(operation, exercise) catch _ { return true }
     if move.new_size is some(size) and size >= dump.size { break }
     replay.apply(move, exercise.formula) catch _ { return true }
-    if places[index] is some(at) and replay.slots.get(at) != dump[at] { return true }
+    if clues[index].place is some(at) and replay.slots.get(at) != dump[at] { return true }
   }
 
   false
-}
-
-// Gives each operation a slot where the dump has its key, if it's the last to insert that key.
-fn last_places(operations: [Operation], dump: [Slot]) -> List<Size?> {
-  var unclaimed = Map<Int, Size>(), places = List<Size?>.filled(operations.size, none)
-  for at, slot in dump {
-    if slot is :key(key) { unclaimed[key] = at }
-  }
-
-  for index, operation in reverse operations {
-    if operation.action is :insert { places[index] = unclaimed.swap_remove(operation.key) }
-  }
-
-  places
 }
 
 // Returns the index of the first operation after which the two programs' tables differ. It never
@@ -176,8 +192,8 @@ fn Replay.new(program: Program, size: Size, stage: Size = 0) -> Replay {
   }
 }
 
-inline fn Replay.plan(self, operation: Operation, exercise: Exercise) -> Move {
-  spec is_correct = @is_fit_for(exercise) and exercise.operations.has(operation)
+inline fn Replay.plan(edit self, operation: Operation, exercise: Exercise) -> Move {
+  spec is_correct = (old self).is_fit_for(exercise) and exercise.operations.has(operation)
   claim if is_correct {
     succeeds and @is_ready(operation.key, result.home, exercise.formula)
   }
@@ -207,9 +223,8 @@ inline fn Replay.plan(self, operation: Operation, exercise: Exercise) -> Move {
     @home_of(key, exercise.formula)
   }
 
-  grows = operation.action is :insert
-    and @is_overloaded(exercise.schedule)
-    and @search(key, home).found is none
+  grows =
+    operation.action is :insert and @is_overloaded(exercise.schedule) and @find(key, home) is none
   new_size: Int? = if grows { exercise.schedule.sizes[@stage + 1] } else { none }
   Move { action: operation.action, key, home, new_size }
 }
@@ -341,22 +356,26 @@ inline fn Replay.insert(edit self, key: Int, home: Size) {
 }
 
 // Returns none if the key is already there, or the program finds no room for it.
-inline fn Replay.slot_to_fill(self, key: Int, home: Size) -> Size? {
-  match @program.mistakes.inserting {
-    none => @free_slot(@search(key, home))
-    some(:overwrites) => home
-    some(:gives_up) => if @slots[home] is :key(_) { none } else { home }
-    some(:never_compares) => @free_slot(@search(none, home))
-    some(:takes_first_tombstone) => @free_slot(@search(key, home, stops_at_tombstone: true))
-    some(:never_reuses) => @search(key, home).empty
+inline fn Replay.slot_to_fill(edit self, key: Int, home: Size) -> Size? {
+  end = try match @program.mistakes.inserting {
+    none => @search_for_room(key, home)
+    some(:overwrites) => return home
+    some(:gives_up) => home
+    some(:never_compares) => @search_for_room(none, home)
+    some(:takes_first_tombstone) => @search(key, home, :at_free)
+    some(:never_reuses) => @search(key, home, :at_empty)
   }
+
+  if @slots[end] is :key(_) { none } else { end }
 }
 
-fn Replay.free_slot(self, search: Search) -> Size? {
-  match @program.style.method {
-    :keeps_tombstones => search.empty else search.first_tombstone
-    :reuses_tombstones | :shifts_back => search.first_tombstone else search.empty
-  }
+// Returns the key's slot if a search finds it, and otherwise the free slot that the style picks.
+inline fn Replay.search_for_room(edit self, key: Int?, home: Size) -> Size? {
+  first = try @search(key, home, :at_free)
+  if @slots[first] is not :tombstone { return first }
+  if @program.style.method is :keeps_tombstones { return @search(key, home, :at_empty) else first }
+  wanted = key else return first
+  @find(wanted, home) else first
 }
 
 fn Replay.delete(edit self, key: Int, home: Size) {
@@ -375,51 +394,52 @@ fn Replay.delete(edit self, key: Int, home: Size) {
   }
 }
 
-fn Replay.slot_to_delete(self, key: Int, home: Size) -> Size? {
+fn Replay.slot_to_delete(edit self, key: Int, home: Size) -> Size? {
   match @program.mistakes.deleting {
     some(:takes_home_slot) => if @slots[home] is :key(_) { home } else { none }
     some(:never_probes) => if @slots[home] == :key(key) { home } else { none }
-    some(:stops_at_tombstone) => @search(key, home, stops_at_tombstone: true).found
-    else => @search(key, home).found
+    some(:stops_at_tombstone) => @find(key, home, :at_free)
+    else => @find(key, home)
   }
 }
 
-// Makes as many attempts as there are slots. With no key, it only looks for room.
-fn Replay.search(self, key: Int?, home: Size, stops_at_tombstone: Bool = false) -> Search {
-  spec is_correct = @is_healthy() and not stops_at_tombstone and home < @slots.size
-  claim if is_correct and key is some(wanted) and @agrees(wanted, home) {
-    @is_complete(result, wanted, home)
+// Returns the key's slot, if a search gets there.
+inline fn Replay.find(edit self, key: Int, home: Size, stop: Stop = :at_empty) -> Size? {
+  if @index is some(index) and not index.has(key) { return none }
+  end = try @search(key, home, stop)
+  if @slots[end] == :key(key) { end } else { none }
+}
+
+// Returns the first slot on the program's way that has the key, or that stops the search. With no
+// key, it only looks for room.
+inline fn Replay.search(edit self, key: Int?, home: Size, stop: Stop) -> Size? {
+  if @index is some(index) and index.search(@slots, key, home, stop) is :known(end) { return end }
+  (end, attempts) = @walk(key, home, stop)
+  @delay += attempts - quick_search
+
+  // By now, making an index takes no longer than the searches have lost.
+  if @delay > quick_search * @slots.size and @index is none {
+    @index = Index.new(@slots, @program.mistakes.probing)
   }
 
-  var at = home, first_tombstone: Size? = none
+  end
+}
+
+fn Replay.drop_index(edit self) {
+  @index = none
+  @delay = 0
+}
+
+// Searches a slot at a time, and also returns how many attempts it made. It makes at most as many
+// as there are slots.
+inline fn Replay.walk(self, key: Int?, home: Size, stop: Stop) -> (Size?, Size) {
+  var at = home
   for attempt in 1..=@slots.size {
-    invariant if is_correct {
-      at < @slots.size and distance(home, at, @slots.size) == attempt - 1
-    }
-
-    invariant if is_correct {
-      every seen in 0..@slots.size {
-        if distance(home, seen, @slots.size) < attempt - 1 {
-          match @slots[seen] {
-            :empty => false
-            :tombstone => first_tombstone is not none
-            :key(held) => key != held
-          }
-        }
-      }
-    }
-
-    match @slots[at] {
-      :key(held) => if key == held { return Search { found: at } }
-      :empty => return Search { empty: at, first_tombstone }
-      :tombstone if stops_at_tombstone => return Search { first_tombstone: at }
-      :tombstone => if first_tombstone is none { first_tombstone = at }
-    }
-
-    at = next_probe(@program.mistakes.probing, at, attempt, @slots.size) else break
+    if stop.ends(key, @slots[at]) { return (at, attempt) }
+    at = next_probe(@program.mistakes.probing, at, attempt, @slots.size) else return (none, attempt)
   }
 
-  Search { first_tombstone }
+  (none, @slots.size)
 }
 
 // Returns the slot to try after `at`, or none if the program gives up. Attempts count from 1.
@@ -503,6 +523,7 @@ fn Replay.shift_back(edit self, deleted: Size) {
     }
 
     if moves {
+      if @written.size == long_shift { @drop_index() }
       @write(hole, :key(key), home)
       hole = at
     }
@@ -519,6 +540,7 @@ fn Replay.shift_back(edit self, deleted: Size) {
 fn Replay.write(edit self, at: Size, slot: Slot, home: Size) {
   @keys += Int(slot is :key(_)) - Int(@slots[at] is :key(_))
   @tombstones += Int(slot is :tombstone) - Int(@slots[at] is :tombstone)
+  if edit @index is some(index) { index.replace(at, @slots[at], slot) }
   @slots[at] = slot
   @homes[at] = home
   @at_home[at] = if slot is :key(_) and home == at { 1 } else { 0 }

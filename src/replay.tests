@@ -1,6 +1,7 @@
+import ./clues { clues_from }
 import ./helpers {
-  Sizing, SmallSize, Step, can_run, exercise_from, exercise_of, keys_of, layout_of, schedule_of,
-  scheduled, slots_of,
+  Sizing, SmallSize, Step, can_run, each_table, exercise_from, exercise_of, keys_of, layout_of,
+  schedule_of, scheduled, slots_of,
 }
 import ./program { Growing, Mistakes, Style, Timing }
 import ./reach
@@ -147,8 +148,8 @@ test "stopping early gives the answer that a whole replay does" (
   exercise = exercise_from(steps, size)
   if not can_run(student, exercise) { return }  // It leaves no dump.
   dump = final_slots(student, exercise)
-  expect fills_the_same_slots(student, exercise, dump)
-  expect fills_the_same_slots(other, exercise, dump)
+  expect fills_the_same_slots(student, exercise, dump, [])
+  expect fills_the_same_slots(other, exercise, dump, [])
     == (can_run(other, exercise) and filled(final_slots(other, exercise)) == filled(dump))
 }
 
@@ -286,16 +287,20 @@ test "stopping early gives the answer that a whole replay does, when tables grow
   exercise = sizing.exercise(steps)
   if not can_run(student, exercise) { return }  // It leaves no dump.
   dump = final_slots(student, exercise)
-  expect fills_the_same_slots(student, exercise, dump)
-  expect fills_the_same_slots(other, exercise, dump)
+  expect fills_the_same_slots(student, exercise, dump, [])
+  expect fills_the_same_slots(other, exercise, dump, [])
     == (can_run(other, exercise) and filled(final_slots(other, exercise)) == filled(dump))
+}
+
+fn is_ruled_out_by(dump: [Slot], program: Program, exercise: Exercise) -> Bool {
+  is_ruled_out_early(program, exercise, dump, clues_from(dump, exercise.operations))
 }
 
 test "a program that copies slots is ruled out by a key that's elsewhere in the dump" {
   exercise = scheduled("insert 4 1 2;delete 1", schedule_of("3,7", "2/3"), 7)
   copier = growing_wrongly(:copies_slots)
-  expect is_ruled_out_early(copier, exercise, slots_of("- X 2 - 4 - -"))
-  expect not is_ruled_out_early(copier, exercise, slots_of("2 4 X - - - -"))
+  expect is_ruled_out_by(slots_of("- X 2 - 4 - -"), copier, exercise)
+  expect not is_ruled_out_by(slots_of("2 4 X - - - -"), copier, exercise)
 }
 
 test "it's never ruled out by its own table" (student: Program, steps: List<Step>, sizing: Sizing) {
@@ -304,6 +309,88 @@ test "it's never ruled out by its own table" (student: Program, steps: List<Step
     mistakes = Mistakes { ..student.mistakes, growing: :copies_slots }
     copier = Program { ..student, style, mistakes }
     if not can_run(copier, exercise) { continue }  // It leaves no dump.
-    expect not is_ruled_out_early(copier, exercise, final_slots(copier, exercise))
+    expect not is_ruled_out_by(final_slots(copier, exercise), copier, exercise)
   }
+}
+
+fn fits_the_clues(program: Program, exercise: Exercise, dump: [Slot]) -> Bool {
+  fills_the_same_slots(program, exercise, dump, clues_from(dump, exercise.operations))
+}
+
+test "a key that's left behind, or is in another slot, goes against the clues" {
+  (mistakes, operations, slots) = each(
+    (Mistakes { deleting: :does_nothing }, "insert 0;delete 0", "3 - -"),
+    (Mistakes { inserting: :never_compares }, "insert 0 0", "3 0 -"),
+    (Mistakes { hashing: :starts_late }, "insert 0 1 2", "0 1 2"),
+  )
+  (program, dump) = (Program { style: :reuses_tombstones, mistakes }, slots_of(slots))
+  expect fills_the_same_slots(program, exercise_of(operations, 3), dump, [])
+  expect not fits_the_clues(program, exercise_of(operations, 3), dump)
+}
+
+test "no program goes against the clues of its own table, or is ruled out by it" (
+  student: Program,
+  steps: List<Step>,
+  size: SmallSize,
+  sizing: Sizing,
+) {
+  for exercise in [exercise_from(steps, size), sizing.exercise(steps)] {
+    if not can_run(student, exercise) { continue }  // It leaves no dump.
+    dump = final_slots(student, exercise)
+    expect fits_the_clues(student, exercise, dump) and not is_ruled_out_by(dump, student, exercise)
+  }
+}
+
+// These tables are too small to be given an index, so the tests give them one.
+fn Replay.make_index(edit self) { @index = Index.new(@slots, @program.mistakes.probing) }
+
+test "every search of an indexed table ends where a walk does" {
+  each_table(each(1..=5), [:empty, :tombstone, :key(0), :key(1)], slots => {
+    for probing in [none] + Probing.all.map(mistake => some(mistake)) {
+      mistakes = Mistakes { probing }
+      var replay = Replay.new(Program { style: :keeps_tombstones, mistakes }, slots.size)
+      for at, slot in slots { replay.write(at, slot, at) }
+      replay.make_index()
+      for home in 0..slots.size {
+        for stop in Stop.all {
+          for key in [none, some(0)] {
+            expect replay.search(key, home, stop) == replay.walk(key, home, stop).0
+          }
+        }
+      }
+    }
+  })
+}
+
+test "an index changes no program's table, whenever it's made" (
+  program: Program,
+  steps: List<Step>,
+  size: SmallSize,
+  made_at: SmallSize,
+) {
+  exercise = exercise_from(steps, size)
+  if not can_run(program, exercise) { return }
+  var replay = Replay.new(program, size)
+  for done, operation in exercise.operations {
+    if done + 1 == made_at { replay.make_index() }
+    move = replay.plan(operation, exercise)
+    replay.apply(move, exercise.formula)
+  }
+
+  expect replay.slots == final_slots(program, exercise)
+}
+
+test "long searches bring an index, and a long shift drops it" {
+  size = 200
+  keys = List.filled_by(size, at => at * size)
+  var replay = Replay.new(Program { style: :shifts_back }, size)
+  for done, key in keys {
+    replay.insert(key, 0)
+    if done < quick_search { expect replay.index is none }
+  }
+
+  expect replay.index is not none
+  replay.written.clear()
+  replay.delete(0, 0)
+  expect replay.index is none and keys_of(replay.slots) == keys[1..]
 }

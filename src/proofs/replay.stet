@@ -73,32 +73,6 @@ spec fn Replay.keeps_homes(self, before: Replay, key: Int, home: Int) -> Bool {
   }
 }
 
-// Whether a key with this home can go in this slot, and still be found.
-spec fn Replay.is_room(self, home: Int, at: Int) -> Bool {
-  0 <= at < @slots.size and @slots[at] is not :key(_) and every slot in 0..@slots.size {
-    if is_on_the_way(home, slot, at) { @slots[slot] is not :empty }
-  }
-}
-
-// Whether a search finds the key if it's there, and otherwise offers room if there's any.
-spec fn Replay.is_complete(self, search: Search, key: Int, home: Int) -> Bool {
-  if search.found is some(at) {
-    return at < @slots.size
-      and @slots[at] == :key(key)
-      and search.empty is none
-      and search.first_tombstone is none
-  }
-
-  not @slots.has(:key(key))
-    and (if search.empty is some(at) { @is_room(home, at) })
-    and (if search.first_tombstone is some(at) { @is_room(home, at) })
-    and if search.empty is none and search.first_tombstone is none { is_full(@slots) }
-}
-
-spec fn is_full(slots: [Slot]) -> Bool {
-  every slot in slots { slot is :key(_) }
-}
-
 spec fn key_count(slots: [Slot]) -> Int { slots.count(slot => slot is :key(_)) }
 
 // Whether no key has come, gone, moved or changed its home.

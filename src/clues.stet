@@ -1,0 +1,35 @@
+// What a dump says about the tables that led to it, so that a wrong replay can be dropped early.
+import ./operations { Operation }
+import ./slots { Slot }
+
+// It's about one operation's key, just after that operation.
+pub data Clue {
+  tally: Size,   // A number for the key, which is below the number of operations.
+  copies: Int,   // How many copies of it the dump has, or later deletions could remove.
+  place: Size?,  // A slot where the dump has it, if this is its last insertion.
+}
+
+// Returns one for each operation.
+pub fn clues_from(dump: [Slot], operations: [Operation]) -> List<Clue> {
+  var dumped = Map<Int, Clue>(), seen = Map<Int, Clue>(), clues = List<Clue>()
+  for at, slot in dump {
+    if slot is :key(key) {
+      dumped.get_or_insert(key, Clue { tally: 0, copies: 0, place: at }).copies += 1
+    }
+  }
+
+  for operation in reverse operations {
+    tally = seen.size
+    edit clue = seen.get_or_insert_by(operation.key, () => {
+      last = dumped.get(operation.key)
+      Clue { tally, copies: last?.copies else 0, place: last?.place }
+    })
+
+    place = if operation.action is :insert { clue.place.take() } else { none }
+    clues.push(Clue { ..clue, place })
+    clue.copies += Int(operation.action is :delete)
+  }
+
+  clues.reverse()
+  clues
+}
