@@ -1,5 +1,6 @@
 // Says where a search ends, without trying each slot on its way. That way is long in a table that
 // tombstones have filled, however few keys it has.
+import ./layout { is_on_the_way }
 import ./program { Probing }
 import ./slots { Slot }
 
@@ -15,15 +16,24 @@ pub inline fn Stop.ends(self, key: Int?, slot: Slot) -> Bool {
   }
 }
 
+// Whether a search by linear probing ends at `end`, or nowhere if that's none.
+pub spec fn is_end(end: Size?, slots: [Slot], key: Int?, home: Int, stop: Stop) -> Bool {
+  at = end else return every slot in slots { not stop.ends(key, slot) }
+  at < slots.size and stop.ends(key, slots[at]) and every passed in 0..slots.size {
+    if is_on_the_way(home, passed, at) { not stop.ends(key, slots[passed]) }
+  }
+}
+
 // A mistaken program can store a key twice, and so does a shift for a moment. `latest` is the slot
 // that the key last went into, which it may have left if it had two.
 type Copies { count: Int, latest: Size }
 
 // Has a 1 at each place where a search stops. Bytes are quick to scan.
 type Stops { marks: List<u8>, count: Int }
+  claim @count == @marks.count(mark => mark == 1)
 
 fn Stops.set(edit self, place: Size, is_stop: Bool) {
-  @count += Int(is_stop) - @marks[place]
+  @count += Int(is_stop) - Int(@marks[place] == 1)
   @marks[place] = u8(is_stop)
 }
 
@@ -32,15 +42,53 @@ pub type Index { probing: Probing?, keys: Map<Int, Copies>, empty: Stops, free: 
 // The slot where a search ends, or none if it runs out of attempts.
 pub type Answer = known(Size?) | unknown
 
+// Whether it's up to date. Nothing is said of the marks for a mistaken way to probe.
+pub spec fn Index.describes(self, slots: [Slot], probing: Probing?) -> Bool {
+  @probing == probing
+    and @empty.marks.size == slots.size
+    and @free.marks.size == slots.size
+    and (every key: Int {
+      if @keys.get(key) is some(copies) {
+        copies.count == slots.count(slot => slot == :key(key))
+      } else {
+        not slots.has(:key(key))
+      }
+    })
+    and if probing is none {
+      every at in 0..slots.size {
+        (@empty.marks[at] == 1) == (slots[at] is :empty)
+          and (@free.marks[at] == 1) == (slots[at] is not :key(_))
+      }
+    }
+}
+
 pub fn Index.new(slots: [Slot], probing: Probing?) -> Index {
+  claim result.describes(slots, probing)
+
   all = Stops { marks: List.filled(slots.size, 1), count: slots.size }
   var index = Index { probing, keys: Map(), empty: all, free: all }
-  for at, slot in slots { index.replace(at, :empty, slot) }
+  spec var filled = slots.map(_ => Slot.empty)
+  for at, slot in slots {
+    invariant index.describes(filled, probing) and filled.size == slots.size
+    invariant every i in 0..slots.size {
+      filled[i] == if i < at { slots[i] } else { :empty }
+    }
+
+    index.replace(at, :empty, slot)
+    spec filled = filled.with_item_at(at, slot)
+  }
+
   index
 }
 
 // Has to be told of each write to the table.
 pub fn Index.replace(edit self, at: Size, was: Slot, slot: Slot) {
+  claim every slots: [Slot] {
+    if (old self).describes(slots, old @probing) and at < slots.size and slots[at] == was {
+      @describes(slots.with_item_at(at, slot), old @probing)
+    }
+  }
+
   if was is :key(key) {
     edit copies = @keys.get(key) else panic("each key is listed")
     copies.count -= 1
@@ -61,6 +109,10 @@ pub fn Index.has(self, key: Int) -> Bool { @keys.has(key) }
 
 // It can't tell which copy of a key comes first, or follow steps that grow.
 pub fn Index.search(self, slots: [Slot], key: Int?, home: Size, stop: Stop) -> Answer {
+  claim if @describes(slots, none) and home < slots.size and result is :known(end) {
+    is_end(end, slots, key, home, stop)
+  }
+
   size = slots.size
   stops = if stop is :at_empty { @empty } else { @free }
   var goal = size  // The key's place, if it has one.

@@ -4,7 +4,7 @@ part proofs/replay
 import ./clues { Clue }
 import ./exercise { Exercise, has_just }
 import ./formula { Formula }
-import ./index { Index, Stop }
+import ./index { Index, Stop, is_end }
 import ./layout { is_on_the_way }
 import ./operations { Action, Homes, Operation, homes_of }
 import ./program { Hashing, Mistakes, Probing, Program }
@@ -33,6 +33,7 @@ type Replay {
 }
   claim @homes.size == @slots.size and @at_home.size == @slots.size
   claim @keys == key_count(@slots)
+  claim if @index is some(index) { index.describes(@slots, @program.mistakes.probing) }
   claim every at in 0..@slots.size {
     (@at_home[at] != 0) == (@slots[at] is :key(_) and @homes[at] == at)
   }
@@ -413,6 +414,10 @@ inline fn Replay.find(edit self, key: Int, home: Size, stop: Stop = :at_empty) -
 // Returns the first slot on the program's way that has the key, or that stops the search. With no
 // key, it only looks for room.
 inline fn Replay.search(edit self, key: Int?, home: Size, stop: Stop) -> Size? {
+  claim if @program.mistakes.probing is none and home < @slots.size {
+    is_end(result, @slots, key, home, stop)
+  }
+
   if @index is some(index) and index.search(@slots, key, home, stop) is :known(end) { return end }
   (end, attempts) = @walk(key, home, stop)
   @delay += attempts - quick_search
@@ -433,8 +438,21 @@ fn Replay.drop_index(edit self) {
 // Searches a slot at a time, and also returns how many attempts it made. It makes at most as many
 // as there are slots.
 inline fn Replay.walk(self, key: Int?, home: Size, stop: Stop) -> (Size?, Size) {
+  spec is_linear = @program.mistakes.probing is none and home < @slots.size
+  claim if is_linear { is_end(result.0, @slots, key, home, stop) }
+
   var at = home
   for attempt in 1..=@slots.size {
+    invariant if is_linear {
+      at < @slots.size and distance(home, at, @slots.size) == attempt - 1
+    }
+
+    invariant if is_linear {
+      every seen in 0..@slots.size {
+        if distance(home, seen, @slots.size) < attempt - 1 { not stop.ends(key, @slots[seen]) }
+      }
+    }
+
     if stop.ends(key, @slots[at]) { return (at, attempt) }
     at = next_probe(@program.mistakes.probing, at, attempt, @slots.size) else return (none, attempt)
   }
