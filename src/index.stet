@@ -70,6 +70,8 @@ pub fn Index.new(slots: [Slot], probing: Probing?) -> Index {
   spec var filled = slots.map(_ => Slot.empty)
   for at, slot in slots {
     invariant index.describes(filled, probing) and filled.size == slots.size
+
+    // It describes an empty table at first, and the slots are written into that one at a time.
     invariant every i in 0..slots.size {
       filled[i] == if i < at { slots[i] } else { :empty }
     }
