@@ -143,9 +143,9 @@ its keys. It has to be a whole number of at least 1.
   - Tabs work as spaces. But in a one-line dump without commas, a tab is refused if it has no slot
     before it, since the previous tab or the start of the line. A single tab after the last slot is
     fine. **A blank last cell, or blanks between spaces, can only be caught by `--size`.**
-  - Give the student's own markers, as in `--empty -1 --tombstone -2`. Case and padding don't
-    matter, so `0` matches `000`. One that has a `#` is refused. So is a one-line dump whose
-    separators would split a marker or swallow a blank one.
+  - Give the student's own markers, as in `--empty -1 --tombstone -2`. Padding and the case of
+    ASCII letters don't matter, so `0` matches `000`. One that has a `#` is refused. So is a one-line
+    dump whose separators would split a marker or swallow a blank one.
   - A marker's brackets and colons belong to it, in any slot, as in `--empty '[]'` or
     `--empty Slot::Empty`. But a line that can be read with them as the list's brackets, or as slot 0's
     colon, is read that way. So `[7]` and `0:7` are the key 7, even if one of them is given as a marker.
@@ -218,19 +218,29 @@ and it's proved that nothing skips that comparison.
   rebuild the dump.
 - That each correct program and each mistake picks the slots that its description says, that every
   mistake that fits is named, and where it first goes wrong.
+- That the shortcuts for speed never change a mistake's table, or drop a replay that gives the dump.
 - Which correct table is nearest, which program wins a tie, the slots that differ, the insertions
   that a full table refuses, and those that are listed as growing it.
 
-test/students.py and test/growing.py compare the printed reports with separately written student
-tables.
+test/students.py, test/growing.py and test/stress.py compare the printed reports with separately
+written student tables.
 
 ## Speed
 Without operations, the time is linear, and a million slots take 0.2 s. With them, it depends on how
 many replays are needed. On four cores, a million slots and 750,000 operations took 0.5 s for a
-correct table, 3 s for one mistake, and 16 s to rule out every pair. When the table doubled its way
-to that size, they took 1.5 s, 14 s and 110 s. No table larger than the dump is ever made.
+correct table, 3 s for one mistake, and 10 s to rule out every pair. When the table doubled its way
+to that size, they took 1.5 s, 17 s and 90 s. No table larger than the dump is ever made.
 
-Replays can take quadratic time when the keys make a long run, whether or not they collide. Ruling
-out every pair took 4 s for 5,000 keys that all collide. It took from 1 to 10 s for 100,000
-consecutive keys, of which half were deleted. A growth that copies slots makes such a run from any
-keys, which slows the replays of that mistake when there are deletions but the dump has no tombstone.
+A nearly empty table is quick too, when many keys have come and gone. A replay indexes its table once
+its searches get long, and is dropped once it has a key that the dump can't account for. With 10,007
+slots and 101,000 operations, ruling out every pair took 1 s. With 100,003 slots and 750,000
+operations, it took 15 s, and a correct table took 0.3 s.
+
+Replays can still take quadratic time in these cases.
+- The keys make a long run and are then deleted, whether or not they collide. Ruling out every pair
+  took from 1 to 10 s for 100,000 consecutive keys, of which half were deleted.
+- One key is inserted and deleted over and over, since the index can't follow steps that grow, as in
+  quadratic probing. With 10,007 slots and 100,000 operations, every pair took 8 s.
+- A mistake in growing crowds the keys into one long run, as copying slots does. Every pair took 21 s
+  for 100,000 random keys in a table that doubled at a load of 0.75. A large dump that has no
+  tombstone, after many deletions, can take minutes with `--grow`.
