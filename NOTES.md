@@ -47,5 +47,6 @@
 - The formula is refused if, for a key in either file, it gives no slot of the table, divides by zero, has a negative exponent or needs more than 128 bits. Its result is never reduced to fit. With `--grow`, an operation's key is tried at every listed size, and a dump's key only at the dump's.
 - If an option is given twice, only the last counts.
 - The brackets around a list aren't slots, so a tab can't follow just a bracket. A line that has only tabs is blank, and is skipped.
+- A lone line whose first colon may be a marker's is held to a list's rules for `#` and tabs. So with `--empty :empty`, `0 :empty # 2` is refused.
 - A line in either file ends with LF, CR LF or CR.
 - Inserting a key that's also the `--empty` or `--tombstone` marker is refused.
