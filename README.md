@@ -149,6 +149,7 @@ its keys. It has to be a whole number of at least 1.
   - A marker's brackets and colons belong to it, in any slot, as in `--empty '[]'` or
     `--empty Slot::Empty`. But a line that can be read with them as the list's brackets, or as slot 0's
     colon, is read that way. So `[7]` and `0:7` are the key 7, even if one of them is given as a marker.
+    With `--empty :empty`, the line `0 :empty` is one empty slot, which `--size 2` catches.
 - **The formula** is written as in `h(k) = (3k + 1) mod m`, and the `h(k) =` is optional. The key is
   `k`, `x` or `key`, and the number of slots is `m` or `size`. It can use whole numbers,
   parentheses, `+ - * /`, `mod` or `%`, `^` or `**` for a power, and `abs(...)`. `mod` binds as `*`
