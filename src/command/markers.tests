@@ -1,6 +1,6 @@
 // The student's own markers, from --empty and --tombstone.
 import server/scenarios { run_command }
-import ../main { check, refused, with_files }
+import ../main { check, printed, refused, with_files }
 
 test "a marker counts whatever its case or padding" with scenarios {
   (options, dump, plain) = each(
@@ -30,6 +30,26 @@ test "a marker's brackets and colons belong to it" with scenarios {
   with_files([], () => {
     run = run_command("- --hash 'k mod m' {options}", input: dump)
     expect run.exit_code == 0 and run == check(plain)
+  })
+}
+
+test "a list's brackets can enclose a marker's" with scenarios {
+  with_files([], () => {
+    expect run_command("- --hash 'k mod m' --empty '[]'", input: "[[], 1, 2, []]\n")
+      == printed(0, """
+        PASS: every key can be found, and an insertion order explains the table.
+        The table has 4 slots, with 2 keys and 0 tombstones.
+
+        Insertion order
+          insert 1 2
+        """)
+  })
+}
+
+test "a line that can be read two ways is one slot, which --size catches" with scenarios {
+  with_files([], () => {
+    expect run_command("- --hash 'k mod m' --empty :empty --size 2", input: "0 :empty\n")
+      == refused("dump: the dump has 1 slot, but --size is 2")
   })
 }
 

@@ -49,6 +49,60 @@ test "emptying a slot isn't blamed until the next slot has a key" with scenarios
   })
 }
 
+test "probing that doesn't wrap around is named" with scenarios {
+  with_files([("ops", "insert 5 12\ninsert 19 2\n")], () => {
+    run = check_with("--hash 'k mod 7' --empty -1 --tombstone -2", "[-1, -1, 2, -1, -1, 5, 12]\n")
+    expect run == printed(1, """
+      FAIL: the table isn't what the operations should give.
+      The table has 7 slots, with 3 keys and 0 tombstones.
+
+      Mistakes that reproduce the dump
+        - probing gives up at the last slot, and doesn't wrap around
+          It first goes wrong at 'insert 19', on line 2.
+
+      Operations
+        Should be there: 19.
+        Against the nearest correct table:
+          slot 0 has nothing in place of 19
+
+      Insertion order
+        insert 2 5 12
+
+      What had to come first, unless a deleted key's slot was reused
+        5 before 12
+      """)
+  })
+}
+
+test "each mistake that would store a key twice is named" with scenarios {
+  with_files([], () => {
+    expect check_against("5 5 - - -\n", "insert 0 5\ndelete 0\ninsert 5\n") == printed(1, """
+      FAIL: some keys are stored more than once.
+      The table has 5 slots, with 2 keys and 0 tombstones.
+
+      Mistakes that reproduce the dump
+        - deletion empties the slot, with no tombstone or shifting
+          It first goes wrong at 'delete 0', on line 2.
+        - insertion never checks whether the key is already there
+          Replayed with tombstones that insertions reuse.
+          It first goes wrong at 'insert 5', on line 3.
+        - insertion takes the first tombstone, without looking further for the key
+          Replayed with tombstones that insertions reuse.
+          It first goes wrong at 'insert 5', on line 3.
+
+      Duplicate keys
+        5 is in slots 0 and 1.
+
+      Operations
+        Against the nearest correct table, with tombstones that insertions reuse:
+          slot 0 has 5 in place of a tombstone
+
+      Insertion order
+        There's none, since inserting never cuts a key off or stores it twice.
+      """)
+  })
+}
+
 test "a mistake that depends on the deletion style says which it was replayed with" with scenarios {
   with_files([], () => {
     expect check_against("- - - 10 - 24 6", "insert 10 17 24 6\ndelete 17").stdout.contains("""

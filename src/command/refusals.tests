@@ -25,6 +25,8 @@ test "a formula that's wrong, or doesn't fit the dump, is refused" with scenario
       == refused("formula, column 6: expected a number, k, m or '('")
     expect run_command("dump --hash 'k mod 11'")
       == refused("for key 7, the formula gives 7, but the dump's slots are 0 to 2")
+    expect run_command("- --hash 'k mod 11'", input: "- 8 - - - - -\n")
+      == refused("for key 8, the formula gives 8, but the dump's slots are 0 to 6")
     expect run_command("dump --hash k/0") == refused("for key 7, the formula divides by zero")
     expect run_command("dump --hash 2^-k")
       == refused("for key 7, the formula has a negative exponent")

@@ -24,6 +24,28 @@ test "unreachable and duplicate keys are shown" with scenarios {
   })
 }
 
+test "each key that an empty slot cuts off is shown, even past a tombstone" with scenarios {
+  with_files([], () => {
+    expect check("7 7 - 14 X 21 -\n") == printed(1, """
+      FAIL: some keys can't be found.
+      The table has 7 slots, with 4 keys and 1 tombstone.
+
+      Mistakes that reproduce the dump
+        Give the operations with --ops to have the common ones replayed.
+
+      Unreachable keys
+        14 is in slot 3, but a search from slot 0 stops at empty slot 2.
+        21 is in slot 5, but a search from slot 0 stops at empty slot 2.
+
+      Duplicate keys
+        7 is in slots 0 and 1.
+
+      Insertion order
+        There's none, since inserting never cuts a key off or stores it twice.
+      """)
+  })
+}
+
 test "a full table that no order explains passes, and shows why there's none" with scenarios {
   with_files([], () => {
     expect check("2 0 1") == printed(0, """
@@ -119,6 +141,27 @@ test "a table that only fails by its slots is said to be possibly sound" with sc
 
       What had to come first, unless a deleted key's slot was reused
         13 before 3
+      """)
+  })
+}
+
+test "a table that shifts keys back passes, from files with CR LF" with scenarios {
+  dump = "0: 18\r\n1: 0\r\n2: null\r\n3: null\r\n4: null\r\n5: null\r\n6: -3\r\n"
+  with_files([], () => {
+    write_file("dump", dump)
+    write_file("ops", "Add 4, -3, 0, 18\r\nlookup 18\r\nremove 4\r\n")
+    expect run_command("dump --hash 'h(k) = (3k + 1) mod m' --ops ops") == printed(0, """
+      PASS: the table is what the operations should give.
+      The table has 7 slots, with 3 keys and 0 tombstones.
+
+      Operations
+        This is exactly the correct table, with deletions that shift later keys back.
+
+      Insertion order
+        insert -3 0 18
+
+      What had to come first, unless a deleted key's slot was reused
+        -3 before 18
       """)
   })
 }
