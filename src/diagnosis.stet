@@ -70,7 +70,7 @@ fn find_program(mistakes: Mistakes, dump: [Slot], exercise: Exercise, clues: [Cl
 }
 
 fn style_matters(mistakes: Mistakes, exercise: Exercise) -> Bool {
-  mistakes.deleting?.overrides_style != true and exercise.has_deletion()
+  mistakes.deleting?.removal is none and exercise.has_deletion()
 }
 
 // Returns the operation at which a suspect parts from the correct program that it follows longest.

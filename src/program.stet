@@ -57,16 +57,20 @@ pub table Inserting     | description: Str {
   never_reuses          | "insertion never reuses a tombstone, even when no slot is empty"
 }
 
-// A mistake that overrides the style decides by itself what a deletion leaves behind.
-pub table Deleting   | overrides_style: Bool | description: Str {
-  clears_slot        | true                  | "deletion empties the slot, with no tombstone or shifting"
-  does_nothing       | true                  | "deletion leaves the key in the table"
-  shifts_all         | true                  | "deletion shifts every later key back, even out of its home"
-  stops_shifting     | true                  | "deletion stops shifting at the first key that's at home"
-  shifts_unwrapped   | true                  | "deletion's test for shifting a key forgets the wraparound"
-  takes_home_slot    | false                 | "deletion removes whichever key is in the home slot"
-  never_probes       | false                 | "deletion only looks in the home slot"
-  stops_at_tombstone | false                 | "deletion gives up at a tombstone"
+// What a deletion does with the slot where it found the key. To vacate it is to leave a tombstone,
+// unless the style tidies that away.
+pub type Removal = vacates | shifts | empties | leaves_key
+
+// A mistake that has a removal overrides the style's. The others are in finding the key.
+pub table Deleting   | removal: Removal? | description: Str {
+  clears_slot        | :empties          | "deletion empties the slot, with no tombstone or shifting"
+  does_nothing       | :leaves_key       | "deletion leaves the key in the table"
+  shifts_all         | :shifts           | "deletion shifts every later key back, even out of its home"
+  stops_shifting     | :shifts           | "deletion stops shifting at the first key that's at home"
+  shifts_unwrapped   | :shifts           | "deletion's test for shifting a key forgets the wraparound"
+  takes_home_slot    | none              | "deletion removes whichever key is in the home slot"
+  never_probes       | none              | "deletion only looks in the home slot"
+  stops_at_tombstone | none              | "deletion gives up at a tombstone"
 }
 
 pub table Growing   | description: Str {
@@ -103,15 +107,13 @@ pub fn programs_with(mistakes: Mistakes, can_grow: Bool) -> List<Program> {
   Style.all.flat_map(style => timings.map(timing => Program { style, timing, mistakes }))
 }
 
-// Whether its deletions shift keys back. Such a program leaves no tombstones.
-pub fn Program.shifts(self) -> Bool {
-  match @mistakes.deleting {
-    some(:clears_slot | :does_nothing) => false
-    some(:shifts_all | :stops_shifting | :shifts_unwrapped) => true
-    some(:takes_home_slot | :never_probes | :stops_at_tombstone) | none =>
-      @style.method is :shifts_back
-  }
+pub fn Program.removal(self) -> Removal {
+  if @mistakes.deleting?.removal is some(mistaken) { return mistaken }
+  if @style.method is :shifts_back { :shifts } else { :vacates }
 }
+
+// Whether its deletions shift keys back. Such a program leaves no tombstones.
+pub fn Program.shifts(self) -> Bool { @removal() is :shifts }
 
 // Whether an operation on one key can remove another, even when the table doesn't grow.
 pub fn Program.removes_other_keys(self) -> Bool {

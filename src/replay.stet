@@ -385,13 +385,11 @@ fn Replay.delete(edit self, key: Int, home: Size) {
   }
 
   at = @slot_to_delete(key, home) else return
-  match @program.mistakes.deleting {
-    some(:clears_slot) => @write(at, :empty, at)
-    some(:does_nothing) => {}
-    some(:shifts_all | :stops_shifting | :shifts_unwrapped) => @shift_back(at)
-    some(:takes_home_slot | :never_probes | :stops_at_tombstone) | none => {
-      if @program.style.method is :shifts_back { @shift_back(at) } else { @vacate(at) }
-    }
+  match @program.removal() {
+    :vacates => @vacate(at)
+    :shifts => @shift_back(at)
+    :empties => @write(at, :empty, at)
+    :leaves_key => {}
   }
 }
 
