@@ -217,6 +217,8 @@ inline fn Replay.plan(edit self, operation: Operation, exercise: Exercise) -> Mo
           }
   }
 
+  // Both ways give the same home. But evaluating the formula is slow, and each operation already
+  // has its result at the dump's size, from when the file was read.
   key = operation.key
   home = if @slots.size == exercise.dump_size {
     hashed(@program.mistakes.hashing, key, operation.homes, @slots.size)
@@ -523,7 +525,7 @@ fn Replay.shift_back(edit self, deleted: Size) {
   }
 
   size = @slots.size
-  var hole = deleted, step: Size = 1
+  var hole = deleted, step: Size = 1, keys_moved = 0
   while step < size {
     invariant if is_correct { @has_shifted(before, deleted, hole, step) }
     invariant if is_correct { @is_clear_of(deleted, hole, step) }
@@ -539,8 +541,9 @@ fn Replay.shift_back(edit self, deleted: Size) {
     }
 
     if moves {
-      if @written.size == long_shift { @drop_index() }
+      if keys_moved == long_shift { @drop_index() }
       @write(hole, :key(key), home)
+      keys_moved += 1
       hole = at
     }
 

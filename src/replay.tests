@@ -390,7 +390,6 @@ test "long searches bring an index, and a long shift drops it" {
   }
 
   expect replay.index is not none
-  replay.written.clear()
   replay.delete(0, 0)
   expect replay.index is none and keys_of(replay.slots) == keys[1..]
 }
