@@ -4,9 +4,9 @@ import ./slots { Slot }
 
 // It's about one operation's key, just after that operation.
 pub data Clue {
-  tally: Size,   // A number for the key, which is below the number of operations.
-  copies: Int,   // How many copies of it the dump has, or later deletions could remove.
-  place: Size?,  // A slot where the dump has it, if this is its last insertion.
+  key_index: Size,  // The different keys are numbered from 0, so that a list can track them.
+  copies: Int,      // How many copies of it the dump has, or later deletions could remove.
+  place: Size?,     // A slot where the dump has it, if this is its last insertion.
 }
 
 // Returns one for each operation.
@@ -14,15 +14,15 @@ pub fn clues_from(dump: [Slot], operations: [Operation]) -> List<Clue> {
   var dumped = Map<Int, Clue>(), seen = Map<Int, Clue>(), clues = List<Clue>()
   for at, slot in dump {
     if slot is :key(key) {
-      dumped.get_or_insert(key, Clue { tally: 0, copies: 0, place: at }).copies += 1
+      dumped.get_or_insert(key, Clue { key_index: 0, copies: 0, place: at }).copies += 1
     }
   }
 
   for operation in reverse operations {
-    tally = seen.size
+    key_index = seen.size
     edit clue = seen.get_or_insert_by(operation.key, () => {
       last = dumped.get(operation.key)
-      Clue { tally, copies: last?.copies else 0, place: last?.place }
+      Clue { key_index, copies: last?.copies else 0, place: last?.place }
     })
 
     place = if operation.action is :insert { clue.place.take() } else { none }

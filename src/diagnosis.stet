@@ -4,7 +4,8 @@ import ./clues { Clue, clues_from }
 import ./exercise { Exercise }
 import ./operations { Operation }
 import ./program { Mistakes, Program, programs_with }
-import ./replay { fills_the_same_slots, final_slots, first_difference, is_ruled_out_early }
+import ./replay { final_slots, first_difference }
+import ./shortcuts { find_misfit }
 import ./slots { Slot }
 
 pub data Suspect { program: Program, style_matters: Bool, first_wrong: Operation }
@@ -59,11 +60,8 @@ fn find_program(mistakes: Mistakes, dump: [Slot], exercise: Exercise, clues: [Cl
   candidates = programs_with(mistakes, exercise.schedule.can_grow())
   for candidate in candidates {
     if candidate.style != candidates[0].style and not style_matters(mistakes, exercise) { break }
-    if is_ruled_out_early(candidate, exercise, dump, clues) { continue }
-    if fills_the_same_slots(candidate, exercise, dump, clues)
-        and reproduces(candidate, dump, exercise) {
-      return candidate
-    }
+    if find_misfit(candidate, exercise, dump, clues) is not none { continue }
+    if reproduces(candidate, dump, exercise) { return candidate }
   }
 
   none

@@ -121,3 +121,8 @@ pub fn can_run(program: Program, exercise: Exercise) -> Bool {
 pub fn keys_of(slots: [Slot]) -> List<Int> {
   slots.filter_map(slot => if slot is :key(key) { some(key) } else { none })
 }
+
+// A test that loops over these tries a table that doesn't grow, and one that does.
+pub fn fixed_and_growing(steps: [Step], size: Size, sizing: Sizing) -> List<Exercise> {
+  [exercise_from(steps, size), sizing.exercise(steps)]
+}

@@ -1,7 +1,6 @@
 // Runs operations on a table, as a given program would.
 part proofs/replay
 
-import ./clues { Clue }
 import ./exercise { Exercise, has_just }
 import ./formula { Formula }
 import ./index { Index, Stop, is_end }
@@ -18,16 +17,16 @@ const quick_search = 16
 // A shift that moves this many keys is slowed by an index more than its search was sped up.
 const long_shift = 64
 
-type Replay {
+pub type Replay {
   program: Program,
-  slots: List<Slot>,
+  pub readonly slots: List<Slot>,
   homes: List<Size>,  // The home of the key in each slot, so that shifting needn't hash.
   at_home: List<u8>,  // 1 where a key is in its home, and otherwise 0. Bytes are quick to scan.
   stage: Size = 0,    // How many times the table has grown.
-  keys: Int = 0,
+  pub readonly keys: Int = 0,
   tombstones: Int = 0,
   buried: Map<Size, Int> = Map(),  // The key that was deleted in a slot, if growing brings it back.
-  written: List<Size> = [],  // The slots that the latest operation wrote.
+  pub readonly written: List<Size> = [],  // The slots that the latest operation wrote.
   index: Index? = none,  // It's only made once searches are long, since it slows every write.
   delay: Int = 0,  // How many more attempts the searches have made than quick ones would have.
 }
@@ -43,7 +42,7 @@ pub data Crash {}
 
 // What a program is about to do. It has the home that the program takes for the key, and the size
 // that the table grows to, if it does.
-data Move { action: Action, key: Int, home: Size, new_size: Int? }
+pub data Move { action: Action, key: Int, home: Size, new_size: Int? }
 
 // Whether a search finds each key in the table, from the home that the formula gives it.
 pub spec fn finds_every_key(slots: [Slot], formula: Formula) -> Bool {
@@ -85,83 +84,6 @@ pub fn final_slots(program: Program, exercise: Exercise) -> List<Slot> {
   take replay.slots
 }
 
-// Whether the program ends with the dump's size, and keys in just the slots where the dump has
-// them. Once it has that size, even a mistaken insertion fills at most one slot, and a deletion
-// frees at most one. So this stops once too few of either are left, which drops most wrong programs
-// before their searches get long. It never makes a table that's larger than the dump.
-//
-// It also returns false at the first of the clues that the table goes against. That drops a program
-// whose deletions leave keys behind, before they fill its table.
-pub fn fills_the_same_slots(
-  program: Program,
-  exercise: Exercise,
-  dump: [Slot],
-  clues: [Clue],
-) -> Bool {
-  first_size = exercise.schedule.sizes[0]
-
-  // A table that never grows would fill up, and every search would then go all the way around.
-  is_stuck = program.mistakes.growing == :never_grows
-  if first_size > dump.size or (is_stuck and first_size < dump.size) { return false }
-  var replay = Replay.new(program, first_size), is_filled = List.filled(dump.size, false)
-  var insertions = exercise.insertions, deletions = exercise.deletions
-  var to_fill = dump.count(slot => slot is :key(_)), to_free = 0
-  (keeps_others, keeps_places) = (not program.removes_other_keys(), not program.shifts())
-  var added = List.filled(clues.size, 0)  // The copies that each key has gained at the dump's size.
-  for index, operation in exercise.operations {
-    if replay.slots.size == dump.size and (to_fill > insertions or to_free > deletions) {
-      return false
-    }
-
-    move = replay.plan(operation, exercise) catch _ { return false }
-    if move.new_size is some(size) and size > dump.size { return false }
-    keys_before = replay.keys
-    replay.apply(move, exercise.formula) catch _ { return false }
-    insertions -= Int(operation.action is :insert)
-    deletions -= Int(operation.action is :delete)
-    if replay.slots.size < dump.size { continue }
-    if clues.get(index) is some(clue) and move.new_size is none {
-      added[clue.tally] += replay.keys - keys_before
-      if keeps_others and added[clue.tally] > clue.copies { return false }
-      if keeps_places and clue.place is some(at) and replay.slots[at] != dump[at] { return false }
-    }
-
-    for at in replay.written {
-      has_key = replay.slots[at] is :key(_)
-      change = Int(has_key) - Int(is_filled[at])
-      is_filled[at] = has_key
-      if dump[at] is :key(_) { to_fill -= change } else { to_free += change }
-    }
-  }
-
-  replay.slots.size == dump.size and to_fill == 0 and to_free == 0
-}
-
-// A program that shifts leaves no tombstone, so a dump that has one rules it out.
-//
-// A growth that copies slots crowds even random keys into one long run, so its replay is slow well
-// before it has the dump's size. This rules most such programs out sooner. They never move a key,
-// so its last insertion has to leave it in the slot where the dump has it.
-pub fn is_ruled_out_early(
-  program: Program,
-  exercise: Exercise,
-  dump: [Slot],
-  clues: [Clue],
-) -> Bool {
-  if program.shifts() { return dump.has(:tombstone) }
-  first_size = exercise.schedule.sizes[0]
-  if program.mistakes.growing != :copies_slots or first_size >= dump.size { return false }
-  var replay = Replay.new(program, first_size)
-  for index, operation in exercise.operations {
-    move = replay.plan(operation, exercise) catch _ { return true }
-    if move.new_size is some(size) and size >= dump.size { break }
-    replay.apply(move, exercise.formula) catch _ { return true }
-    if clues[index].place is some(at) and replay.slots.get(at) != dump[at] { return true }
-  }
-
-  false
-}
-
 // Returns the index of the first operation after which the two programs' tables differ. It never
 // makes a table that only one of them grows to.
 pub fn first_difference(a: Program, b: Program, exercise: Exercise) -> Size? {
@@ -183,7 +105,7 @@ fn Replay.wrote_otherwise(self, other: Replay) -> Bool {
   @written.any(at => @slots[at] != other.slots[at])
 }
 
-fn Replay.new(program: Program, size: Size, stage: Size = 0) -> Replay {
+pub fn Replay.new(program: Program, size: Size, stage: Size = 0) -> Replay {
   Replay {
     program,
     slots: List.filled(size, :empty),
@@ -193,7 +115,7 @@ fn Replay.new(program: Program, size: Size, stage: Size = 0) -> Replay {
   }
 }
 
-inline fn Replay.plan(edit self, operation: Operation, exercise: Exercise) -> Move {
+pub inline fn Replay.plan(edit self, operation: Operation, exercise: Exercise) -> Move {
   spec is_correct = (old self).is_fit_for(exercise) and exercise.operations.has(operation)
   claim if is_correct {
     succeeds and @is_ready(operation.key, result.home, exercise.formula)
@@ -244,7 +166,7 @@ fn Replay.is_overloaded(self, schedule: Schedule) -> Bool {
   }
 }
 
-inline fn Replay.apply(edit self, move: Move, formula: Formula) {
+pub inline fn Replay.apply(edit self, move: Move, formula: Formula) {
   spec before = old self
   spec is_correct = before.is_ready(move.key, move.home, formula)
     and if move.new_size is some(size) {

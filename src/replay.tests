@@ -1,4 +1,3 @@
-import ./clues { clues_from }
 import ./helpers {
   Sizing, SmallSize, Step, can_run, each_table, exercise_from, exercise_of, keys_of, layout_of,
   schedule_of, scheduled, slots_of,
@@ -137,22 +136,6 @@ test "two programs part at the shortest prefix that gives different tables" (
     == prefixes.find_where(prefix => final_slots(a, prefix) != final_slots(b, prefix))
 }
 
-fn filled(slots: [Slot]) -> List<Bool> { slots.map(slot => slot is :key(_)) }
-
-test "stopping early gives the answer that a whole replay does" (
-  student: Program,
-  other: Program,
-  steps: List<Step>,
-  size: SmallSize,
-) {
-  exercise = exercise_from(steps, size)
-  if not can_run(student, exercise) { return }  // It leaves no dump.
-  dump = final_slots(student, exercise)
-  expect fills_the_same_slots(student, exercise, dump, [])
-  expect fills_the_same_slots(other, exercise, dump, [])
-    == (can_run(other, exercise) and filled(final_slots(other, exercise)) == filled(dump))
-}
-
 // The table has 3 slots and then 7, and grows for its third key.
 fn grows_to(program: Program, operations: Str, dump: Str) -> Bool {
   slots = slots_of(dump)
@@ -276,69 +259,6 @@ test "two programs that grow part at the shortest prefix that gives different ta
   prefixes = List.filled_by(steps.size, last => sizing.exercise(steps[..last + 1]))
   expect first_difference(a, b, exercise)
     == prefixes.find_where(prefix => final_slots(a, prefix) != final_slots(b, prefix))
-}
-
-test "stopping early gives the answer that a whole replay does, when tables grow" (
-  student: Program,
-  other: Program,
-  steps: List<Step>,
-  sizing: Sizing,
-) {
-  exercise = sizing.exercise(steps)
-  if not can_run(student, exercise) { return }  // It leaves no dump.
-  dump = final_slots(student, exercise)
-  expect fills_the_same_slots(student, exercise, dump, [])
-  expect fills_the_same_slots(other, exercise, dump, [])
-    == (can_run(other, exercise) and filled(final_slots(other, exercise)) == filled(dump))
-}
-
-fn is_ruled_out_by(dump: [Slot], program: Program, exercise: Exercise) -> Bool {
-  is_ruled_out_early(program, exercise, dump, clues_from(dump, exercise.operations))
-}
-
-test "a program that copies slots is ruled out by a key that's elsewhere in the dump" {
-  exercise = scheduled("insert 4 1 2;delete 1", schedule_of("3,7", "2/3"), 7)
-  copier = growing_wrongly(:copies_slots)
-  expect is_ruled_out_by(slots_of("- X 2 - 4 - -"), copier, exercise)
-  expect not is_ruled_out_by(slots_of("2 4 X - - - -"), copier, exercise)
-}
-
-test "it's never ruled out by its own table" (student: Program, steps: List<Step>, sizing: Sizing) {
-  exercise = sizing.exercise(steps)
-  for style in Style.all {
-    mistakes = Mistakes { ..student.mistakes, growing: :copies_slots }
-    copier = Program { ..student, style, mistakes }
-    if not can_run(copier, exercise) { continue }  // It leaves no dump.
-    expect not is_ruled_out_by(final_slots(copier, exercise), copier, exercise)
-  }
-}
-
-fn fits_the_clues(program: Program, exercise: Exercise, dump: [Slot]) -> Bool {
-  fills_the_same_slots(program, exercise, dump, clues_from(dump, exercise.operations))
-}
-
-test "a key that's left behind, or is in another slot, goes against the clues" {
-  (mistakes, operations, slots) = each(
-    (Mistakes { deleting: :does_nothing }, "insert 0;delete 0", "3 - -"),
-    (Mistakes { inserting: :never_compares }, "insert 0 0", "3 0 -"),
-    (Mistakes { hashing: :starts_late }, "insert 0 1 2", "0 1 2"),
-  )
-  (program, dump) = (Program { style: :reuses_tombstones, mistakes }, slots_of(slots))
-  expect fills_the_same_slots(program, exercise_of(operations, 3), dump, [])
-  expect not fits_the_clues(program, exercise_of(operations, 3), dump)
-}
-
-test "no program goes against the clues of its own table, or is ruled out by it" (
-  student: Program,
-  steps: List<Step>,
-  size: SmallSize,
-  sizing: Sizing,
-) {
-  for exercise in [exercise_from(steps, size), sizing.exercise(steps)] {
-    if not can_run(student, exercise) { continue }  // It leaves no dump.
-    dump = final_slots(student, exercise)
-    expect fits_the_clues(student, exercise, dump) and not is_ruled_out_by(dump, student, exercise)
-  }
 }
 
 // These tables are too small to be given an index, so the tests give them one.
