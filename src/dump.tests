@@ -221,3 +221,13 @@ test "a marker's punctuation doesn't hide what's wrong with a list" {
   found = reason_for(text, Markers { empty: marker })
   expect found?.starts_with(reason) == true
 }
+
+test "a list is refused first for a '#', then for a marker, and then for a tab" {
+  (text, reason) =
+    each(("1\t\t2 # 3", "'#' may"), ("1\t\t2", "the marker"), ("0\t\t:empty", "the marker"))
+  expect reason_for(text, Markers { empty: ":empty", tombstone: "" })?.starts_with(reason) == true
+}
+
+test "a line that's read as slot 0 has no separators to swallow a marker" {
+  expect parse("0 :empty", Markers { empty: ":empty", tombstone: "" }) == [:empty]
+}

@@ -3,7 +3,7 @@
 // A line that has something on it. Lines are numbered from 1.
 pub data Line {
   number: Int,
-  text: Str,     // Without its comment or its padding.
+  text: Str,     // Up to any '#', and without its padding.
   written: Str,  // As it is in the file.
 }
 
@@ -23,7 +23,8 @@ pub fn content_lines(text: Str) -> List<Line> {
   lines
 }
 
-pub fn Line.has_comment(self) -> Bool { @written.has('#') }
+// Whether it has a '#'. In a dump, that may be a slot and not the start of a comment.
+pub fn Line.has_number_sign(self) -> Bool { @written.has('#') }
 
 pub fn Line.error(self, reason: Str) -> BadInput { BadInput { line: @number, reason } }
 

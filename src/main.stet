@@ -14,7 +14,7 @@ import ./operations { Operation, are_hashed_by }
 import ./report
 import ./schedule { Schedule }
 
-// The dump would lose such a marker, and all that follows it on its line.
+// No dump could show such a marker, since a '#' there either starts a comment or is refused.
 type Marker = Text where not it.has('#'), "can't have a '#', since that starts a comment"
 
 type SlotCount = Int where it >= 1, "has to be at least 1"
