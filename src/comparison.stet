@@ -17,26 +17,24 @@ pub type Nearest =
   | table(style: Style?, differences: List<Difference>)  // It has a style if anything was deleted.
   | other_size(Int)  // Every correct table has this size, and the dump doesn't.
 
-pub data Comparison {
-  nearest: Nearest,
-  missing: List<Int>,
-  extra: List<Int>,
-  growths: List<Growth>,
-  refused: List<Operation>,  // Insertions that even a correct table has no room for.
-  added_by: Map<Int, Size>,  // Each key that should be left, and the operation that last added it.
-}
+pub fn Nearest.is_exact(self) -> Bool { self is :table(_, differences) and differences.is_empty() }
 
 // What every correct program does, whichever slots it picks.
-data Expected {
-  added_by: Map<Int, Size>,
+pub data Expected {
+  added_by: Map<Int, Size>,  // Each key that should be left, and the operation that last added it.
   size: Int,
   growths: List<Growth>,
-  refused: List<Operation>,
+  refused: List<Operation>,  // Insertions that even a correct table has no room for.
 }
 
-pub fn Comparison.is_exact(self) -> Bool {
-  @nearest is :table(_, differences) and differences.is_empty()
-}
+// The right keys are those that should be left, which are just the ones in `added_by`.
+fn Expected.right_keys(self) -> List<Int> { @added_by.keys() }
+
+fn Expected.is_right_key(self, key: Int) -> Bool { @added_by.has(key) }
+
+pub data Comparison { expected: Expected, nearest: Nearest, missing: List<Int>, extra: List<Int> }
+
+pub fn Comparison.is_exact(self) -> Bool { @nearest.is_exact() }
 
 fn correct_table(style: Style, timing: Timing, exercise: Exercise) -> List<Slot>? {
   final_slots(Program { style, timing }, exercise) catch _ { return none }
@@ -74,29 +72,26 @@ pub spec fn Comparison.is_true_of(self, dump: [Slot], exercise: Exercise) -> Boo
 
 pub fn compare(dump: [Slot], exercise: Exercise) -> Comparison {
   claim result.is_true_of(dump, exercise)
-  claim exercise.agrees_with(result.added_by)
+  claim exercise.agrees_with(result.expected.added_by)
 
   expected = expected_outcome(exercise)
-  var compared = Comparison {
-    // A table of another size isn't replayed, since it could be far too large to make.
-    nearest: if expected.size == dump.size {
-      nearest_table(dump, exercise)
-    } else {
-      :other_size(expected.size)
-    },
-    missing: [],
-    extra: [],
-    growths: expected.growths,
-    refused: expected.refused,
-    added_by: expected.added_by,
+
+  // A table of another size isn't replayed, since it could be far too large to make.
+  nearest: Nearest = if expected.size == dump.size {
+    nearest_table(dump, exercise)
+  } else {
+    :other_size(expected.size)
   }
 
   // A correct table has just the right keys, so there's no need to look each one up.
-  if compared.is_exact() { return compared }
+  if nearest.is_exact() {
+    return Comparison { expected, nearest, missing: [], extra: [] }
+  }
+
   dumped = Set.of(dump.filter_map(slot => if slot is :key(key) { some(key) } else { none }))
-  compared.missing = compared.added_by.keys().filter(key => not dumped.has(key)).sorted()
-  compared.extra = dumped.keys().filter(key => not compared.added_by.has(key)).sorted()
-  compared
+  missing = expected.right_keys().filter(key => not dumped.has(key)).sorted()
+  extra = dumped.keys().filter(key => not expected.is_right_key(key)).sorted()
+  Comparison { expected, nearest, missing, extra }
 }
 
 fn nearest_table(dump: [Slot], exercise: Exercise) -> Nearest {

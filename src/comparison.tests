@@ -66,7 +66,7 @@ test "the growths are those of every correct program, and no other size is exact
     size_before = size
   }
 
-  expect compared.growths == growths
+  expect compared.expected.growths == growths
   for size in sizing.sizes().filter(size => size != slots.size) {
     resized = List.filled_by(size, at => slots.get(at) else Slot.empty)
     expect compare(resized, exercise).nearest == :other_size(slots.size)
@@ -81,5 +81,5 @@ test "a key that's left goes by the insertion that last added it" {
     ("insert 1 0;delete 1;insert 1", Map<Int, Size>.of_pairs([(1, 3), (0, 1)])),
     ("insert 1 0 3;delete 1;insert 3 1", Map<Int, Size>.of_pairs([(3, 4), (0, 1)])),
   )
-  expect compare(slots_of("- -"), exercise_of(operations, 2)).added_by == added_by
+  expect compare(slots_of("- -"), exercise_of(operations, 2)).expected.added_by == added_by
 }

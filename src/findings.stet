@@ -119,7 +119,7 @@ pub fn Findings.new(take layout: Layout, take exercise: Exercise?) -> Findings {
     nearest = comparison.compare(layout.slots, performed)
     if not nearest.is_exact() { suspects = diagnosis.suspects(layout.slots, performed) }
     if nearest.is_exact() and not performed.has_grown_to(layout.size()) {
-      prefer_as_added(edit arrival, layout, nearest.added_by)
+      prefer_as_added(edit arrival, layout, nearest.expected.added_by)
     }
 
     compared = nearest

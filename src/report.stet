@@ -65,13 +65,13 @@ fn add_duplicates(edit out: Text, duplicates: [Duplicate]) {
 
 fn add_comparison(edit out: Text, compared: Comparison) {
   out.add("\nOperations\n")
-  for growth in compared.growths {
+  for growth in compared.expected.growths {
     slots = growth.size.with_noun("slot", "slots")
     cause = growth.cause
     out.add("  Line {cause.line} grows the table to {slots}, at 'insert {cause.key}'.\n")
   }
 
-  for operation in compared.refused {
+  for operation in compared.expected.refused {
     out.add("  Line {operation.line} can't insert {operation.key}, since the table is full.\n")
   }
 
