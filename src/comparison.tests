@@ -1,16 +1,14 @@
-import ./helpers {
-  Sizing, SmallSize, Step, exercise_from, exercise_of, schedule_of, scheduled, slots_of,
-}
+import ./helpers { Sizing, SmallSize, Step, fixed_exercise, growing_exercise, slots_of, text_of }
 
 test "the nearest style is the one with the fewest differences" {
-  compared = compare(slots_of("X 5 10 - 9"), exercise_of("insert 0 5;delete 0;insert 10", 5))
+  compared = compare(slots_of("X 5 10 - 9"), fixed_exercise("insert 0 5;delete 0;insert 10", 5))
   expect compared.nearest
     == :table(:keeps_tombstones, [Difference { slot: 4, dumped: :key(9), expected: :empty }])
   expect compared.extra == [9] and compared.missing.is_empty()
 }
 
 test "the right keys in the wrong order differ" {
-  compared = compare(slots_of("3 0 -"), exercise_of("insert 0 3", 3))
+  compared = compare(slots_of("3 0 -"), fixed_exercise("insert 0 3", 3))
   expect compared.nearest is :table(_, found)
     and found.size == 2
     and compared.missing.is_empty()
@@ -22,7 +20,7 @@ test "a correct table has no faults, and has one as soon as it loses a key" (
   steps: List<Step>,
   size: SmallSize,
 ) {
-  exercise = exercise_from(steps, size)
+  exercise = fixed_exercise(text_of(steps), size)
   slots = final_slots(Program { style }, exercise)
   compared = compare(slots, exercise)
   expect compared.is_exact() and compared.missing.is_empty() and compared.extra.is_empty()
@@ -36,14 +34,14 @@ test "a correct table has no faults, and has one as soon as it loses a key" (
 }
 
 test "a tie goes by style, and then to the key that goes in first" {
-  exercise = scheduled("insert 14 7 0;delete 5", schedule_of("3,7", "2/3"), 7)
+  exercise = growing_exercise("insert 14 7 0;delete 5", "3,7", "2/3", 7)
   expect compare(slots_of("7 14 0 - - - -"), exercise).nearest == :table(:reuses_tombstones, [])
   expect compare(slots_of("X X X - - - -"), exercise).nearest is :table(_, found)
     and found.map(difference => difference.expected) == slots_of("0 7 14")
 }
 
 test "a correct table of another size is never made" {
-  exercise = scheduled("insert 1 2", schedule_of("3,9223372036854775807", "0.5"), 3)
+  exercise = growing_exercise("insert 1 2", "3,9223372036854775807", "0.5", 3)
   expect compare(slots_of("- 1 2"), exercise).nearest == :other_size(Int.max_value())
 }
 
@@ -54,14 +52,14 @@ test "the growths are those of every correct program, and no other size is exact
   sizing: Sizing,
 ) {
   correct = Program { style, timing }
-  exercise = sizing.exercise(steps)
+  exercise = sizing.growing_exercise(steps)
   slots = final_slots(correct, exercise)
   compared = compare(slots, exercise)
   expect compared.is_exact() and compared.missing.is_empty() and compared.extra.is_empty()
 
   var size_before = sizing.sizes()[0], growths = List<Growth>()
   for done, cause in exercise.operations {
-    size = final_slots(correct, sizing.exercise(steps[..done + 1])).size
+    size = final_slots(correct, sizing.growing_exercise(steps[..done + 1])).size
     if size != size_before { growths.push(Growth { cause, size }) }
     size_before = size
   }
@@ -81,5 +79,5 @@ test "a key that's left goes by the insertion that last added it" {
     ("insert 1 0;delete 1;insert 1", Map<Int, Size>.of_pairs([(1, 3), (0, 1)])),
     ("insert 1 0 3;delete 1;insert 3 1", Map<Int, Size>.of_pairs([(3, 4), (0, 1)])),
   )
-  expect compare(slots_of("- -"), exercise_of(operations, 2)).expected.added_by == added_by
+  expect compare(slots_of("- -"), fixed_exercise(operations, 2)).expected.added_by == added_by
 }

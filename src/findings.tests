@@ -1,4 +1,4 @@
-import ./helpers { SmallSize, Step, each_layout, exercise_from, exercise_of, layout_of }
+import ./helpers { SmallSize, Step, each_layout, fixed_exercise, layout_of, text_of }
 import ./program { Program, Style }
 import ./replay { final_slots }
 
@@ -11,7 +11,7 @@ test "a correct table passes, with its operations or without them" (
   steps: List<Step>,
   size: SmallSize,
 ) {
-  exercise = exercise_from(steps, size)
+  exercise = fixed_exercise(text_of(steps), size)
   layout = layout_of(final_slots(Program { style }, exercise))
   expect passes(layout, exercise) and passes(layout, none)
 }
@@ -26,7 +26,7 @@ fn history_of(layout: Layout) -> Exercise {
   }
 
   lines.append(stand_ins.map(key => "delete {key}"))
-  exercise_of(lines.join(";"), layout.size())
+  fixed_exercise(lines.join(";"), layout.size())
 }
 
 test "a correct program can leave any table that has no empty slot, so each one passes" {

@@ -62,21 +62,31 @@ pub fn operations_of(text: Str, size: Size, hash: Str = "k mod m") -> List<Opera
   operations.parse(text.replace(";", "\n"), formula.parse(hash), size, Markers {})
 }
 
-pub fn exercise_of(text: Str, size: Size, hash: Str = "k mod m") -> Exercise {
-  scheduled(text, Schedule.fixed(size), size, hash)
+// The reader refuses a file with no operations, but a generated list of them can be empty.
+fn exercise_on(plan: Schedule, text: Str, dump_size: Size, hash: Str) -> Exercise {
+  performed = if text.is_empty() { List<Operation>() } else { operations_of(text, dump_size, hash) }
+  Exercise.new(performed, formula.parse(hash), plan, dump_size)
 }
 
-pub fn schedule_of(sizes: Str, load: Str) -> Schedule {
-  Schedule.new(
+// The table doesn't grow.
+pub fn fixed_exercise(text: Str, size: Size, hash: Str = "k mod m") -> Exercise {
+  exercise_on(Schedule.fixed(size), text, size, hash)
+}
+
+// The sizes and the load are written as for --grow and --load.
+pub fn growing_exercise(
+  text: Str,
+  sizes: Str,
+  load: Str,
+  dump_size: Size,
+  hash: Str = "k mod m",
+) -> Exercise {
+  plan = Schedule.new(
     schedule.parse_sizes(sizes) else panic("bad sizes"),
     schedule.parse_load(load) else panic("bad load"),
   )
-}
 
-pub fn scheduled(text: Str, plan: Schedule, dump_size: Size, hash: Str = "k mod m") -> Exercise {
-  // The reader refuses a file with no operations.
-  performed = if text.is_empty() { List<Operation>() } else { operations_of(text, dump_size, hash) }
-  Exercise.new(performed, formula.parse(hash), plan, dump_size)
+  exercise_on(plan, text, dump_size, hash)
 }
 
 // Generated operations use few keys and small tables, so that they collide and fill the table.
@@ -84,17 +94,14 @@ pub type SmallKey = Int where -3 <= it <= 12
 pub type SmallSize = Int where 1 <= it <= 7
 pub type Step = insert(SmallKey) | delete(SmallKey)
 
-fn text_of(steps: [Step]) -> Text {
+// Writes the steps as a file of operations would have them.
+pub fn text_of(steps: [Step]) -> Text {
   lines = steps.map(step => match step {
     :insert(key) => "insert {key}"
     :delete(key) => "delete {key}"
   })
 
   lines.join(";")
-}
-
-pub fn exercise_from(steps: [Step], size: Size, hash: Str = "k mod m") -> Exercise {
-  exercise_of(text_of(steps), size, hash)
 }
 
 pub type Rise = Int where 1 <= it <= 4
@@ -106,10 +113,15 @@ pub data Sizing { first: Rise, second: Rise, third: Rise, load: Eighths, dumped:
 
 pub fn Sizing.sizes(self) -> List<Int> { [@first, @first + @second, @first + @second + @third] }
 
-pub fn Sizing.exercise(self, steps: [Step], hash: Str = "k mod m") -> Exercise {
+pub fn Sizing.growing_exercise(self, steps: [Step], hash: Str = "k mod m") -> Exercise {
   sizes = @sizes()
-  plan = schedule_of("{sizes[0]},{sizes[1]},{sizes[2]}", "{@load}/8")
-  scheduled(text_of(steps), plan, sizes[@dumped], hash)
+  listed = "{sizes[0]},{sizes[1]},{sizes[2]}"
+  growing_exercise(text_of(steps), listed, "{@load}/8", sizes[@dumped], hash)
+}
+
+// A test that loops over these tries a table that doesn't grow, and one that does.
+pub fn fixed_and_growing(steps: [Step], size: Size, sizing: Sizing) -> List<Exercise> {
+  [fixed_exercise(text_of(steps), size), sizing.growing_exercise(steps)]
 }
 
 // A program that crashes leaves no dump.
@@ -120,9 +132,4 @@ pub fn can_run(program: Program, exercise: Exercise) -> Bool {
 
 pub fn keys_of(slots: [Slot]) -> List<Int> {
   slots.filter_map(slot => if slot is :key(key) { some(key) } else { none })
-}
-
-// A test that loops over these tries a table that doesn't grow, and one that does.
-pub fn fixed_and_growing(steps: [Step], size: Size, sizing: Sizing) -> List<Exercise> {
-  [exercise_from(steps, size), sizing.exercise(steps)]
 }

@@ -1,14 +1,67 @@
 import ./helpers {
-  Sizing, SmallSize, Step, can_run, each_table, exercise_from, exercise_of, keys_of, layout_of,
-  schedule_of, scheduled, slots_of,
+  Sizing, SmallSize, Step, can_run, each_table, fixed_and_growing, fixed_exercise, growing_exercise,
+  keys_of, layout_of, slots_of, text_of,
 }
 import ./program { Growing, Mistakes, Style, Timing }
 import ./reach
 
 fn gives(program: Program, operations: Str, dump: Str) -> Bool {
   slots = slots_of(dump)
-  final_slots(program, exercise_of(operations, slots.size)) == slots
+  final_slots(program, fixed_exercise(operations, slots.size)) == slots
 }
+
+fn mistake_gives(mistakes: Mistakes, operations: Str, dump: Str) -> Bool {
+  gives(Program { style: :reuses_tombstones, mistakes }, operations, dump)
+}
+
+// The table has 3 slots and then 7, and grows for its third key.
+fn grows_to(program: Program, operations: Str, dump: Str) -> Bool {
+  slots = slots_of(dump)
+  final_slots(program, growing_exercise(operations, "3,7", "2/3", slots.size)) == slots
+}
+
+fn growing_wrongly(growing: Growing, timing: Timing = :key_first) -> Program {
+  Program { style: :reuses_tombstones, timing, mistakes: Mistakes { growing } }
+}
+
+// The keys that a table should have, in the order in which they arrived.
+fn model_keys(steps: [Step], size: Size) -> List<Int> {
+  var keys = List<Int>()
+  for step in steps {
+    match step {
+      :insert(key) => if keys.size < size and not keys.has(key) { keys.push(key) }
+      :delete(key) => keys.retain(held => held != key)
+    }
+  }
+
+  keys
+}
+
+// The size that a table should have. It has grown once for each new key that came above the load.
+fn model_size(steps: [Step], sizing: Sizing) -> Int {
+  sizes = sizing.sizes()
+  var stage = 0
+  for done, step in steps {
+    keys = model_keys(steps[..done], sizes[2])
+    is_new = step is :insert(key) and not keys.has(key)
+    if is_new and stage < 2 and (keys.size + 1) * 8 > sizing.load * sizes[stage] { stage += 1 }
+  }
+
+  sizes[stage]
+}
+
+// The same exercise, with only its first operations.
+fn prefix_of(exercise: Exercise, count: Size) -> Exercise {
+  Exercise.new(
+    exercise.operations[..count],
+    exercise.formula,
+    exercise.schedule,
+    exercise.dump_size,
+  )
+}
+
+// These tables are too small to be given an index, so the tests give them one.
+fn Replay.make_index(edit self) { @index = Index.new(@slots, @program.mistakes.probing) }
 
 test "each style deletes in its own way" {
   operations = "insert 4 9 1 14;delete 9;insert 19"
@@ -35,10 +88,6 @@ test "the slot after the last is the first, even if that's the key's own" {
   expect gives(Program { style }, "insert 2 5;delete 2", "5 - X")
   expect gives(Program { style }, "insert 0 1;delete 0 1", "X X")
   expect gives(Program { style }, "insert 0;delete 0", "X")
-}
-
-fn mistake_gives(mistakes: Mistakes, operations: Str, dump: Str) -> Bool {
-  gives(Program { style: :reuses_tombstones, mistakes }, operations, dump)
 }
 
 test "each mistake in deleting leaves the table that was worked out by hand" {
@@ -87,22 +136,9 @@ test "each mistake in hashing leaves the table that was worked out by hand" {
     (Hashing.short_modulus, "- - 6 -2 -"),
     (Hashing.drops_sign, "- - 6 - -2"),
   )
-  exercise = exercise_of("insert 6 -2", 5, "(k^3 + 1) mod m")
+  exercise = fixed_exercise("insert 6 -2", 5, "(k^3 + 1) mod m")
   program = Program { style: :shifts_back, mistakes: Mistakes { hashing } }
   expect final_slots(program, exercise) == slots_of(dump)
-}
-
-// The keys that a table should have, in the order in which they arrived.
-fn model_keys(steps: [Step], size: Size) -> List<Int> {
-  var keys = List<Int>()
-  for step in steps {
-    match step {
-      :insert(key) => if keys.size < size and not keys.has(key) { keys.push(key) }
-      :delete(key) => keys.retain(held => held != key)
-    }
-  }
-
-  keys
 }
 
 test "a correct program holds what a set would, and can find it all" (
@@ -110,7 +146,7 @@ test "a correct program holds what a set would, and can find it all" (
   steps: List<Step>,
   size: SmallSize,
 ) {
-  slots = final_slots(Program { style }, exercise_from(steps, size))
+  slots = final_slots(Program { style }, fixed_exercise(text_of(steps), size))
   expect keys_of(slots).sorted() == model_keys(steps, size).sorted()
   expect reach.unreachable_keys(layout_of(slots)).is_empty()
 }
@@ -119,27 +155,8 @@ test "shifting leaves the table as if the deleted keys had never come" (
   steps: List<Step>,
   size: SmallSize,
 ) {
-  expect final_slots(Program { style: :shifts_back }, exercise_from(steps, size))
+  expect final_slots(Program { style: :shifts_back }, fixed_exercise(text_of(steps), size))
     == helpers.rebuild(List.filled(size, Slot.empty), model_keys(steps, size))
-}
-
-test "two programs part at the shortest prefix that gives different tables" (
-  a: Program,
-  b: Program,
-  steps: List<Step>,
-  size: SmallSize,
-) {
-  exercise = exercise_from(steps, size)
-  if not can_run(a, exercise) or not can_run(b, exercise) { return }
-  prefixes = List.filled_by(steps.size, last => exercise_from(steps[..last + 1], size))
-  expect first_difference(a, b, exercise)
-    == prefixes.find_where(prefix => final_slots(a, prefix) != final_slots(b, prefix))
-}
-
-// The table has 3 slots and then 7, and grows for its third key.
-fn grows_to(program: Program, operations: Str, dump: Str) -> Bool {
-  slots = slots_of(dump)
-  final_slots(program, scheduled(operations, schedule_of("3,7", "2/3"), slots.size)) == slots
 }
 
 test "the new key goes in before growing or after, and the others in the order of their slots" {
@@ -158,7 +175,7 @@ test "only a new key grows the table, which drops its tombstones and never shrin
 }
 
 test "an insertion grows the table once, even if it's still above the load" {
-  exercise = scheduled("insert 1 0", schedule_of("1,2,3,4", "0.1"), 3)
+  exercise = growing_exercise("insert 1 0", "1,2,3,4", "0.1", 3)
   expect final_slots(Program { style: :shifts_back, timing: each(Timing.all) }, exercise)
     == slots_of("0 1 -")
 }
@@ -172,10 +189,6 @@ test "mistakes in hashing, probing and inserting act on reinsertions, at the new
     (Mistakes { inserting: :gives_up }, "0 - - - - - -"),
   )
   expect grows_to(Program { style: :shifts_back, mistakes }, "insert 14 7 0", dump)
-}
-
-fn growing_wrongly(growing: Growing, timing: Timing = :key_first) -> Program {
-  Program { style: :reuses_tombstones, timing, mistakes: Mistakes { growing } }
 }
 
 test "each mistake in when to grow leaves the table that was worked out by hand" {
@@ -218,22 +231,8 @@ test "the key that's brought back is the one that was in the slot" {
 
 test "a hash only crashes at a size where it's used" {
   program = Program { style: :shifts_back, mistakes: Mistakes { hashing: :drops_sign } }
-  plan = schedule_of("3,7", "0.1")
-  expect can_run(program, scheduled("insert 0 -2", plan, 7, "k + 2"))
-  expect not can_run(program, scheduled("insert -2 0", plan, 7, "k + 2"))
-}
-
-// The size that a table should have. It has grown once for each new key that came above the load.
-fn model_size(steps: [Step], sizing: Sizing) -> Int {
-  sizes = sizing.sizes()
-  var stage = 0
-  for done, step in steps {
-    keys = model_keys(steps[..done], sizes[2])
-    is_new = step is :insert(key) and not keys.has(key)
-    if is_new and stage < 2 and (keys.size + 1) * 8 > sizing.load * sizes[stage] { stage += 1 }
-  }
-
-  sizes[stage]
+  expect can_run(program, growing_exercise("insert 0 -2", "3,7", "0.1", 7, "k + 2"))
+  expect not can_run(program, growing_exercise("insert -2 0", "3,7", "0.1", 7, "k + 2"))
 }
 
 test "growing correctly never loses, doubles or brings back a key" (
@@ -242,27 +241,26 @@ test "growing correctly never loses, doubles or brings back a key" (
   steps: List<Step>,
   sizing: Sizing,
 ) {
-  slots = final_slots(Program { style, timing }, sizing.exercise(steps))
+  slots = final_slots(Program { style, timing }, sizing.growing_exercise(steps))
   expect slots.size == model_size(steps, sizing)
   expect keys_of(slots).sorted() == model_keys(steps, sizing.sizes()[2]).sorted()
   expect reach.unreachable_keys(layout_of(slots)).is_empty()
 }
 
-test "two programs that grow part at the shortest prefix that gives different tables" (
+test "two programs part at the shortest prefix that gives different tables" (
   a: Program,
   b: Program,
   steps: List<Step>,
+  size: SmallSize,
   sizing: Sizing,
 ) {
-  exercise = sizing.exercise(steps)
-  if not can_run(a, exercise) or not can_run(b, exercise) { return }
-  prefixes = List.filled_by(steps.size, last => sizing.exercise(steps[..last + 1]))
-  expect first_difference(a, b, exercise)
-    == prefixes.find_where(prefix => final_slots(a, prefix) != final_slots(b, prefix))
+  for exercise in fixed_and_growing(steps, size, sizing) {
+    if not can_run(a, exercise) or not can_run(b, exercise) { continue }
+    prefixes = List.filled_by(steps.size, last => prefix_of(exercise, last + 1))
+    expect first_difference(a, b, exercise)
+      == prefixes.find_where(prefix => final_slots(a, prefix) != final_slots(b, prefix))
+  }
 }
-
-// These tables are too small to be given an index, so the tests give them one.
-fn Replay.make_index(edit self) { @index = Index.new(@slots, @program.mistakes.probing) }
 
 test "every search of an indexed table ends where a walk does" {
   each_table(each(1..=5), [:empty, :tombstone, :key(0), :key(1)], slots => {
@@ -288,7 +286,7 @@ test "an index changes no program's table, whenever it's made" (
   size: SmallSize,
   made_at: SmallSize,
 ) {
-  exercise = exercise_from(steps, size)
+  exercise = fixed_exercise(text_of(steps), size)
   if not can_run(program, exercise) { return }
   var replay = Replay.new(program, size)
   for done, operation in exercise.operations {

@@ -1,7 +1,6 @@
 import ./clues { clues_from }
 import ./helpers {
-  Sizing, SmallSize, Step, can_run, exercise_of, fixed_and_growing, schedule_of, scheduled,
-  slots_of,
+  Sizing, SmallSize, Step, can_run, fixed_and_growing, fixed_exercise, growing_exercise, slots_of,
 }
 import ./program { Mistakes, Style }
 import ./replay { final_slots }
@@ -33,7 +32,7 @@ fn stays_in_reach(program: Program, exercise: Exercise, dump: [Slot]) -> Bool {
 }
 
 test "a program that shifts is dropped if the dump has a tombstone" {
-  exercise = exercise_of("insert 0 1;delete 0", 3)
+  exercise = fixed_exercise("insert 0 1;delete 0", 3)
   shifter = Program { style: :shifts_back }
   expect misfit_of(shifter, exercise, slots_of("X 1 -")) == :leaves_no_tombstone
 }
@@ -50,12 +49,12 @@ test "a program is dropped for a key that's left behind or misplaced, even in th
     (Mistakes { hashing: :starts_late }, "insert 0 1 2", "0 1 2", Misfit.misplaces_a_key),
   )
   (program, dump) = (Program { style: :reuses_tombstones, mistakes }, slots_of(slots))
-  expect fills_the_same_slots(program, exercise_of(operations, 3), dump)
-  expect misfit_of(program, exercise_of(operations, 3), dump) == misfit
+  expect fills_the_same_slots(program, fixed_exercise(operations, 3), dump)
+  expect misfit_of(program, fixed_exercise(operations, 3), dump) == misfit
 }
 
 test "a program that copies slots is dropped for a misplaced key, even before it grows" {
-  exercise = scheduled("insert 4 1 2;delete 1", schedule_of("3,7", "2/3"), 7)
+  exercise = growing_exercise("insert 4 1 2;delete 1", "3,7", "2/3", 7)
   copier = Program { style: :reuses_tombstones, mistakes: Mistakes { growing: :copies_slots } }
   expect misfit_of(copier, exercise, slots_of("- X 2 - 4 - -")) == :misplaces_a_key
   expect misfit_of(copier, exercise, slots_of("2 4 X - - - -")) is none
@@ -81,7 +80,7 @@ test "no program that copies slots is dropped for its own table, in any style" (
   steps: List<Step>,
   sizing: Sizing,
 ) {
-  exercise = sizing.exercise(steps)
+  exercise = sizing.growing_exercise(steps)
   for style in Style.all {
     mistakes = Mistakes { ..student.mistakes, growing: :copies_slots }
     copier = Program { ..student, style, mistakes }
