@@ -4,9 +4,9 @@
 The keys never collide, so the student's own program is quick. But they make one long run, which a
 replay mustn't go through for every deletion, whichever keys are deleted and whatever went wrong.
 """
-import os
 import random
-import subprocess
+
+from command import hashcheck, spaced
 
 COUNT, SIZE = 25_000, 50_001
 
@@ -35,10 +35,7 @@ random.seed(1)
 for start in [0, SIZE - COUNT // 3]:  # The second run wraps around.
     keys = range(start, start + COUNT)
     for deleted in [keys[::2], keys[:COUNT // 2], keys[::-2], random.sample(keys, COUNT // 2)]:
-        with open("ops", "w") as file:
-            print("insert", *keys, "\ndelete", *deleted, file=file)
+        operations = [("insert", *keys), ("delete", *deleted)]
         for dump, words in dumps(keys, deleted):
-            command = [os.environ["PROGRAM"], "-", "--hash", "k mod m", "--ops", "ops"]
-            text = " ".join(map(str, dump))
-            done = subprocess.run(command, input=text, capture_output=True, text=True, timeout=20)
-            assert words in done.stdout, (start, deleted[:3], words, done.stdout[:500], done.stderr)
+            report = hashcheck(spaced(dump), "k mod m", operations, timeout=20)
+            assert words in report, (start, deleted[:3], words, report[:500])

@@ -153,12 +153,9 @@ def check_rerun(exercise, dump, report):
 
 def check(exercise, dump):
     """Returns the sets of mistakes that the report names."""
-    with open("ops", "w") as file:
-        file.writelines(f"{action} {key}\n" for action, key in exercise.operations)
-    done = students.hashcheck(dump, "--ops", "ops", "--grow", ",".join(map(str, exercise.sizes)),
-                              "--load", str(exercise.load))
-    report, is_correct = done.stdout, bool(exercise.first_fit(dump, set()))
-    assert done.returncode == (0 if is_correct else 1), done
+    report = students.report_on(dump, exercise.operations, exercise.sizes, exercise.load)
+    is_correct = bool(exercise.first_fit(dump, set()))
+    assert report.startswith("PASS") == is_correct, report
 
     lines = operations_lines(exercise, dump)
     assert "\nOperations\n" + "".join(f"  {line}\n" for line in lines) + "\n" in report, (lines, report)
@@ -168,7 +165,7 @@ def check(exercise, dump):
     for ending in re.findall("What had to come first, .* was reused(.*)", report):
         assert ending == (" or the table grew" if len(dump) > exercise.sizes[0] else ""), report
     if is_correct: check_rerun(exercise, dump, report)
-    has_grown, alone = len(dump) > exercise.sizes[0], students.hashcheck(dump).stdout
+    has_grown, alone = len(dump) > exercise.sizes[0], students.report_on(dump)
     students.check_order(dump, exercise.operations, is_correct and not has_grown, report, alone, has_grown)
     return check_mistakes(exercise, dump, report)
 

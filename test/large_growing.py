@@ -1,8 +1,8 @@
 #!/usr/bin/env python3
 """Checks that large tables that grew get their reports in seconds."""
-import os
 import random
-import subprocess
+
+from command import hashcheck, spaced
 
 
 def report(sizes, keys, deleted, damage):
@@ -21,14 +21,10 @@ def report(sizes, keys, deleted, damage):
             for held in old:
                 if held != "-": insert(held)
 
-    with open("ops", "w") as file:
-        print("insert", *keys, "\ndelete", *deleted, file=file)
     gone = set(deleted)
     dump = damage(["X" if held in gone else held for held in slots])
-    command = [os.environ["PROGRAM"], "-", "--hash", "k mod m", "--ops", "ops",
-               "--grow", ",".join(map(str, sizes)), "--load", "0.5"]
-    text = " ".join(map(str, dump))
-    return subprocess.run(command, input=text, capture_output=True, text=True, timeout=120).stdout
+    operations = [("insert", *keys), ("delete", *deleted)]
+    return hashcheck(spaced(dump), "k mod m", operations, sizes, 0.5, timeout=120)
 
 
 def doubling(last):

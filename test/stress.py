@@ -4,11 +4,10 @@
 The student's own program is quick. But in a replay, tombstones or keys that weren't deleted can fill
 the table, and a search mustn't then go all the way around for every operation.
 """
-import os
 import random
-import subprocess
 
 import students
+from command import hashcheck, spaced
 
 
 def come_and_go(keys, kept):
@@ -38,16 +37,8 @@ def table(size, operations, method="shift"):
     return slots
 
 
-def write(operations):
-    with open("ops", "w") as file:
-        file.writelines(f"{action} {key}\n" for action, key in operations)
-
-
 def report(dump, operations):
-    write(operations)
-    command = [os.environ["PROGRAM"], "-", "--hash", "k mod m", "--ops", "ops"]
-    text = " ".join(map(str, dump))
-    return subprocess.run(command, input=text, capture_output=True, text=True, timeout=30).stdout
+    return hashcheck(spaced(dump), "k mod m", operations, timeout=30)
 
 
 operations = come_and_go([*range(50_000), 1], 1)
@@ -97,7 +88,6 @@ for mistake in students.MISTAKES:
     for style in random.sample(students.STYLES, 3):
         operations = come_and_go(random.choices(range(-500, 500), k=600), random.choice([1, 10, 40]))
         dump = students.run(random.choice([96, 101]), style, {mistake}, operations)
-        write(operations)
-        printed = students.hashcheck(dump, "--ops", "ops").stdout
+        printed = students.report_on(dump, operations)
         is_correct = any(students.run(len(dump), right, set(), operations) == dump for right in students.STYLES)
         assert printed.startswith("PASS: ") if is_correct else mistake in printed, (mistake, style, printed)

@@ -6,10 +6,10 @@ report, so this also checks that the words fit what was replayed.
 """
 import functools
 import itertools
-import os
 import random
 import re
-import subprocess
+
+from command import bracketed, hashcheck
 
 METHOD_WORDS = {
     "reuse": "tombstones that insertions reuse",
@@ -266,41 +266,36 @@ def check_replays(dump, operations, report):
         replay_words.add(words)
 
 
-def hashcheck(dump, *options):
-    command = [os.environ["PROGRAM"], "-", "--hash", "(3k + 1) mod m", *options]
-    done = subprocess.run(command, input=str(dump).replace("'", ""), capture_output=True, text=True)
-    assert (done.returncode, done.stdout[:6]) in [(0, "PASS: "), (1, "FAIL: ")], done
-    return done
+def report_on(dump, operations=None, sizes=None, load=None):
+    return hashcheck(bracketed(dump), "(3k + 1) mod m", operations, sizes, load)
 
 
 def check(dump, operations):
     """Returns the sets of mistakes that the report names."""
-    with open("ops", "w") as file:
-        file.writelines(f"{action} {key}\n" for action, key in operations)
-    done = hashcheck(dump, "--ops", "ops")
+    report = report_on(dump, operations)
 
     def reproducing(candidates):
         return [mistakes for mistakes in candidates
                 if any(run(len(dump), style, mistakes, operations) == dump for style in STYLES)]
 
     is_correct = bool(reproducing([set()]))
-    assert done.returncode == (0 if is_correct else 1), done
+    assert report.startswith("PASS") == is_correct, report
     expected = [] if is_correct else reproducing({each} for each in MISTAKES) or reproducing(PAIRS)
     named = [{mistake for mistake in MISTAKES if mistake in line}
-             for line in re.findall(r"^  - (.*)", done.stdout, re.M)]
-    assert sorted(map(sorted, named)) == sorted(map(sorted, expected)), (dump, operations, done)
-    is_sound = check_layout(dump, done.stdout)
-    has_right_keys = check_keys(dump, operations, done.stdout)
+             for line in re.findall(r"^  - (.*)", report, re.M)]
+    assert sorted(map(sorted, named)) == sorted(map(sorted, expected)), (dump, operations, report)
+    is_sound = check_layout(dump, report)
+    has_right_keys = check_keys(dump, operations, report)
     may_be_sound = is_sound and has_right_keys and not is_correct
-    assert done.stdout.splitlines()[2] == (MAY_BE_SOUND if may_be_sound else ""), done
-    check_nearest(dump, operations, done.stdout)
-    check_replays(dump, operations, done.stdout)
+    assert report.splitlines()[2] == (MAY_BE_SOUND if may_be_sound else ""), report
+    check_nearest(dump, operations, report)
+    check_replays(dump, operations, report)
 
-    alone = hashcheck(dump)
-    check_layout(dump, alone.stdout)
-    check_order(dump, operations, is_correct, done.stdout, alone.stdout)
-    assert alone.returncode == (0 if is_sound else 1) and (is_sound or not is_correct), alone
-    assert alone.stdout.splitlines()[2] == (NO_EMPTY_SLOT if is_sound and None not in dump else ""), alone
+    alone = report_on(dump)
+    check_layout(dump, alone)
+    check_order(dump, operations, is_correct, report, alone)
+    assert alone.startswith("PASS") == is_sound and (is_sound or not is_correct), alone
+    assert alone.splitlines()[2] == (NO_EMPTY_SLOT if is_sound and None not in dump else ""), alone
     return named
 
 
