@@ -87,7 +87,7 @@ def suspect_lines(exercise, dump, mistakes):
              for correct in PROGRAMS)
     action, key = exercise.operations[at]
     wrong = f"    It first goes wrong at '{action} {key}', on line {at + 1}.\n"
-    if mistakes & set(students.PARTS[3][:5]) or not students.has_deletion(exercise.operations):
+    if mistakes & set(students.REMOVING) or not students.has_deletion(exercise.operations):
         return wrong
     return f"    Replayed with {style_words(program[0], mistakes)}.\n" + wrong
 

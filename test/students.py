@@ -25,13 +25,15 @@ TIDYING_WORDS = {
 STYLES = [("reuse", None), ("keep", None), ("shift", None),
           ("reuse", "spare"), ("keep", "spare"), ("reuse", "clear"), ("keep", "clear")]
 PLAIN = ("keep", None)
-PARTS = [
-    ["one slot after", "k mod m,", "k mod (m - 1)", "absolute value"],
-    ["last slot, and doesn't", "to slot 1", "backward", "two slots", "attempt's number", "quadratic"],
-    ["overwrites", "drops a key", "never checks", "first tombstone", "never reuses"],
-    ["empties the slot", "leaves the key", "every later key", "stops shifting", "forgets the wrap",
-     "whichever key", "only looks", "gives up at a tombstone"],
-]
+
+HASHING = ["one slot after", "k mod m,", "k mod (m - 1)", "absolute value"]
+PROBING = ["last slot, and doesn't", "to slot 1", "backward", "two slots", "attempt's number", "quadratic"]
+INSERTING = ["overwrites", "drops a key", "never checks", "first tombstone", "never reuses"]
+SHIFTING = ["every later key", "stops shifting", "forgets the wrap"]
+# These decide what a deletion leaves behind, whatever the style.
+REMOVING = ["empties the slot", "leaves the key"] + SHIFTING
+DELETING = REMOVING + ["whichever key", "only looks", "gives up at a tombstone"]
+PARTS = [HASHING, PROBING, INSERTING, DELETING]
 MISTAKES = [mistake for part in PARTS for mistake in part]
 PAIRS = [{a, b} for x, y in itertools.combinations(PARTS, 2) for a in x for b in y]
 MAY_BE_SOUND = "It has the right keys and finds them all, so the program may be sound but work another way."
@@ -98,7 +100,7 @@ class Table:
         if not found or key in (None, "X") or "leaves the key" in self.mistakes: return
         if "empties the slot" in self.mistakes:
             self.slots[found[0]] = None
-        elif self.method == "shift" or self.mistakes & set(PARTS[3][2:5]):
+        elif self.method == "shift" or self.mistakes & set(SHIFTING):
             self.shift(found[0])
         elif self.tidying and self.slots[(found[0] + 1) % self.size] is None:
             self.slots[found[0]] = None
