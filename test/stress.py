@@ -6,8 +6,9 @@ the table, and a search mustn't then go all the way around for every operation.
 """
 import random
 
-import students
 from command import hashcheck, spaced
+from reports import report_on
+from students import MISTAKES, STYLES, Exercise
 
 
 def come_and_go(keys, kept):
@@ -84,10 +85,11 @@ for name, pattern in PATTERNS.items():
         assert "Should be there: 1000000001.\n" in report(table(size, operations[:-1], method), operations), case
 
 # Each mistake is still named in a table that's been through as much.
-for mistake in students.MISTAKES:
-    for style in random.sample(students.STYLES, 3):
+for mistake in MISTAKES:
+    for style in random.sample(STYLES, 3):
         operations = come_and_go(random.choices(range(-500, 500), k=600), random.choice([1, 10, 40]))
-        dump = students.run(random.choice([96, 101]), style, {mistake}, operations)
-        printed = students.report_on(dump, operations)
-        is_correct = any(students.run(len(dump), right, set(), operations) == dump for right in students.STYLES)
+        exercise = Exercise(operations, [random.choice([96, 101])])
+        dump = exercise.run((style, "key first"), {mistake})
+        printed = report_on(dump, exercise)
+        is_correct = bool(exercise.first_fit(dump))
         assert printed.startswith("PASS: ") if is_correct else mistake in printed, (mistake, style, printed)
