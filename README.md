@@ -223,7 +223,7 @@ and it's proved that nothing skips that comparison.
 - Which correct table is nearest, which program wins a tie, the slots that differ, the insertions
   that a full table refuses, and those that are listed as growing it.
 
-test/fixed_tables.py, test/growing_tables.py and test/stress.py compare the printed reports with separately
+test/fixed_tables.py, test/growing_tables.py and test/speed_keys_come_and_go.py compare the printed reports with separately
 written student tables.
 
 ## Speed

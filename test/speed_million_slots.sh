@@ -44,11 +44,3 @@ awk -v m=$size 'BEGIN { for (i = 0; i < m; i += 4) printf "%d %d - - ", i, i + m
 check right --ops ops
 [ $code = 0 ]
 grep '^  insert' out | cmp - ops
-
-# Consecutive keys never collide, but they make one long run. The last has been lost.
-seq 0 99999 | sed 's/^/insert /' > ops
-seq 0 2 99999 | sed 's/^/delete /' >> ops
-awk 'BEGIN { for (i = 0; i < 200001; i++) printf "%s ", (i >= 99999 ? "-" : i % 2 ? i : "X") }' > run
-timeout 30 "$PROGRAM" run --hash 'k mod m' --ops ops > out && code=0 || code=$?
-[ $code = 1 ]
-grep -q 'Should be there: 99999\.' out

@@ -39,3 +39,9 @@ for start in [0, SIZE - COUNT // 3]:  # The second run wraps around.
         for dump, words in dumps(keys, deleted):
             report = hashcheck(spaced(dump), "k mod m", operations, timeout=20)
             assert words in report, (start, deleted[:3], words, report[:500])
+
+# A run that's four times as long has lost its last key.
+operations = [("insert", key) for key in range(100_000)] + [("delete", key) for key in range(0, 100_000, 2)]
+dump = ["-" if at >= 99_999 else at if at % 2 else "X" for at in range(200_001)]
+report = hashcheck(spaced(dump), "k mod m", operations, timeout=30)
+assert report.startswith("FAIL: ") and "Should be there: 99999." in report, report[:500]
