@@ -1,30 +1,16 @@
 # hashcheck
 
-Examines a student's dump of a hash table that uses linear probing. It shows the keys that a search
-can't reach, works out an insertion order that explains the layout, and names the common mistakes
-that reproduce the dump.
+hashcheck helps a lab assistant to find out why a student's hash table loses keys. It's for tables
+that use linear probing, where a key whose slot is taken goes into the next free one.
 
-Build it with `stet build`, which writes tmp/main.
+You give it a dump, which lists what's in each of the table's slots, and the assigned hash formula.
+It shows the keys that a search can't reach, and works out an insertion order that explains the
+layout. If you also give it the operations that were performed, it replays them with common mistakes,
+and names the ones that reproduce the dump.
 
-    tmp/main DUMP --hash FORMULA [--ops FILE] [--size N] [--grow SIZES --load LOAD]
-             [--empty WORD] [--tombstone WORD]
-
-It exits with 0 if the table passes, 1 if it fails, 2 for bad input and 3 if output was lost.
-
-## Examples
-
-    $ echo '13 1 7 - - - 6' | tmp/main - --hash 'k mod 7'
-    PASS: every key can be found, and an insertion order explains the table.
-    The table has 7 slots, with 4 keys and 0 tombstones.
-
-    Insertion order
-      insert 6 13 1 7
-
-    What had to come first, unless a deleted key's slot was reused
-      6 before 13
-      13 and 1 before 7
-
-With the operations, it also replays mistakes:
+## Checking a table
+Run `stet build`, which writes the command to tmp/main. In this example, a student inserted four keys
+into seven slots and deleted one. The `-` has the dump read from standard input.
 
     $ printf 'insert 10 17 3 6\ndelete 10\n' > tmp/ops
     $ echo '[None, None, None, None, 17, 3, 6]' | tmp/main - --hash 'k mod 7' --ops tmp/ops
@@ -46,36 +32,58 @@ With the operations, it also replays mistakes:
     Insertion order
       There's none, since inserting never cuts a key off or stores it twice.
 
-src/program.stet lists the 31 mistakes, in hashing, probing, inserting, deleting and growing.
-Several can give the same small table, so one that's named is a lead, and the student's code has the
-last word.
+The operations can be left out. This table passes, and each `-` in it is an empty slot.
 
-With the operations, a table has to match one of seven correct styles, slot for slot. Three are
-reusing tombstones, reusing them only when no slot is empty, and shifting keys back. The other four
-pair either way of reusing tombstones with either of these ways to delete:
+    $ echo '13 1 7 - - - 6' | tmp/main - --hash 'k mod 7'
+    PASS: every key can be found, and an insertion order explains the table.
+    The table has 7 slots, with 4 keys and 0 tombstones.
+
+    Insertion order
+      insert 6 13 1 7
+
+    What had to come first, unless a deleted key's slot was reused
+      6 before 13
+      13 and 1 before 7
+
+These are all of the options. [Input](#input) says how to write each of them.
+
+    tmp/main DUMP --hash FORMULA [--ops FILE] [--size N] [--grow SIZES --load LOAD]
+             [--empty WORD] [--tombstone WORD]
+
+The command exits with 0 if the table passes, 1 if it fails, 2 for bad input and 3 if output was lost.
+Read [Limits](#limits) before you mark a student by its verdict.
+
+## How a table is judged
+A key's home is the slot that the formula gives it. A search starts there, and stops at the key or at
+an empty slot. It goes past a tombstone, which marks the slot of a key that was deleted.
+
+**Without the operations,** a table passes if a search finds every key that's in it, and none is
+stored twice. No mistake is named.
+
+**With the operations,** a table has to match one of seven correct styles, slot for slot. The first
+three are these:
+
+1. A deletion leaves a tombstone, and insertions reuse tombstones.
+2. A deletion leaves a tombstone, and insertions only reuse one when no slot is empty.
+3. A deletion shifts later keys back, and leaves no tombstone.
+
+The other four pair either way of reusing tombstones with either of these ways to delete:
 
 - If the next slot is already empty, the key's slot is emptied. Otherwise it gets a tombstone.
-- The same, but emptying the slot also empties the unbroken row of tombstones just before it.
+- A deletion does the same, but when it empties the slot, it also empties the unbroken row of
+  tombstones just before it.
 
 Both wrap around. Ties go to the first three styles, then the first way, then the second, and within
 each to tombstones that insertions reuse.
 
-No list has every sound program, so one that works another way, such as by shrinking its table, can
-fail and even have a mistake named. When a table fails against its operations with no unreachable,
-duplicate, missing or extra key, the report's third line is:
-
-    It has the right keys and finds them all, so the program may be sound but work another way.
-
-Without the operations, any table with no empty slot and no duplicate passes, since a right program
-can leave it. A tombstone isn't an empty slot. The report's third line is then:
-
-    No slot is empty, so even a misplaced key is found. Give the operations with --ops to check the slots.
+If no style matches, the operations are replayed with each of the 31 mistakes that src/program.stet
+lists. They're in hashing, probing, inserting, deleting and growing.
 
 ## Which order is offered
-Many orders explain most tables. One that passes against its operations is offered theirs, so the
-first example's table reads `insert 1 6 13 7` if that's what was run. The keys go earliest first,
-each by the insertion that last added it. Inserting a key that's already there adds nothing, and nor
-does an insertion that a full table refuses. Keys that ended up deleted aren't listed.
+Most tables can be explained by many orders. A table that passes against its operations is offered
+their order, so the second example's reads `insert 1 6 13 7` if that's what was run. The keys go
+earliest first, each by the insertion that last added it. Inserting a key that's already there adds
+nothing, and nor does an insertion that a full table refuses. Keys that ended up deleted aren't listed.
 
 A table that fails, has grown or is checked without `--ops` gets an order by slot. It goes once
 around the table, from just after the last slot that no key went past. With `--grow`, a table that's
@@ -118,8 +126,7 @@ once, to the next size, if its keys plus one exceed the load times its slots. It
 at the last size it fills up. Growing drops the tombstones and reinserts the keys in slot order.
 
 The new key can go in before growing or after, so the seven styles make fourteen correct programs.
-Ties go by style, and then to the key going in first. A report names only the style. **A sound
-program that grows by another rule can fail,** and even have a mistake named.
+Ties go by style, and then to the key going in first. A report names only the style.
 
 A dump of a listed but wrong size fails, and `A correct table has 11 slots.` takes the place of the
 nearest table. Unreachable keys, duplicates and the insertion order go by the dump's own size. So
@@ -129,27 +136,28 @@ order, and the `insert` line is followed by one such as:
     That's for a table that starts with 11 slots and doesn't grow.
 
 ## Input
-Keys are 64-bit whole numbers. In both files, case doesn't matter. The table's size is the number of
-slots that were read, so a dump that's cut short looks like a smaller table. Give the assigned number
-of slots, as in `--size 7`, to have a dump of any other size refused before the formula is applied to
-its keys. It has to be a whole number of at least 1.
+Keys are 64-bit whole numbers. In both files, the case of ASCII letters doesn't matter. The table's
+size is the number of slots that were read. Give the assigned number of slots, as in `--size 7`, to
+have a dump of any other size refused before the formula is applied to its keys. It has to be a whole
+number of at least 1.
 
 - **The dump** is a file, or `-` for standard input. It's either one line with commas or spaces
   between the slots, or a line for each slot, as in `0: 22`, numbered from 0.
   - An empty slot is `-`, `_`, `.`, `empty`, `none`, `null`, `nil`, or nothing after the colon.
-  - A tombstone, which marks a deleted key's slot, is `x`, `del`, `deleted` or `tombstone`.
+  - A tombstone is `x`, `del`, `deleted` or `tombstone`.
   - A comment starts with `#`. It has a line to itself, or follows a numbered slot's value, as in
     `0: 5 # first`. Any other `#` may be a slot, so it's refused.
   - Tabs work as spaces. But in a one-line dump without commas, a tab is refused if it has no slot
     before it, since the previous tab or the start of the line. A single tab after the last slot is
-    fine. **A blank last cell, or blanks between spaces, can only be caught by `--size`.**
+    fine.
   - Give the student's own markers, as in `--empty -1 --tombstone -2`. Padding and the case of
     ASCII letters don't matter, so `0` matches `000`. One that has a `#` is refused. So is a one-line
     dump whose separators would split a marker or swallow a blank one.
   - A marker's brackets and colons belong to it, in any slot, as in `--empty '[]'` or
     `--empty Slot::Empty`. But a line that can be read with them as the list's brackets, or as slot 0's
     colon, is read that way. So `[7]` and `0:7` are the key 7, even if one of them is given as a marker.
-    With `--empty :empty`, the line `0 :empty` is one empty slot, which `--size 2` catches.
+    With `--empty :empty`, the line `0 :empty` is one empty slot, and not a key and an empty slot.
+    `--size 2` catches that.
 - **The formula** is written as in `h(k) = (3k + 1) mod m`, and the `h(k) =` is optional. The key is
   `k`, `x` or `key`, and the number of slots is `m` or `size`. It can use whole numbers,
   parentheses, `+ - * /`, `mod` or `%`, `^` or `**` for a power, and `abs(...)`. `mod` binds as `*`
@@ -163,10 +171,44 @@ its keys. It has to be a whole number of at least 1.
   give every operation's key a slot at each of the sizes.
 - **The load** is a decimal or a fraction, as in `0.75` or `2/3`, above 0 and below 1. It isn't rounded.
 
+## Limits
+A table can fail although the student's program is right.
+
+- **A sound program can work another way.** No list has every one, so a program that shrinks its
+  table, or grows it by another rule, can fail and even have a mistake named. When a table fails
+  against its operations with no unreachable, duplicate, missing or extra key, the report's third
+  line is:
+
+      It has the right keys and finds them all, so the program may be sound but work another way.
+
+- **A formula that's copied from a program may mean something else here.** `^` is a power, and isn't
+  XOR. `%` of a negative key isn't C's or Java's, since `-3 % 7` is 4 here and -3 there.
+
+A table can pass although the student's program is wrong.
+
+- **Without the operations, a key that was dropped altogether leaves no trace.**
+- **Without the operations, any table with no empty slot and no duplicate passes,** since a right
+  program can leave it. A tombstone isn't an empty slot. The report's third line is then:
+
+      No slot is empty, so even a misplaced key is found. Give the operations with --ops to check the slots.
+
+- **Without `--size`, a dump that has lost slots looks like a smaller table.** That happens when it's
+  cut short, and when it has a blank last cell or blanks between spaces.
+- **Without `--size`, a table that's larger than the formula's modulus can pass.** By `k mod 7`, the
+  ten slots `- - - - - - 6 13 - -` pass against `insert 6 13`, though in seven 13 belongs in slot 0.
+
+A mistake that's named is a lead, and the student's code has the last word.
+
+- **Several mistakes can give the same small table.**
+- **Only one way for shifting to forget the wraparound is replayed.** It moves a key if its home is at
+  or before the hole. A student who forgets it in another way may have no mistake named, or only others.
+- **"It first goes wrong" goes by the first program that fits,** which may not be the student's. So it
+  can point at a step that the student's program got right.
+
 ## What's proved
-These hold for every table, on any run that finishes. They start from the input as it was read, and
-from each key's home, which is the slot that the formula gives it. They end at the findings that the
-report is worded from. Reading, evaluating the formula, wording and not crashing are only tested.
+The compiler proves these for every table, on any run that finishes. They start from the input as it
+was read, and from each key's home. They end at the findings that the report is worded from. Reading,
+evaluating the formula, wording and not crashing are only tested.
 
 The "correct programs" are the checker's own replays of the seven styles, or with `--grow` the
 fourteen. That each picks the slots that its description says is only tested.
@@ -208,23 +250,25 @@ A mistake is named only after its replay has been compared with the whole dump, 
 and it's proved that nothing skips that comparison.
 
 ## What's only tested
-- Reading the files, the sizes and the load, and evaluating the formula, including which input is
-  refused. Formulas are compared with a plain model.
-- That a matching `--size` changes nothing.
-- The wording of the report from the findings, its PASS or FAIL included, and which keys and slots
-  are listed as duplicates.
-- Which of a table's orders is the one by slot.
-- That the "before" lines leave nothing out, and that none is spare. They're compared with all the
-  orders of every layout of up to 4 slots. On larger tables, random orders that respect them have to
-  rebuild the dump.
-- That each correct program and each mistake picks the slots that its description says, that every
-  mistake that fits is named, and where it first goes wrong.
-- That the shortcuts for speed never change a mistake's table, or drop a replay that gives the dump.
-- Which correct table is nearest, which program wins a tie, the slots that differ, the insertions
-  that a full table refuses, and those that are listed as growing it.
+- Tests check how the files, the sizes and the load are read, which input is refused, and that a
+  matching `--size` changes nothing. They compare each formula's result with a plain model's.
+- They check how the report is worded from the findings, its PASS or FAIL included, and which keys and
+  slots are listed as duplicates.
+- They check which of a table's orders is the one by slot.
+- They check that the "before" lines leave nothing out, and that none is spare. The lines are compared
+  with all the orders of every layout of up to 4 slots. On larger tables, random orders that respect
+  them have to rebuild the dump.
+- They check that each correct program and each mistake picks the slots that its description says,
+  that every mistake that fits is named, and where it first goes wrong.
+- They check that the shortcuts for speed never change a mistake's table, or drop a replay that gives
+  the dump.
+- They check which correct table is nearest, which program wins a tie, which slots differ, which
+  insertions a full table refuses, and which are listed as growing it.
 
-test/fixed_tables.py, test/growing_tables.py and test/speed_keys_come_and_go.py compare the printed reports with separately
-written student tables.
+Run `stet prove` for the proofs, and `stet test --scripts` for the tests. Each module's tests are
+beside it in src/, and those of the whole command are in src/main.tests and src/command/. In test/,
+fixed_tables.py and growing_tables.py compare the printed reports with the separately written tables
+of students.py, and the scripts whose names start with `speed_` try large inputs.
 
 ## Speed
 Without operations, the time is linear, and a million slots take 0.2 s. With them, it depends on how
