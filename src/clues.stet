@@ -9,8 +9,18 @@ pub data Clue {
   place: Size?,     // A slot where the dump has it, if this is its last insertion.
 }
 
-// Returns one for each operation.
-pub fn clues_from(dump: [Slot], operations: [Operation]) -> List<Clue> {
+// These are worked out once, for all of the replays.
+pub data Clues { filled_slots: Int, has_tombstone: Bool, by_operation: List<Clue> }
+
+pub fn clues_from(dump: [Slot], operations: [Operation]) -> Clues {
+  Clues {
+    filled_slots: dump.count(slot => slot is :key(_)),
+    has_tombstone: dump.has(:tombstone),
+    by_operation: clue_for_each(operations, dump),
+  }
+}
+
+fn clue_for_each(operations: [Operation], dump: [Slot]) -> List<Clue> {
   var dumped = Map<Int, Clue>(), seen = Map<Int, Clue>(), clues = List<Clue>()
   for at, slot in dump {
     if slot is :key(key) {

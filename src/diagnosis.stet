@@ -1,6 +1,6 @@
 // Finds the mistakes that reproduce a dump, by replaying the operations with each of them.
 import parallel
-import ./clues { Clue, clues_from }
+import ./clues { Clues, clues_from }
 import ./exercise { Exercise }
 import ./operations { Operation }
 import ./program { Mistakes, Program, programs_with }
@@ -32,7 +32,7 @@ fn find_suspects(
   candidates: [Mistakes],
   dump: [Slot],
   exercise: Exercise,
-  clues: [Clue],
+  clues: Clues,
 ) -> List<Suspect> {
   claim every suspect in result { reproduces(suspect.program, dump, exercise) }
 
@@ -40,7 +40,7 @@ fn find_suspects(
   found.filter_map(suspect => suspect)
 }
 
-fn find_suspect(mistakes: Mistakes, dump: [Slot], exercise: Exercise, clues: [Clue]) -> Suspect? {
+fn find_suspect(mistakes: Mistakes, dump: [Slot], exercise: Exercise, clues: Clues) -> Suspect? {
   claim if result is some(suspect) { reproduces(suspect.program, dump, exercise) }
 
   found = try find_program(mistakes, dump, exercise, clues)
@@ -52,7 +52,7 @@ fn find_suspect(mistakes: Mistakes, dump: [Slot], exercise: Exercise, clues: [Cl
 }
 
 // The student's style and timing aren't known, so this tries each that could make a difference.
-fn find_program(mistakes: Mistakes, dump: [Slot], exercise: Exercise, clues: [Clue]) -> Program? {
+fn find_program(mistakes: Mistakes, dump: [Slot], exercise: Exercise, clues: Clues) -> Program? {
   claim if result is some(found) {
     found.mistakes == mistakes and reproduces(found, dump, exercise)
   }

@@ -1,6 +1,6 @@
 // Drops a program as soon as it's clear that it won't give the dump. That's usually well before its
 // searches get long. A program that gets through still has to be compared with the whole dump.
-import ./clues { Clue }
+import ./clues { Clue, Clues }
 import ./exercise { Exercise }
 import ./operations { Action }
 import ./program { Program }
@@ -17,8 +17,8 @@ pub type Misfit =
   | fills_other_slots
 
 // Returns the first that it comes to. It never makes a table that's larger than the dump.
-pub fn find_misfit(program: Program, exercise: Exercise, dump: [Slot], clues: [Clue]) -> Misfit? {
-  if program.shifts() and dump.has(:tombstone) { return :leaves_no_tombstone }
+pub fn find_misfit(program: Program, exercise: Exercise, dump: [Slot], clues: Clues) -> Misfit? {
+  if program.shifts() and clues.has_tombstone { return :leaves_no_tombstone }
   if not can_reach_size(program, exercise, dump.size) { return :has_another_size }
   replay_until_misfit(program, exercise, dump, clues) catch _ { :crashes }
 }
@@ -34,11 +34,11 @@ fn replay_until_misfit(
   program: Program,
   exercise: Exercise,
   dump: [Slot],
-  clues: [Clue],
+  clues: Clues,
 ) -> Misfit? {
   var replay = Replay.new(program, exercise.schedule.sizes[0])
   places = Places.new(program, dump)
-  var copies = Copies.new(program, exercise), filling = Filling.new(dump, exercise)
+  var copies = Copies.new(program, exercise), filling = Filling.new(dump, exercise, clues)
   for index, operation in exercise.operations {
     move = replay.plan(operation, exercise)
     if move.new_size is some(size) and size > dump.size { return :has_another_size }
@@ -46,7 +46,7 @@ fn replay_until_misfit(
     replay.apply(move, exercise.formula)
     filling.spend(operation.action)
 
-    clue = clues[index]
+    clue = clues.by_operation[index]
     if places.is_misplaced(operation.key, clue, replay.slots) { return :misplaces_a_key }
 
     // A growth can add or lose any number of keys, so counting only helps after the last one.
@@ -106,10 +106,10 @@ type Filling {
   deletions_left: Int,
 }
 
-fn Filling.new(dump: [Slot], exercise: Exercise) -> Filling {
+fn Filling.new(dump: [Slot], exercise: Exercise, clues: Clues) -> Filling {
   Filling {
     is_filled: List.filled(dump.size, false),
-    to_fill: dump.count(slot => slot is :key(_)),
+    to_fill: clues.filled_slots,
     insertions_left: exercise.insertions,
     deletions_left: exercise.deletions,
   }

@@ -19,7 +19,7 @@ fn fills_the_same_slots(program: Program, exercise: Exercise, dump: [Slot]) -> B
 // Whether Filling lets a replay through, with no other shortcut to drop it first.
 fn stays_in_reach(program: Program, exercise: Exercise, dump: [Slot]) -> Bool {
   var replay = Replay.new(program, exercise.schedule.sizes[0])
-  var filling = Filling.new(dump, exercise)
+  var filling = Filling.new(dump, exercise, clues_from(dump, exercise.operations))
   for operation in exercise.operations {
     if replay.slots.size == dump.size and filling.is_out_of_reach() { return false }
     move = replay.plan(operation, exercise)
